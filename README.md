@@ -1,0 +1,3 @@
+# Length of Stay Patterns
+
+`los` converts hotel stay restrictions into yes-or-no patterns for each arrival date, and back.

@@ -1,0 +1,60 @@
+// A calendar of restrictions, and what it means for a stay to be permitted by one.
+//
+// Days are numbered consecutively. A stay of n nights that arrives on day a includes the nights of
+// days a to a + n - 1, and checks out on day a + n.
+
+// No stay can be longer than the span from 0000-01-01 to 9999-12-31.
+pub type Nights = Int where 1 <= it <= 3_652_424
+
+// The restrictions on one date. The defaults restrict nothing.
+pub data Restrictions {
+  // These bind a stay that includes the date's night.
+  is_closed: Bool = false,
+  min_through: Nights = 1,
+  // These bind a stay that arrives on the date.
+  no_arrival: Bool = false,
+  min_stay: Nights = 1,
+  max_stay: Nights? = none,
+  // This binds a stay that checks out on the date.
+  no_departure: Bool = false,
+}
+
+pub data Calendar { days: Map<Int, Restrictions> = Map() }
+
+// A day that isn't listed has no restrictions.
+pub fn Calendar.on(self, day: Int) -> Restrictions { @days.get(day) else Restrictions {} }
+
+// The definition that the claims are stated in. The program never runs it.
+pub spec fn permits(calendar: Calendar, arrival: Int, nights: Int) -> Bool {
+  may_arrive(listed(calendar, arrival), nights)
+    and every night in arrival..arrival + nights { may_include(listed(calendar, night), nights) }
+    and not listed(calendar, arrival + nights).no_departure
+}
+
+pub spec fn listed(calendar: Calendar, day: Int) -> Restrictions {
+  calendar.days.get(day) else Restrictions {}
+}
+
+spec fn may_arrive(date: Restrictions, nights: Int) -> Bool {
+  not date.no_arrival and date.min_stay <= nights <= (date.max_stay else nights)
+}
+
+spec fn may_include(date: Restrictions, nights: Int) -> Bool {
+  not date.is_closed and nights >= date.min_through
+}
+
+// A night's restrictions reach every stay that includes it, whenever that stay arrived.
+pub proof fn night_binds_every_stay(calendar: Calendar, arrival: Int, nights: Nights, night: Int) {
+  require arrival <= night < arrival + nights
+  require calendar.on(night).is_closed or nights < calendar.on(night).min_through
+
+  claim not permits(calendar, arrival, nights)
+}
+
+// Of all that's on the checkout date, only a ban on departures matters.
+pub proof fn checkout_is_not_a_night(a: Calendar, b: Calendar, arrival: Int, nights: Nights) {
+  require every day in arrival..arrival + nights { listed(a, day) == listed(b, day) }
+  require listed(a, arrival + nights).no_departure == listed(b, arrival + nights).no_departure
+
+  claim permits(a, arrival, nights) == permits(b, arrival, nights)
+}

@@ -1,0 +1,28 @@
+import ./calendar { Restrictions }
+
+// The patterns for arrivals on days 0 to 4, when only day 3 is restricted.
+fn around(date: Restrictions) -> Text {
+  calendar = Calendar { days: Map.of_pairs([(3, date)]) }
+  List.filled_by(5, arrival => letters(pattern_for(calendar, arrival, 4))).join(" ")
+}
+
+test "codes on an arrival leave other arrivals alone" {
+  expect around(Restrictions { min_stay: 3 }) == "YYYY YYYY YYYY NNYY YYYY"
+  expect around(Restrictions { max_stay: 2 }) == "YYYY YYYY YYYY YYNN YYYY"
+  expect around(Restrictions { no_arrival: true }) == "YYYY YYYY YYYY NNNN YYYY"
+  expect around(Restrictions { min_stay: 3, max_stay: 2 }) == "YYYY YYYY YYYY NNNN YYYY"
+}
+
+test "codes on a night bind the stays that include it, and not those that check out that day" {
+  expect around(Restrictions { min_through: 4 }) == "YYYY YYNY YNNY NNNY YYYY"
+  expect around(Restrictions { is_closed: true }) == "YYYN YYNN YNNN NNNN YYYY"
+}
+
+test "no departures binds only the stays that check out that day" {
+  expect around(Restrictions { no_departure: true }) == "YYNY YNYY NYYY YYYY YYYY"
+}
+
+test "the spec's pattern" {
+  days = Map.of_pairs([(0, Restrictions { min_stay: 3 }), (6, Restrictions { no_departure: true })])
+  expect letters(pattern_for(Calendar { days }, 0, 7)) == "NNYYYNY"
+}
