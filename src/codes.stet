@@ -1,0 +1,50 @@
+// The codes, such as MIN3 and CTA, in which a date's restrictions are written.
+import ./calendar { Nights, Restrictions }
+
+pub type Code =
+  | closed
+  | no_arrival
+  | no_departure
+  | min_stay(Nights)
+  | max_stay(Nights)
+  | min_through(Nights)
+
+pub Code is Shown {
+  fn text(self) -> Text {
+    match self {
+      :closed => "CLOSED"
+      :no_arrival => "CTA"
+      :no_departure => "CTD"
+      :min_stay(nights) => "MIN{nights}"
+      :max_stay(nights) => "MAX{nights}"
+      :min_through(nights) => "THRU{nights}"
+    }
+  }
+}
+
+pub fn Code.parse(word: Str) -> Code? {
+  upper = word.upper_ascii()
+  if upper == "CLOSED" { return :closed }
+  if upper == "CTA" { return :no_arrival }
+  if upper == "CTD" { return :no_departure }
+  if nights_after("MIN", upper) is some(nights) { return :min_stay(nights) }
+  if nights_after("MAX", upper) is some(nights) { return :max_stay(nights) }
+  :min_through(try nights_after("THRU", upper))
+}
+
+fn nights_after(prefix: Str, word: Str) -> Nights? {
+  digits = try word.strip_prefix(prefix)
+  Nights.of(try digits.parse_digits(10))
+}
+
+// Every code applies, so of two that are of one kind, the stricter is kept.
+pub fn add(edit date: Restrictions, code: Code) {
+  match code {
+    :closed => date.is_closed = true
+    :no_arrival => date.no_arrival = true
+    :no_departure => date.no_departure = true
+    :min_stay(nights) => date.min_stay = max(date.min_stay, nights)
+    :max_stay(nights) => date.max_stay = min(date.max_stay else nights, nights)
+    :min_through(nights) => date.min_through = max(date.min_through, nights)
+  }
+}
