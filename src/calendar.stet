@@ -24,6 +24,15 @@ pub data Calendar { days: Map<Int, Restrictions> = Map() }
 // A day that isn't listed has no restrictions.
 pub fn Calendar.on(self, day: Int) -> Restrictions { @days.get(day) else Restrictions {} }
 
+pub fn Calendar.first_day(self) -> Int? { @days.keys().min() }
+
+pub fn Calendar.last_day(self) -> Int? { @days.keys().max() }
+
+// The longest stay that any date asks for, by either kind of minimum.
+pub fn Calendar.longest_minimum(self) -> Int {
+  @days.map((_, date) => max(date.min_stay, date.min_through)).max() else 1
+}
+
 // The definition that the claims are stated in. The program never runs it.
 pub spec fn permits(calendar: Calendar, arrival: Int, nights: Int) -> Bool {
   may_arrive(listed(calendar, arrival), nights)

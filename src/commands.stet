@@ -1,0 +1,57 @@
+// What each command prints, given the text of its file. Nothing here uses a port.
+import cli
+import time { Date }
+import ./calendar { Calendar, Nights }
+import ./files { date_of }
+import ./patterns { letters, pattern_for }
+
+// `output` is for standard output, and `remarks` are lines for standard error.
+pub data Report { output: Text, remarks: List<Text> = [] }
+
+// The file is well formed, but can't answer what was asked.
+pub data BadRequest { message: Text }
+
+// The part of a calendar to look at.
+pub data Scope {
+  from: Date? = none,       // the first date, if not the calendar's
+  to: Date? = none,         // the last date, if not the calendar's
+  lengths: Nights? = none,  // the longest stay to consider, if not 7 nights
+}
+
+pub Scope is cli.Cli {
+  from as "--from DATE", to as "--to DATE", lengths as "--lengths N"
+}
+
+const usual_lengths: Nights = 7
+
+// Returns the first and the last day.
+fn Scope.days(self, calendar: Calendar) -> (Int, Int) {
+  first = @from?.day_number() else calendar.first_day()
+  last = @to?.day_number() else calendar.last_day()
+  (some(from), some(to)) = (first, last)
+    else fail BadRequest { message: "the calendar has no dates, so give --from and --to" }
+  if from > to {
+    fail BadRequest { message: "there are no dates from {date_of(from)} to {date_of(to)}" }
+  }
+
+  (from, to)
+}
+
+// A minimum that's too long for the patterns looks just like a closure, so the user is told.
+fn remarks_on_lengths(calendar: Calendar, lengths: Nights) -> List<Text> {
+  minimum = calendar.longest_minimum()
+  if minimum <= lengths { return [] }
+  ["The calendar has a minimum of {minimum} nights, which only shows with --lengths {minimum}."]
+}
+
+pub fn to_patterns(text: Str, scope: Scope) -> Report {
+  calendar = files.read_calendar(text)
+  (first, last) = scope.days(calendar)
+  lengths = scope.lengths else usual_lengths
+  var output = "arrival,pattern\n"
+  for arrival in first..=last {
+    output.add("{date_of(arrival)},{letters(pattern_for(calendar, arrival, lengths))}\n")
+  }
+
+  Report { output, remarks: remarks_on_lengths(calendar, lengths) }
+}

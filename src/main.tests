@@ -1,0 +1,71 @@
+// These tests run the real main on a simulated machine.
+import server/scenarios { CommandResult, run_command }
+
+const march = """
+  date,codes
+  2027-03-01,MIN3
+  2027-03-05,THRU2
+  2027-03-07,CTD
+  2027-03-08,CTA
+
+  """
+
+const march_patterns = """
+  arrival,pattern
+  2027-03-01,NNYYYNY
+  2027-03-02,YYYYNYY
+  2027-03-03,YYYNYYY
+  2027-03-04,YYNYYYY
+  2027-03-05,NNYYYYY
+  2027-03-06,NYYYYYY
+  2027-03-07,YYYYYYY
+  2027-03-08,NNNNNNN
+
+  """
+
+fn with_tool(scene: fn()) {
+  scenarios.run(main, autostart: false, files: [("march.csv", march)], scene)
+}
+
+fn bad_input(message: Str) -> CommandResult {
+  CommandResult { exit_code: 2, stderr: "los: {message}\n" }
+}
+
+test "patterns covers every date from the calendar's first to its last" with scenarios {
+  with_tool(() => {
+    expect run_command("patterns march.csv") == CommandResult { stdout: march_patterns }
+    expect run_command("patterns -", input: march) == CommandResult { stdout: march_patterns }
+  })
+}
+
+test "patterns takes other dates and lengths" with scenarios {
+  with_tool(() => {
+    expect run_command("patterns march.csv --from 2027-02-28 --to 2027-03-01 --lengths 3")
+      == CommandResult { stdout: "arrival,pattern\n2027-02-28,YYY\n2027-03-01,NNY\n" }
+    expect run_command("patterns - --from 2028-02-29 --to 2028-02-29", input: "date,codes\n")
+      == CommandResult { stdout: "arrival,pattern\n2028-02-29,YYYYYYY\n" }
+  })
+}
+
+test "a minimum that's longer than the patterns is pointed out" with scenarios {
+  with_tool(() => {
+    expect run_command("patterns -", input: "date,codes\n2027-03-01,THRU8\n") == CommandResult {
+      stdout: "arrival,pattern\n2027-03-01,NNNNNNN\n",
+      stderr: "The calendar has a minimum of 8 nights, which only shows with --lengths 8.\n",
+    }
+  })
+}
+
+test "bad input is refused with a reason" with scenarios {
+  with_tool(() => {
+    expect run_command("patterns x") == bad_input(`"x": no such file or folder`)
+    expect run_command("patterns -", input: [0xff]) == bad_input("the file isn't UTF-8 text")
+    expect run_command("patterns -", input: "date,codes\nsoon,CTA\n")
+      == bad_input(`line 2: "soon" isn't a date like 2027-03-01`)
+    expect run_command("patterns -", input: "date,codes\n")
+      == bad_input("the calendar has no dates, so give --from and --to")
+    expect run_command("patterns march.csv --from 2027-03-09")
+      == bad_input("there are no dates from 2027-03-09 to 2027-03-08")
+    expect run_command("patterns march.csv --lengths 0").exit_code == 2
+  })
+}
