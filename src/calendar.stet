@@ -44,11 +44,11 @@ pub spec fn listed(calendar: Calendar, day: Int) -> Restrictions {
   calendar.days.get(day) else Restrictions {}
 }
 
-spec fn may_arrive(date: Restrictions, nights: Int) -> Bool {
+pub spec fn may_arrive(date: Restrictions, nights: Int) -> Bool {
   not date.no_arrival and date.min_stay <= nights <= (date.max_stay else nights)
 }
 
-spec fn may_include(date: Restrictions, nights: Int) -> Bool {
+pub spec fn may_include(date: Restrictions, nights: Int) -> Bool {
   not date.is_closed and nights >= date.min_through
 }
 

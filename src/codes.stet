@@ -48,3 +48,31 @@ pub fn add(edit date: Restrictions, code: Code) {
     :min_through(nights) => date.min_through = max(date.min_through, nights)
   }
 }
+
+// Leaves out what restricts nothing, such as a minimum of one night.
+pub fn codes_of(date: Restrictions) -> List<Code> {
+  claim every code: Code { result.has(code) == carries(date, code) }
+
+  var codes = List<Code>()
+  if date.is_closed { codes.push(:closed) }
+  if date.no_arrival { codes.push(:no_arrival) }
+  if date.no_departure { codes.push(:no_departure) }
+  if date.min_stay > 1 { codes.push(:min_stay(date.min_stay)) }
+  if date.max_stay is some(nights) { codes.push(:max_stay(nights)) }
+  if date.min_through > 1 { codes.push(:min_through(date.min_through)) }
+  codes
+}
+
+pub spec fn carries(date: Restrictions, code: Code) -> Bool {
+  match code {
+    :closed => date.is_closed
+    :no_arrival => date.no_arrival
+    :no_departure => date.no_departure
+    :min_stay(nights) => nights > 1 and date.min_stay == nights
+    :max_stay(nights) => date.max_stay == nights
+    :min_through(nights) => nights > 1 and date.min_through == nights
+  }
+}
+
+// A code on a particular day.
+pub data DatedCode { day: Int, code: Code }

@@ -2,11 +2,16 @@
 import cli
 import time { Date }
 import ./calendar { Calendar, Nights }
+import ./codes { DatedCode }
 import ./files { date_of }
 import ./patterns { letters, pattern_for }
+import ./refusals { refusals }
 
-// `output` is for standard output, and `remarks` are lines for standard error.
-pub data Report { output: Text, remarks: List<Text> = [] }
+pub data Report {
+  output: Text,               // for standard output
+  remarks: List<Text> = [],   // lines for standard error
+  has_problem: Bool = false,  // whether the answer is bad news, such as a refused stay
+}
 
 // The file is well formed, but can't answer what was asked.
 pub data BadRequest { message: Text }
@@ -54,4 +59,28 @@ pub fn to_patterns(text: Str, scope: Scope) -> Report {
   }
 
   Report { output, remarks: remarks_on_lengths(calendar, lengths) }
+}
+
+fn nights_text(count: Int) -> Text { count.with_noun("night", "nights") }
+
+fn describe(reason: DatedCode) -> Text {
+  meaning: Text = match reason.code {
+    :closed => "no stay may include this night"
+    :no_arrival => "no stay may arrive on this date"
+    :no_departure => "no stay may check out on this date"
+    :min_stay(least) => "a stay that arrives on this date must be at least {nights_text(least)}"
+    :max_stay(most) => "a stay that arrives on this date must be at most {nights_text(most)}"
+    :min_through(least) => "a stay that includes this night must be at least {nights_text(least)}"
+  }
+
+  "  {date_of(reason.day)} {reason.code}: {meaning}\n"
+}
+
+pub fn explain(text: Str, arrival: Date, nights: Nights) -> Report {
+  checkout = arrival.plus_days(nights)
+    else fail BadRequest { message: "the stay would end after 9999-12-31" }
+  stay = "{nights_text(nights)} from {arrival}, checking out on {checkout}"
+  reasons = refusals(files.read_calendar(text), arrival.day_number(), nights)
+  if reasons.is_empty() { return Report { output: "Permitted: {stay}\n" } }
+  Report { output: "Refused: {stay}\n" + reasons.map(describe).join(""), has_problem: true }
 }

@@ -2,6 +2,8 @@
 import cli
 import io
 import system
+import time { Date }
+import ./calendar { Nights }
 import ./commands { BadRequest, Report, Scope }
 import ./files { BadFile }
 
@@ -19,9 +21,11 @@ import ./files { BadFile }
 // The commands are:
 type Command =
   | patterns(file: cli.FileOrDash, Scope)  // convert a calendar of codes to patterns
+  | explain(file: cli.FileOrDash, arrival: Date, nights: Nights)  // say why a stay is refused
 
 Command is cli.Cli
 
+const exit_problem_found: u8 = 1
 const exit_bad_input: u8 = 2
 const exit_output_lost: u8 = 3
 
@@ -33,6 +37,7 @@ fn read_text(file: cli.FileOrDash) -> Text {
 fn run(command: Command) -> Report {
   match command {
     :patterns(file, scope) => commands.to_patterns(read_text(file), scope)
+    :explain(file, arrival, nights) => commands.explain(read_text(file), arrival, nights)
   }
 }
 
@@ -56,5 +61,5 @@ fn main() -> u8 {
 
   for remark in report.remarks { io.print_error(remark) }
 
-  0
+  if report.has_problem { exit_problem_found } else { 0 }
 }

@@ -69,3 +69,38 @@ test "bad input is refused with a reason" with scenarios {
     expect run_command("patterns march.csv --lengths 0").exit_code == 2
   })
 }
+
+test "explain gives every reason for a refusal" with scenarios {
+  calendar = "date,codes\n2027-03-01,CTA MIN3 MAX1\n2027-03-02,CLOSED THRU4\n2027-03-03,CTD CLOSED"
+  stdout = """
+    Refused: 2 nights from 2027-03-01, checking out on 2027-03-03
+      2027-03-01 CTA: no stay may arrive on this date
+      2027-03-01 MIN3: a stay that arrives on this date must be at least 3 nights
+      2027-03-01 MAX1: a stay that arrives on this date must be at most 1 night
+      2027-03-02 CLOSED: no stay may include this night
+      2027-03-02 THRU4: a stay that includes this night must be at least 4 nights
+      2027-03-03 CTD: no stay may check out on this date
+
+    """
+  with_tool(() => {
+    expect run_command("explain - 2027-03-01 2", input: calendar)
+      == CommandResult { exit_code: 1, stdout }
+  })
+}
+
+test "explain permits a stay that checks out on a restricted night" with scenarios {
+  with_tool(() => {
+    expect run_command("explain march.csv 2027-03-04 1") == CommandResult {
+      stdout: "Permitted: 1 night from 2027-03-04, checking out on 2027-03-05\n",
+    }
+  })
+}
+
+test "explain refuses a stay that can't exist" with scenarios {
+  with_tool(() => {
+    expect run_command("explain march.csv 9999-12-31 1")
+      == bad_input("the stay would end after 9999-12-31")
+    expect run_command("explain march.csv 2027-03-01 0").exit_code == 2
+    expect run_command("explain march.csv 2027-02-30 1").exit_code == 2
+  })
+}

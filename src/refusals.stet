@@ -1,0 +1,64 @@
+// Finds the codes that refuse a stay.
+import ./calendar { Calendar, Nights, Restrictions, listed, may_arrive, may_include, permits }
+import ./codes { Code, DatedCode, carries, codes_of }
+
+fn refuses(code: Code, day: Int, arrival: Int, nights: Nights) -> Bool {
+  checkout = arrival + nights
+  match code {
+    :no_arrival => day == arrival
+    :min_stay(least) => day == arrival and nights < least
+    :max_stay(most) => day == arrival and nights > most
+    :closed => arrival <= day < checkout
+    :min_through(least) => arrival <= day < checkout and nights < least
+    :no_departure => day == checkout
+  }
+}
+
+spec fn is_passed(date: Restrictions, day: Int, arrival: Int, nights: Int) -> Bool {
+  (day != arrival or may_arrive(date, nights))
+    and if day == arrival + nights { not date.no_departure } else { may_include(date, nights) }
+}
+
+fn refusals_on(date: Restrictions, day: Int, arrival: Int, nights: Nights) -> List<DatedCode> {
+  require arrival <= day <= arrival + nights
+
+  claim result.is_empty() == is_passed(date, day, arrival, nights)
+  claim every reason: DatedCode {
+    result.has(reason)
+      == (reason.day == day
+        and carries(date, reason.code)
+        and refuses(reason.code, day, arrival, nights))
+  }
+
+  codes_of(date)
+    .filter(code => refuses(code, day, arrival, nights))
+    .map(code => DatedCode { day, code })
+}
+
+// Returns them in order of date.
+pub fn refusals(calendar: Calendar, arrival: Int, nights: Nights) -> List<DatedCode> {
+  claim result.is_empty() == permits(calendar, arrival, nights)
+  claim every reason: DatedCode {
+    result.has(reason)
+      == (carries(listed(calendar, reason.day), reason.code)
+        and refuses(reason.code, reason.day, arrival, nights))
+  }
+
+  var reasons = List<DatedCode>()
+  for day in arrival..arrival + nights + 1 {
+    invariant reasons.is_empty() == every earlier in arrival..day {
+      is_passed(listed(calendar, earlier), earlier, arrival, nights)
+    }
+
+    invariant every reason: DatedCode {
+      reasons.has(reason)
+        == (reason.day < day
+          and carries(listed(calendar, reason.day), reason.code)
+          and refuses(reason.code, reason.day, arrival, nights))
+    }
+
+    reasons.append(refusals_on(calendar.on(day), day, arrival, nights))
+  }
+
+  reasons
+}
