@@ -6,6 +6,7 @@ import ./codes { DatedCode }
 import ./files { date_of }
 import ./patterns { letters, pattern_for }
 import ./refusals { refusals }
+import ./stranded
 
 pub data Report {
   output: Text,               // for standard output
@@ -83,4 +84,26 @@ pub fn explain(text: Str, arrival: Date, nights: Nights) -> Report {
   reasons = refusals(files.read_calendar(text), arrival.day_number(), nights)
   if reasons.is_empty() { return Report { output: "Permitted: {stay}\n" } }
   Report { output: "Refused: {stay}\n" + reasons.map(describe).join(""), has_problem: true }
+}
+
+fn nights_summary(count: Int, lengths: Nights) -> Text {
+  stay = "permitted stay of up to {nights_text(lengths)}"
+  if count == 0 { return "Every night is in some {stay}." }
+  "{count.with_noun("night is", "nights are")} in no {stay}."
+}
+
+pub fn list_nights(text: Str, scope: Scope) -> Report {
+  calendar = files.read_calendar(text)
+  (first, last) = scope.days(calendar)
+  lengths = scope.lengths else usual_lengths
+
+  // The first date's codes can strand the night before it, by letting nobody leave or stay on.
+  has_eve = scope.from is none and time.DayNumber.of(first - 1) is not none
+  nights =
+    stranded.in_calendar(calendar, if has_eve { first - 1 } else { first }, last + 1, lengths)
+  Report {
+    output: nights.map(night => "{date_of(night)}\n").join(""),
+    remarks: [nights_summary(nights.size, lengths)] + remarks_on_lengths(calendar, lengths),
+    has_problem: not nights.is_empty(),
+  }
 }

@@ -22,6 +22,7 @@ import ./files { BadFile }
 type Command =
   | patterns(file: cli.FileOrDash, Scope)  // convert a calendar of codes to patterns
   | explain(file: cli.FileOrDash, arrival: Date, nights: Nights)  // say why a stay is refused
+  | nights(file: cli.FileOrDash, Scope)  // list the nights that no permitted stay includes
 
 Command is cli.Cli
 
@@ -38,6 +39,7 @@ fn run(command: Command) -> Report {
   match command {
     :patterns(file, scope) => commands.to_patterns(read_text(file), scope)
     :explain(file, arrival, nights) => commands.explain(read_text(file), arrival, nights)
+    :nights(file, scope) => commands.list_nights(read_text(file), scope)
   }
 }
 

@@ -104,3 +104,40 @@ test "explain refuses a stay that can't exist" with scenarios {
     expect run_command("explain march.csv 2027-02-30 1").exit_code == 2
   })
 }
+
+test "nights says so when every night can be sold" with scenarios {
+  with_tool(() => {
+    expect run_command("nights march.csv")
+      == CommandResult { stderr: "Every night is in some permitted stay of up to 7 nights.\n" }
+  })
+}
+
+test "nights includes the eve of the calendar, unless it's told where to start" with scenarios {
+  calendar = "date,codes\n2027-03-01,CLOSED CTD\n"
+  with_tool(() => {
+    expect run_command("nights -", input: calendar) == CommandResult {
+      exit_code: 1,
+      stdout: "2027-02-28\n2027-03-01\n",
+      stderr: "2 nights are in no permitted stay of up to 7 nights.\n",
+    }
+
+    expect run_command("nights - --from 2027-03-01", input: calendar).stdout == "2027-03-01\n"
+    expect run_command("nights -", input: "date,codes\n0000-01-01,CLOSED CTD\n").stdout
+      == "0000-01-01\n"
+  })
+}
+
+test "nights points out a minimum that only a longer stay could meet" with scenarios {
+  calendar = "date,codes\n2027-03-01,THRU10\n"
+  with_tool(() => {
+    expect run_command("nights -", input: calendar) == CommandResult {
+      exit_code: 1,
+      stdout: "2027-03-01\n",
+      stderr: "1 night is in no permitted stay of up to 7 nights.\n"
+        + "The calendar has a minimum of 10 nights, which only shows with --lengths 10.\n",
+    }
+
+    expect run_command("nights - --lengths 10", input: calendar)
+      == CommandResult { stderr: "Every night is in some permitted stay of up to 10 nights.\n" }
+  })
+}

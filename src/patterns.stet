@@ -1,6 +1,22 @@
 // Patterns, which say yes or no to each length of stay, and how a calendar is converted to them.
 import ./calendar { Calendar, Nights, listed, permits }
 
+// One row for each arrival day from `first` on, with an answer for each of 1 to `lengths` nights.
+pub data Patterns { first: Int, lengths: Nights, rows: List<List<Bool>> }
+  where every row in rows { row.size == lengths }
+
+// The day after the last arrival.
+pub fn Patterns.end(self) -> Int { @first + @rows.size }
+
+// Whether the patterns have a letter for this stay.
+pub spec fn covers(patterns: Patterns, arrival: Int, nights: Int) -> Bool {
+  0 <= arrival - patterns.first < patterns.rows.size and 1 <= nights <= patterns.lengths
+}
+
+pub spec fn says_yes(patterns: Patterns, arrival: Int, nights: Int) -> Bool {
+  covers(patterns, arrival, nights) and patterns.rows[arrival - patterns.first][nights - 1]
+}
+
 // Returns whether the calendar permits 1 night from `arrival`, 2 nights, and so on.
 pub fn pattern_for(calendar: Calendar, arrival: Int, lengths: Nights) -> List<Bool> {
   claim result.size == lengths
@@ -34,6 +50,21 @@ pub fn pattern_for(calendar: Calendar, arrival: Int, lengths: Nights) -> List<Bo
   }
 
   row
+}
+
+// Covers the arrivals from `first` up to, and not including, `end`.
+pub fn patterns_for(calendar: Calendar, first: Int, end: Int, lengths: Nights) -> Patterns {
+  require first <= end
+
+  claim result.first == first and result.rows.size == end - first and result.lengths == lengths
+  claim every arrival in first..end {
+    every nights in 1..=lengths {
+      says_yes(result, arrival, nights) == permits(calendar, arrival, nights)
+    }
+  }
+
+  rows = List.filled_by(end - first, at => pattern_for(calendar, first + at, lengths))
+  Patterns { first, lengths, rows }
 }
 
 // Writes a pattern as the chains do, such as NNYYYNY.
