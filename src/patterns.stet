@@ -17,6 +17,13 @@ pub spec fn says_yes(patterns: Patterns, arrival: Int, nights: Int) -> Bool {
   covers(patterns, arrival, nights) and patterns.rows[arrival - patterns.first][nights - 1]
 }
 
+// Returns false for a stay that the patterns don't cover.
+pub fn Patterns.is_yes(self, arrival: Int, nights: Nights) -> Bool {
+  claim result == says_yes(self, arrival, nights)
+
+  @first <= arrival < @end() and nights <= @lengths and @rows[arrival - @first][nights - 1]
+}
+
 // Returns whether the calendar permits 1 night from `arrival`, 2 nights, and so on.
 pub fn pattern_for(calendar: Calendar, arrival: Int, lengths: Nights) -> List<Bool> {
   claim result.size == lengths

@@ -1,0 +1,12 @@
+import ./codes { codes_of }
+import ./examples { patterns_of }
+
+fn codes_by_day(words: Str) -> List<Text> {
+  strictest(patterns_of(words)).days
+    .map((_, date) => codes_of(date).map(code => "{code}").join(" "))
+}
+
+test "every code that refuses no Y is found, up to the last checkout" {
+  expect codes_by_day("NYN NNN YNY")
+    == ["CTD MIN2 MAX2 THRU2", "CTA CTD THRU2", "", "CTA THRU3", "CTA CTD THRU3", "CLOSED CTA"]
+}
