@@ -49,6 +49,18 @@ pub fn add(edit date: Restrictions, code: Code) {
   }
 }
 
+// Lifts the date's restriction of this code's kind.
+pub fn remove(edit date: Restrictions, code: Code) {
+  match code {
+    :closed => date.is_closed = false
+    :no_arrival => date.no_arrival = false
+    :no_departure => date.no_departure = false
+    :min_stay(_) => date.min_stay = 1
+    :max_stay(_) => date.max_stay = none
+    :min_through(_) => date.min_through = 1
+  }
+}
+
 // Leaves out what restricts nothing, such as a minimum of one night.
 pub fn codes_of(date: Restrictions) -> List<Code> {
   claim every code: Code { result.has(code) == carries(date, code) }

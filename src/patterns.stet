@@ -17,6 +17,14 @@ pub spec fn says_yes(patterns: Patterns, arrival: Int, nights: Int) -> Bool {
   covers(patterns, arrival, nights) and patterns.rows[arrival - patterns.first][nights - 1]
 }
 
+pub spec fn reproduces(calendar: Calendar, patterns: Patterns) -> Bool {
+  every arrival: Int, nights: Int {
+    if covers(patterns, arrival, nights) {
+      permits(calendar, arrival, nights) == says_yes(patterns, arrival, nights)
+    }
+  }
+}
+
 // Returns false for a stay that the patterns don't cover.
 pub fn Patterns.is_yes(self, arrival: Int, nights: Nights) -> Bool {
   claim result == says_yes(self, arrival, nights)

@@ -1,0 +1,63 @@
+// Works backward from patterns to codes.
+import ./calendar { Calendar, Nights, permits }
+import ./patterns { Patterns, covers, patterns_for, reproduces, says_yes }
+import ./simplify { simplify }
+import ./strictest { keeps_every_yes, strictest }
+
+pub data Stay { arrival: Int, nights: Nights }
+
+// `differences` are the stays that the calendar permits though their patterns say N.
+pub data Recovery { calendar: Calendar, differences: List<Stay> }
+
+// Returns them in order of arrival, and then of length.
+fn differences_between(a: Patterns, b: Patterns) -> List<Stay> {
+  require a.first == b.first and a.rows.size == b.rows.size and a.lengths == b.lengths
+
+  claim every stay: Stay {
+    result.has(stay)
+      == (says_yes(a, stay.arrival, stay.nights) != says_yes(b, stay.arrival, stay.nights))
+  }
+
+  var differences = List<Stay>()
+  for arrival in a.first..a.end() {
+    for nights in 1..a.lengths + 1 {
+      if a.is_yes(arrival, nights) != b.is_yes(arrival, nights) {
+        differences.push(Stay { arrival, nights })
+      }
+    }
+  }
+
+  differences
+}
+
+pub fn recover(patterns: Patterns) -> Recovery {
+  // Every stay on which the codes and the patterns disagree is listed, and no other.
+  claim every stay: Stay {
+    result.differences.has(stay)
+      == (covers(patterns, stay.arrival, stay.nights)
+        and permits(result.calendar, stay.arrival, stay.nights)
+          != says_yes(patterns, stay.arrival, stay.nights))
+  }
+
+  // No guest whom the patterns accept is turned away.
+  claim keeps_every_yes(result.calendar, patterns)
+
+  // No other codes could refuse a listed stay, without turning such a guest away.
+  claim every other: Calendar, stay: Stay {
+    if keeps_every_yes(other, patterns) and result.differences.has(stay) {
+      permits(other, stay.arrival, stay.nights)
+    }
+  }
+
+  // If any codes reproduce the patterns, these do.
+  claim every other: Calendar {
+    if reproduces(other, patterns) {
+      reproduces(result.calendar, patterns) and result.differences.is_empty()
+    }
+  }
+
+  var calendar = strictest(patterns)
+  closest = patterns_for(calendar, patterns.first, patterns.end(), patterns.lengths)
+  simplify(edit calendar, closest)
+  Recovery { calendar, differences: differences_between(patterns, closest) }
+}
