@@ -2,9 +2,10 @@
 import cli
 import time { Date }
 import ./calendar { Calendar, Nights }
-import ./codes { DatedCode }
+import ./codes { DatedCode, codes_of }
 import ./files { date_of }
 import ./patterns { letters, pattern_for }
+import ./recovery { Recovery, Stay, recover }
 import ./refusals { refusals }
 import ./stranded
 
@@ -63,6 +64,36 @@ pub fn to_patterns(text: Str, scope: Scope) -> Report {
 }
 
 fn nights_text(count: Int) -> Text { count.with_noun("night", "nights") }
+
+fn describe_differences(differences: [Stay]) -> List<Text> {
+  if differences.is_empty() { return [] }
+  stays = differences.size.with_noun("stay", "stays")
+  ["No codes reproduce these patterns exactly. The closest permit {stays} marked N:"]
+    + differences.map(stay => "  {date_of(stay.arrival)} for {nights_text(stay.nights)}")
+}
+
+pub fn to_codes(text: Str) -> Report {
+  patterns = files.read_patterns(text)
+  Recovery { calendar, differences } = recover(patterns)
+  var output = "date,codes\n"
+  for day in patterns.first..patterns.end() + patterns.lengths {
+    written = codes_of(calendar.on(day)).map(code => "{code}").join(" ")
+
+    // Every arrival has a row, so that converting back covers the same dates.
+    if written.is_empty() and day >= patterns.end() { continue }
+    if time.DayNumber.of(day) is none {
+      fail BadRequest { message: "the patterns need a code on a date after 9999-12-31" }
+    }
+
+    output.add("{date_of(day)},{written}\n")
+  }
+
+  Report {
+    output,
+    remarks: describe_differences(differences),
+    has_problem: not differences.is_empty(),
+  }
+}
 
 fn describe(reason: DatedCode) -> Text {
   meaning: Text = match reason.code {

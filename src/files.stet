@@ -1,8 +1,9 @@
-// Reads the CSV files that the chains send.
+// Reads the CSV files that the chains send, which hold a calendar of codes or patterns.
 import csv
 import time { Date }
-import ./calendar { Calendar, Restrictions }
+import ./calendar { Calendar, Nights, Restrictions }
 import ./codes { Code }
+import ./patterns { Patterns }
 
 pub data BadFile { line: Int, message: Text }
 
@@ -11,8 +12,7 @@ data Entry { line: Int, day: Int, cell: Text }
 
 pub fn date_of(day: Int) -> Date { Date.from_day_number(day) }
 
-// Returns the entries in order of date.
-fn read_entries(text: Str, date_column: Str, cell_column: Str) -> List<Entry> {
+fn read_rows(text: Str, date_column: Str, cell_column: Str) -> List<Entry> {
   var reader = csv.named_reader(text, ',')
   reader.rename_columns(name => name.trim().lower_ascii())
   (some(date_at), some(cell_at)) = (reader.names.find(date_column), reader.names.find(cell_column))
@@ -24,6 +24,15 @@ fn read_entries(text: Str, date_column: Str, cell_column: Str) -> List<Entry> {
     date = Date.parse(written)
       else fail BadFile { line: reader.line, message: "\"{written}\" isn't a date like 2027-03-01" }
     entries.push(Entry { line: reader.line, day: date.day_number(), cell: reader.row[cell_at] })
+  }
+
+  entries
+}
+
+// Returns the entries in order of date.
+fn read_entries(text: Str, date_column: Str, cell_column: Str) -> List<Entry> {
+  var entries = read_rows(text, date_column, cell_column) catch csv.ParseError(e) {
+    fail BadFile { line: e.line, message: "{e.kind.message()}" }
   }
 
   entries.sort_by_int(entry => entry.day)
@@ -53,11 +62,46 @@ fn read_restrictions(entry: Entry) -> Restrictions {
 }
 
 pub fn read_calendar(text: Str) -> Calendar {
-  entries = read_entries(text, "date", "codes") catch csv.ParseError(e) {
-    fail BadFile { line: e.line, message: "{e.kind.message()}" }
+  var calendar = Calendar {}
+  for entry in read_entries(text, "date", "codes") {
+    calendar.days[entry.day] = read_restrictions(entry)
   }
 
-  var calendar = Calendar {}
-  for entry in entries { calendar.days[entry.day] = read_restrictions(entry) }
   calendar
+}
+
+fn read_pattern(entry: Entry) -> List<Bool> {
+  written = entry.cell.trim()
+  upper = written.upper_ascii()
+  if upper.is_empty() or not upper.bytes.all(letter => letter is 'Y' | 'N') {
+    fail BadFile { line: entry.line, message: "\"{written}\" isn't a pattern like NNYYYNY" }
+  }
+
+  upper.bytes.map(letter => letter == 'Y')
+}
+
+// A missing date or letter is refused, because taking it for either Y or N would be a guess.
+pub fn read_patterns(text: Str) -> Patterns {
+  entries = read_entries(text, "arrival", "pattern")
+  first = entries.first() else fail BadFile { line: 1, message: "no patterns follow the header" }
+  lengths = Nights.of(read_pattern(first).size)
+    else fail BadFile { line: first.line, message: "the pattern is longer than any stay can be" }
+
+  var rows = List<List<Bool>>()
+  for at, entry in entries {
+    if entry.day != first.day + at {
+      message = "there's no pattern for {date_of(first.day + at)}, which comes before this one"
+      fail BadFile { line: entry.line, message }
+    }
+
+    row = read_pattern(entry)
+    if row.size != lengths {
+      message = "the pattern's length is {row.size}, but on line {first.line} it's {lengths}"
+      fail BadFile { line: entry.line, message }
+    }
+
+    rows.push(row)
+  }
+
+  Patterns { first: first.day, lengths, rows }
 }

@@ -24,3 +24,33 @@ test "a code after a comma is refused, and not lost" {
   expect calendar_problem("date,codes\n2027-03-01,CTA,CTD\n")
     == "2: a row has a different number of cells than the header"
 }
+
+fn patterns_problem(rows: Str) -> Text {
+  _ = read_patterns("arrival,pattern\n{rows}") catch e { return "{e.line}: {e.message}" }
+  "none"
+}
+
+test "patterns may be in any order and either case" {
+  expect read_patterns("arrival,pattern\n1970-01-03, yn\n1970-01-02,NY\n")
+    == Patterns { first: 1, lengths: 2, rows: [[false, true], [true, false]] }
+}
+
+test "a mistake in patterns is reported with its line" {
+  expect patterns_problem("") == "1: no patterns follow the header"
+  expect patterns_problem("2027-03-01,\n") == `2: "" isn't a pattern like NNYYYNY`
+  expect patterns_problem("2027-03-01,YY\n2027-03-02,Y1\n")
+    == `3: "Y1" isn't a pattern like NNYYYNY`
+  expect patterns_problem("2027-03-01,YY\n2027-03-02,Y\n")
+    == "3: the pattern's length is 1, but on line 2 it's 2"
+  expect patterns_problem("2027-03-01,Y\n2027-03-04,Y\n")
+    == "3: there's no pattern for 2027-03-02, which comes before this one"
+  expect patterns_problem("2027-03-01,Y\n2027-03-01,N\n") == "3: 2027-03-01 is already on line 2"
+}
+
+test "damaged input is read or refused, without a panic" (position: u8, new_byte: u8?) {
+  var input = copy "date,arrival,codes,pattern\n9999-12-31,0000-01-01,\"MIN3 CTA\",NY\n".bytes
+  at = Int(position) % input.size
+  if new_byte is some(byte) { input[at] = byte } else { input.truncate(at) }
+  _ = read_calendar(input.utf8_lossy()) catch BadFile(_) {}
+  _ = read_patterns(input.utf8_lossy()) catch BadFile(_) {}
+}

@@ -18,9 +18,13 @@ import ./files { BadFile }
 // THRU2   a stay that includes this night is at least 2 nights
 // CLOSED  no stay includes this night
 //
+// Patterns have the header arrival,pattern and rows such as 2027-03-05,NNYYYNY. The first letter is
+// for 1 night, the second for 2, and so on.
+//
 // The commands are:
 type Command =
   | patterns(file: cli.FileOrDash, Scope)  // convert a calendar of codes to patterns
+  | codes(file: cli.FileOrDash)  // recover a calendar of codes from patterns
   | explain(file: cli.FileOrDash, arrival: Date, nights: Nights)  // say why a stay is refused
   | nights(file: cli.FileOrDash, Scope)  // list the nights that no permitted stay includes
 
@@ -38,6 +42,7 @@ fn read_text(file: cli.FileOrDash) -> Text {
 fn run(command: Command) -> Report {
   match command {
     :patterns(file, scope) => commands.to_patterns(read_text(file), scope)
+    :codes(file) => commands.to_codes(read_text(file))
     :explain(file, arrival, nights) => commands.explain(read_text(file), arrival, nights)
     :nights(file, scope) => commands.list_nights(read_text(file), scope)
   }

@@ -141,3 +141,56 @@ test "nights points out a minimum that only a longer stay could meet" with scena
       == CommandResult { stderr: "Every night is in some permitted stay of up to 10 nights.\n" }
   })
 }
+
+test "codes recovers a calendar that gives the same patterns" with scenarios {
+  stdout = """
+    date,codes
+    2027-03-01,MIN3
+    2027-03-02,
+    2027-03-03,
+    2027-03-04,
+    2027-03-05,MIN3
+    2027-03-06,
+    2027-03-07,CTD
+    2027-03-08,CTA
+
+    """
+
+  // On the 5th, THRU2 refuses 1 night and the CTD refuses 2, which reads as a minimum of 3.
+  with_tool(() => {
+    expect run_command("codes -", input: march_patterns) == CommandResult { stdout }
+  })
+}
+
+test "codes goes past the last arrival where it has to" with scenarios {
+  with_tool(() => {
+    expect run_command("codes -", input: "arrival,pattern\n2027-03-01,NNYYYNY\n")
+      == CommandResult { stdout: "date,codes\n2027-03-01,MIN3\n2027-03-07,CTD\n" }
+    expect run_command("codes -", input: "arrival,pattern\n9999-12-31,NYY\n")
+      == CommandResult { stdout: "date,codes\n9999-12-31,MIN2\n" }
+    expect run_command("codes -", input: "arrival,pattern\n9999-12-31,YNY\n")
+      == bad_input("the patterns need a code on a date after 9999-12-31")
+  })
+}
+
+const irregular = "arrival,pattern\n2027-03-01,NYNY\n2027-03-02,YYNY\n2027-03-03,YYYY\n"
+
+test "codes lists every stay that differs" with scenarios {
+  with_tool(() => {
+    expect run_command("codes -", input: irregular) == CommandResult {
+      exit_code: 1,
+      stdout: "date,codes\n2027-03-01,MIN2\n2027-03-02,\n2027-03-03,\n",
+      stderr: "No codes reproduce these patterns exactly. The closest permit 2 stays marked N:\n"
+        + "  2027-03-01 for 3 nights\n  2027-03-02 for 3 nights\n",
+    }
+  })
+}
+
+test "each conversion refuses the other's file" with scenarios {
+  with_tool(() => {
+    expect run_command("codes march.csv")
+      == bad_input("line 1: expected the header arrival,pattern")
+    expect run_command("patterns -", input: march_patterns)
+      == bad_input("line 1: expected the header date,codes")
+  })
+}
