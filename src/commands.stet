@@ -1,10 +1,10 @@
 // What each command prints, given the text of its file. Nothing here uses a port.
 import cli
 import time { Date }
-import ./calendar { Calendar, Nights }
+import ./calendar { Calendar, Nights, permits }
 import ./codes { DatedCode, codes_of }
 import ./files { date_of }
-import ./patterns { letters, pattern_for }
+import ./patterns { Patterns, covers, letters, pattern_for, says_yes }
 import ./recovery { Recovery, Stay, recover }
 import ./refusals { refusals }
 import ./stranded
@@ -108,13 +108,47 @@ fn describe(reason: DatedCode) -> Text {
   "  {date_of(reason.day)} {reason.code}: {meaning}\n"
 }
 
+// Returns a line for each reason to refuse the stay, and so none if it's permitted.
+fn reasons_in_calendar(calendar: Calendar, arrival: Int, nights: Nights) -> List<Text> {
+  claim result.is_empty() == permits(calendar, arrival, nights)
+
+  refusals(calendar, arrival, nights).map(describe)
+}
+
+fn reasons_in_patterns(patterns: Patterns, arrival: Int, nights: Nights) -> List<Text> {
+  claim fails == not covers(patterns, arrival, nights)
+  claim if succeeds { result.is_empty() == says_yes(patterns, arrival, nights) }
+
+  if arrival < patterns.first or arrival >= patterns.end() {
+    fail BadRequest { message: "there's no pattern for {date_of(arrival)}" }
+  }
+
+  if nights > patterns.lengths {
+    fail BadRequest { message: "the patterns stop at {nights_text(patterns.lengths)}" }
+  }
+
+  if patterns.is_yes(arrival, nights) { return [] }
+
+  letter = "  Letter {nights} of {letters(patterns.rows[arrival - patterns.first])} is N"
+  reasons = reasons_in_calendar(recover(patterns).calendar, arrival, nights)
+  if reasons.is_empty() {
+    return ["{letter}. No code could refuse this stay without refusing one that's marked Y.\n"]
+  }
+
+  ["{letter}, which these recovered codes account for:\n"] + reasons
+}
+
 pub fn explain(text: Str, arrival: Date, nights: Nights) -> Report {
   checkout = arrival.plus_days(nights)
     else fail BadRequest { message: "the stay would end after 9999-12-31" }
+  reasons = match files.read_either(text) {
+    :calendar(calendar) => reasons_in_calendar(calendar, arrival.day_number(), nights)
+    :patterns(patterns) => reasons_in_patterns(patterns, arrival.day_number(), nights)
+  }
+
   stay = "{nights_text(nights)} from {arrival}, checking out on {checkout}"
-  reasons = refusals(files.read_calendar(text), arrival.day_number(), nights)
   if reasons.is_empty() { return Report { output: "Permitted: {stay}\n" } }
-  Report { output: "Refused: {stay}\n" + reasons.map(describe).join(""), has_problem: true }
+  Report { output: "Refused: {stay}\n" + reasons.join(""), has_problem: true }
 }
 
 fn nights_summary(count: Int, lengths: Nights) -> Text {
@@ -123,8 +157,7 @@ fn nights_summary(count: Int, lengths: Nights) -> Text {
   "{count.with_noun("night is", "nights are")} in no {stay}."
 }
 
-pub fn list_nights(text: Str, scope: Scope) -> Report {
-  calendar = files.read_calendar(text)
+fn nights_in_calendar(calendar: Calendar, scope: Scope) -> Report {
   (first, last) = scope.days(calendar)
   lengths = scope.lengths else usual_lengths
 
@@ -136,5 +169,30 @@ pub fn list_nights(text: Str, scope: Scope) -> Report {
     output: nights.map(night => "{date_of(night)}\n").join(""),
     remarks: [nights_summary(nights.size, lengths)] + remarks_on_lengths(calendar, lengths),
     has_problem: not nights.is_empty(),
+  }
+}
+
+fn nights_in_patterns(patterns: Patterns) -> Report {
+  nights = stranded.in_patterns(patterns)
+  caveat = " (unless a stay that arrives before {date_of(patterns.first)} includes it)"
+  lines = nights.map(night => {
+    is_early = night < patterns.first + patterns.lengths - 1
+    if is_early { "{date_of(night)}{caveat}\n" } else { "{date_of(night)}\n" }
+  })
+
+  Report {
+    output: lines.join(""),
+    remarks: [nights_summary(nights.size, patterns.lengths)],
+    has_problem: not nights.is_empty(),
+  }
+}
+
+pub fn list_nights(text: Str, scope: Scope) -> Report {
+  match files.read_either(text) {
+    :calendar(calendar) => nights_in_calendar(calendar, scope)
+    :patterns(patterns) if scope == Scope {} => nights_in_patterns(patterns)
+    :patterns(_) => fail BadRequest {
+      message: "--from, --to and --lengths are only for a calendar of codes",
+    }
   }
 }

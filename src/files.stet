@@ -12,9 +12,18 @@ data Entry { line: Int, day: Int, cell: Text }
 
 pub fn date_of(day: Int) -> Date { Date.from_day_number(day) }
 
-fn read_rows(text: Str, date_column: Str, cell_column: Str) -> List<Entry> {
+fn bad_csv(error: csv.ParseError) -> BadFile {
+  BadFile { line: error.line, message: "{error.kind.message()}" }
+}
+
+fn open(text: Str) -> csv.Reader {
   var reader = csv.named_reader(text, ',')
   reader.rename_columns(name => name.trim().lower_ascii())
+  reader
+}
+
+fn read_rows(text: Str, date_column: Str, cell_column: Str) -> List<Entry> {
+  var reader = open(text)
   (some(date_at), some(cell_at)) = (reader.names.find(date_column), reader.names.find(cell_column))
     else fail BadFile { line: 1, message: "expected the header {date_column},{cell_column}" }
 
@@ -32,7 +41,7 @@ fn read_rows(text: Str, date_column: Str, cell_column: Str) -> List<Entry> {
 // Returns the entries in order of date.
 fn read_entries(text: Str, date_column: Str, cell_column: Str) -> List<Entry> {
   var entries = read_rows(text, date_column, cell_column) catch csv.ParseError(e) {
-    fail BadFile { line: e.line, message: "{e.kind.message()}" }
+    fail bad_csv(e)
   }
 
   entries.sort_by_int(entry => entry.day)
@@ -104,4 +113,19 @@ pub fn read_patterns(text: Str) -> Patterns {
   }
 
   Patterns { first: first.day, lengths, rows }
+}
+
+pub type Contents = calendar(Calendar) | patterns(Patterns)
+
+// Tells the two kinds of file apart by the header.
+pub fn read_either(text: Str) -> Contents {
+  reader = open(text) catch csv.ParseError(e) { fail bad_csv(e) }
+  match (reader.names.has("codes"), reader.names.has("pattern")) {
+    (true, false) => :calendar(read_calendar(text))
+    (false, true) => :patterns(read_patterns(text))
+    else => fail BadFile {
+      line: 1,
+      message: "expected either the header date,codes or arrival,pattern",
+    }
+  }
 }

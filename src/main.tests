@@ -194,3 +194,64 @@ test "each conversion refuses the other's file" with scenarios {
       == bad_input("line 1: expected the header date,codes")
   })
 }
+
+test "explain answers from patterns, with the codes behind an N" with scenarios {
+  with_tool(() => {
+    expect run_command("explain - 2027-03-01 2", input: irregular) == CommandResult {
+      stdout: "Permitted: 2 nights from 2027-03-01, checking out on 2027-03-03\n",
+    }
+
+    expect run_command("explain - 2027-03-01 6", input: march_patterns) == CommandResult {
+      exit_code: 1,
+      stdout: "Refused: 6 nights from 2027-03-01, checking out on 2027-03-07\n"
+        + "  Letter 6 of NNYYYNY is N, which these recovered codes account for:\n"
+        + "  2027-03-07 CTD: no stay may check out on this date\n",
+    }
+  })
+}
+
+test "explain refuses an N even when no code accounts for it" with scenarios {
+  with_tool(() => {
+    expect run_command("explain - 2027-03-01 3", input: irregular) == CommandResult {
+      exit_code: 1,
+      stdout: "Refused: 3 nights from 2027-03-01, checking out on 2027-03-04\n"
+        + "  Letter 3 of NYNY is N. No code could refuse this stay without refusing one that's "
+        + "marked Y.\n",
+    }
+  })
+}
+
+test "explain doesn't guess beyond the patterns" with scenarios {
+  with_tool(() => {
+    for date in ["2027-02-28", "2027-03-04"] {
+      expect run_command("explain - {date} 1", input: irregular)
+        == bad_input("there's no pattern for {date}")
+    }
+
+    expect run_command("explain - 2027-03-01 5", input: irregular)
+      == bad_input("the patterns stop at 4 nights")
+  })
+}
+
+test "nights marks those that an arrival before the patterns could reach" with scenarios {
+  input = "arrival,pattern\n2027-03-01,NN\n2027-03-02,NN\n2027-03-03,NY\n2027-03-04,NN\n"
+  with_tool(() => {
+    expect run_command("nights -", input) == CommandResult {
+      exit_code: 1,
+      stdout: "2027-03-01 (unless a stay that arrives before 2027-03-01 includes it)\n2027-03-02\n",
+      stderr: "2 nights are in no permitted stay of up to 2 nights.\n",
+    }
+
+    expect run_command("nights - --lengths 1", input)
+      == bad_input("--from, --to and --lengths are only for a calendar of codes")
+  })
+}
+
+test "a file has to be of just one kind" with scenarios {
+  with_tool(() => {
+    for header in ["day,rules", "date,codes,arrival,pattern"] {
+      expect run_command("nights -", input: header)
+        == bad_input("line 1: expected either the header date,codes or arrival,pattern")
+    }
+  })
+}
