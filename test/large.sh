@@ -1,0 +1,51 @@
+#!/bin/sh
+# Runs large calendars through each command of the built program, $PROGRAM.
+set -eu
+
+# Prints a calendar of $1 years from 2000 on, with the same codes in every month.
+calendar() {
+  awk -v years="$1" 'BEGIN {
+    codes[3] = "MIN3"; codes[6] = "THRU4"; codes[9] = "CTA"; codes[12] = "MAX5 CTD"
+    codes[20] = "CLOSED"; codes[21] = "MIN2"; codes[22] = "CLOSED"; codes[28] = "CTD"
+    print "date,codes"
+    for (year = 2000; year < 2000 + years; year++)
+      for (month = 1; month <= 12; month++)
+        for (day = 1; day <= 28; day++) printf "%d-%02d-%02d,%s\n", year, month, day, codes[day]
+  }'
+}
+
+expect_exit() {
+  expected=$1
+  shift
+  code=0
+  "$PROGRAM" "$@" > out 2> err || code=$?
+  [ "$code" = "$expected" ] || { echo "$*: exited with $code: $(head -3 err)"; exit 1; }
+}
+
+# Takes the number of years, and the length of the patterns.
+try_size() {
+  calendar "$1" > calendar.csv
+  "$PROGRAM" patterns calendar.csv --lengths "$2" > patterns.csv
+  "$PROGRAM" codes patterns.csv > recovered.csv
+  "$PROGRAM" patterns - --lengths "$2" < recovered.csv | cmp - patterns.csv
+
+  # Each month loses its two closed nights, and the one between them.
+  grep -E -- '-2[012],' calendar.csv | cut -d, -f1 > stranded
+  expect_exit 1 nights calendar.csv --lengths "$2"
+  cmp out stranded
+  expect_exit 1 nights patterns.csv
+  cut -c1-10 out | cmp - stranded
+
+  expect_exit 1 explain calendar.csv 2001-06-05 2
+  grep -q '2001-06-06 THRU4' out
+  expect_exit 0 explain patterns.csv 2001-06-05 4
+}
+
+try_size 1000 7
+try_size 2 365
+
+if [ -w /dev/full ]; then
+  code=0
+  "$PROGRAM" patterns calendar.csv > /dev/full 2> err || code=$?
+  [ "$code" = 3 ] || { echo "lost output: exited with $code"; exit 1; }
+fi
