@@ -26,3 +26,22 @@
 5. Recovered codes never turn away a stay that the patterns permit.
 6. A refused stay is explained by every code that refuses it, and a permitted stay by none.
 7. A night is listed exactly when no permitted stay includes it.
+
+## Other rules that a user would notice
+
+- A date that's in a file twice is refused. Two codes of one kind on one date both apply, so the
+  stricter is the one that counts and is named.
+- Codes, patterns and headers may be in either case.
+- `patterns` and `nights` say on standard error if a calendar has a minimum that's longer than
+  `--lengths`, since it then looks like a closure.
+- Recovery knows only the stays that the patterns cover. So MIN10 comes back from 7 letters as CTA,
+  a pattern that ends in Y gets no MAX, and nothing is promised about other arrivals or longer stays.
+- A recovered MIN or MAX is the shortest or longest stay that's really permitted, even if another
+  code refuses some of the same stays.
+- Where several codes would do, recovery prefers CLOSED, then CTA, MIN, CTD, MAX and THRU. It uses a
+  date after the last arrival, or closes a night before the first Y, only as a last resort.
+- For a calendar, `nights` counts stays that arrive before its first date. Unless `--from` is given,
+  it also looks at the night before that date, which the first date's codes can strand.
+- For patterns, `nights` looks at the night of each arrival date, and marks a listed night that an
+  arrival before the file's first might include. It takes no options then.
+- For patterns, `explain` refuses to answer about an arrival or a length that they don't cover.
