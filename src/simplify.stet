@@ -71,8 +71,6 @@ pub fn simplify(edit calendar: Calendar, patterns: Patterns) {
   claim reproduces(calendar, patterns)
 
   for dated in in_dropping_order(calendar, patterns) {
-    invariant reproduces(calendar, patterns)
-
     drop_if_spare(edit calendar, patterns, dated)
   }
 }

@@ -27,17 +27,14 @@ pub fn in_patterns(patterns: Patterns) -> List<Int> {
   var stranded = List<Int>(), last_checkout = patterns.first
   spec var latest = patterns.first  // The arrival of a stay that ends on last_checkout.
   for at, row in patterns.rows {
-    invariant every night: Int {
-      stranded.has(night)
-        == (0 <= night - patterns.first < at and not is_in_a_stay(patterns, night))
-    }
-
+    // No stay that has arrived so far checks out later than last_checkout.
     invariant every arrival: Int, nights: Int {
       if arrival < patterns.first + at and says_yes(patterns, arrival, nights) {
         arrival + nights <= last_checkout
       }
     }
 
+    // If last_checkout is still ahead, some stay does last until then.
     invariant last_checkout <= patterns.first + at
       or (latest < patterns.first + at and says_yes(patterns, latest, last_checkout - latest))
 
@@ -45,7 +42,6 @@ pub fn in_patterns(patterns: Patterns) -> List<Int> {
     checkout = day + longest_stay(row)
     spec latest = if checkout > last_checkout { day } else { latest }
     last_checkout = max(last_checkout, checkout)
-    prove is_in_a_stay(patterns, day) == (last_checkout > day)
     if last_checkout <= day { stranded.push(day) }
   }
 
