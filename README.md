@@ -105,7 +105,7 @@ These are proved for every calendar and all patterns, once they've been read:
 - Among the nights that are looked at, one is found exactly when no permitted stay, up to the
   patterns' length, includes it.
 
-These are only tested, by examples and against a slow model: reading and writing the files, which
+These are only tested, by examples or against a slow model: reading and writing the files, which
 dates are looked at, the messages and exit codes, and that no recovered code could be left out.
 Which codes are preferred when several would do is tested by examples. Indexes and arithmetic that
 aren't proved safe are checked at run time.

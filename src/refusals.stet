@@ -14,6 +14,26 @@ fn refuses(code: Code, day: Int, arrival: Int, nights: Nights) -> Bool {
   }
 }
 
+// The claims below call `refuses`, so it's tied to the definition of a permitted stay: a code is
+// blamed just when it would refuse the stay all by itself.
+pub proof fn blame_is_deserved(alone: Calendar, dated: DatedCode, arrival: Int, nights: Nights) {
+  require every day: Int { day == dated.day or listed(alone, day) == Restrictions {} }
+  require every code: Code {
+    carries(listed(alone, dated.day), code) == (code == dated.code)
+  }
+
+  claim refuses(dated.code, dated.day, arrival, nights) == not permits(alone, arrival, nights)
+
+  spec date = listed(alone, dated.day)
+  prove date.is_closed == carries(date, :closed)
+  prove date.no_arrival == carries(date, :no_arrival)
+  prove date.no_departure == carries(date, :no_departure)
+  prove date.min_stay == 1 or carries(date, :min_stay(date.min_stay))
+  prove date.min_through == 1 or carries(date, :min_through(date.min_through))
+  prove if date.max_stay is some(most) { carries(date, :max_stay(most)) }
+  prove carries(date, dated.code)
+}
+
 spec fn is_passed(date: Restrictions, day: Int, arrival: Int, nights: Int) -> Bool {
   (day != arrival or may_arrive(date, nights))
     and if day == arrival + nights { not date.no_departure } else { may_include(date, nights) }
