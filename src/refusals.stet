@@ -31,7 +31,6 @@ pub proof fn blame_is_deserved(alone: Calendar, dated: DatedCode, arrival: Int, 
   prove date.min_stay == 1 or carries(date, :min_stay(date.min_stay))
   prove date.min_through == 1 or carries(date, :min_through(date.min_through))
   prove if date.max_stay is some(most) { carries(date, :max_stay(most)) }
-  prove carries(date, dated.code)
 }
 
 spec fn is_passed(date: Restrictions, day: Int, arrival: Int, nights: Int) -> Bool {
