@@ -1,160 +1,162 @@
-// Compares the commands' whole output with a slow model that's written from the spec's words. The
-// model reads and writes its own text, and calls none of the program's code.
+// Compares the commands' whole output with the slow model's.
+import ./model { AnyDay, Feed, Hotel, Kind, Length, Rule, Season, allows, patterns_file }
+import ./model { rules_in, unsold }
 
-type Length = Int where 1 <= it <= 5
-type DayOfMarch = Int where 10 <= it <= 16
-type Kind = closed | cta | ctd | min | max | thru
-
-// `nights` means nothing for a kind that takes no number.
-data Rule { day: Int, kind: Kind, nights: Int }
-data DrawnRule { day: DayOfMarch, kind: Kind, nights: Length }
-
-fn rules_of(drawn: [DrawnRule]) -> List<Rule> {
-  drawn.map(rule => Rule { day: rule.day, kind: rule.kind, nights: rule.nights })
+fn date_in(season: Season, day: Int) -> Date {
+  Date.parse(season.date(day)) else panic("the model's dates exist")
 }
 
-fn march(day: Int) -> Text { "2027-03-{day.zero_pad(2)}" }
-
-fn Rule.word(self) -> Text {
-  name = @kind.name.upper_ascii()
-  if @kind is :min | :max | :thru { "{name}{@nights}" } else { name }
+fn in_nights(count: Int) -> Text {
+  if count == 1 { "1 night" } else { "{count} nights" }
 }
 
-fn Rule.forbids(self, arrival: Int, nights: Int) -> Bool {
-  is_stayed = List.filled_by(nights, at => arrival + at).has(@day)
-  match @kind {
-    :closed => is_stayed
-    :thru => is_stayed and nights < @nights
-    :cta => @day == arrival
-    :min => @day == arrival and nights < @nights
-    :max => @day == arrival and nights > @nights
-    :ctd => @day == arrival + nights
+data Options { from: AnyDay?, to: AnyDay?, lengths: Length? }
+
+fn Options.scope(self, season: Season) -> Scope {
+  Scope {
+    from: @from.map(day => date_in(season, day)),
+    to: @to.map(day => date_in(season, day)),
+    lengths: @lengths.map(nights => nights),
   }
 }
 
-fn allows(rules: [Rule], arrival: Int, nights: Int) -> Bool {
-  not rules.any(rule => rule.forbids(arrival, nights))
+// Returns none if the options leave no dates to look at.
+fn Options.span(self, hotel: Hotel) -> (Int, Int)? {
+  first = if @from is some(day) { Int(day) } else { try hotel.days().min() }
+  last = if @to is some(day) { Int(day) } else { try hotel.days().max() }
+  if first <= last { (first, last) } else { none }
 }
 
-fn calendar_file(rules: [Rule]) -> Text {
-  var text = "date,codes\n"
-  for day in 10..=16 {
-    words = rules.filter(rule => rule.day == day).map(rule => rule.word())
-    text.add("{march(day)},{words.join(" ")}\n")
+fn warnings(rules: [Rule], lengths: Int) -> List<Text> {
+  too_long = rules.filter(rule => rule.kind is :min | :thru and rule.nights > lengths)
+  longest = too_long.map(rule => rule.nights).max() else return []
+  ["The calendar has a minimum of {longest} nights, which only shows with --lengths {longest}."]
+}
+
+test "patterns matches the model" (hotel: Hotel, options: Options) {
+  scope = options.scope(hotel.season)
+  (first, last) = options.span(hotel) else {
+    expect to_patterns(hotel.file(), scope) fails BadRequest { .. }
+    return
   }
 
-  text
-}
-
-fn patterns_file(lengths: Int, is_yes: fn(Int, Int) -> Bool) -> Text {
-  var text = "arrival,pattern\n"
-  for arrival in 10..=16 {
-    text.add("{march(arrival)},")
-    for nights in 1..=lengths {
-      text.add(if is_yes(arrival, nights) { "Y" } else { "N" })
-    }
-
-    text.add("\n")
+  (rules, lengths) = (hotel.rules(), options.lengths else 7)
+  expect to_patterns(hotel.file(), scope) == Report {
+    output: patterns_file(hotel.season, first, last, lengths, (day, n) => allows(rules, day, n)),
+    remarks: warnings(rules, lengths),
   }
-
-  text
 }
 
-fn patterns_by(rules: [Rule], lengths: Int) -> Text {
-  patterns_file(lengths, (arrival, nights) => allows(rules, arrival, nights))
-}
-
-fn rules_in(file: Str) -> List<Rule> {
-  var rules = List<Rule>()
-  for line in file.lines()[1..] {
-    day = line[8..10].to_int() else panic("a row starts with a date")
-    for word in line[11..].words() {
-      digits = word.trim_chars(ascii_set_where(c => c is 'A'..='Z'))
-      kind = Kind.from_name(word.trim_suffix(digits).lower_ascii()) else panic("it's a code")
-      rules.push(Rule { day, kind, nights: digits.to_int() else 0 })
-    }
+fn meaning(rule: Rule) -> Text {
+  match rule.kind {
+    :closed => "no stay may include this night"
+    :cta => "no stay may arrive on this date"
+    :ctd => "no stay may check out on this date"
+    :min => "a stay that arrives on this date must be at least {in_nights(rule.nights)}"
+    :max => "a stay that arrives on this date must be at most {in_nights(rule.nights)}"
+    :thru => "a stay that includes this night must be at least {in_nights(rule.nights)}"
   }
-
-  rules
 }
 
-test "patterns matches the model" (drawn: List<DrawnRule>, lengths: Length) {
-  rules = rules_of(drawn)
-  expect to_patterns(calendar_file(rules), Scope { lengths }).output == patterns_by(rules, lengths)
-}
-
-test "explain matches the model" (drawn: List<DrawnRule>, arrival: DayOfMarch, nights: Length) {
-  rules = rules_of(drawn)
-  date = Date.of(2027, 3, arrival) else panic("it's in March")
-  for file in [calendar_file(rules), patterns_by(rules, 5)] {
-    expect explain(file, date, nights).has_problem == not allows(rules, arrival, nights)
-  }
-
-  // Of two codes of one kind on one date, only the stricter is named.
-  lines = explain(calendar_file(rules), date, nights).output.lines()[1..].map(line => copy line)
+// Of two codes of one kind on one date, only the stricter is named.
+fn blame(season: Season, rules: [Rule], arrival: Int, nights: Int) -> Text {
   culprits = rules.filter(rule => rule.forbids(arrival, nights))
-  expect lines.size == Set.of(culprits.map(rule => (rule.day, rule.kind))).size
-  for line in lines {
-    expect culprits.any(rule => line.starts_with("  {march(rule.day)} {rule.word()}:"))
+  var lines = ""
+  for day in arrival..=arrival + nights {
+    for kind in Kind.all {
+      alike = culprits.filter(rule => rule.day == day and rule.kind == kind)
+      rule =
+        alike.max_by(each => if kind is :max { -each.nights } else { each.nights }) else continue
+      lines.add("  {season.date(day)} {rule.word()}: {meaning(rule)}\n")
+    }
   }
+
+  lines
+}
+
+fn verdict(season: Season, arrival: Int, nights: Int, is_allowed: Bool, why: Str) -> Report {
+  word = if is_allowed { "Permitted" } else { "Refused" }
+  dates = "from {season.date(arrival)}, checking out on {season.date(arrival + nights)}"
+  Report { output: "{word}: {in_nights(nights)} {dates}\n{why}", has_problem: not is_allowed }
+}
+
+test "explain matches the model" (hotel: Hotel, day: AnyDay, nights: Length) {
+  (season, rules) = (hotel.season, hotel.rules())
+
+  // The second arrival is among the codes, however few days they're on.
+  for arrival in [Int(day), day.floor_mod(hotel.last + 1)] {
+    is_allowed = allows(rules, arrival, nights)
+    expect explain(hotel.file(), date_in(season, arrival), nights)
+      == verdict(season, arrival, nights, is_allowed, blame(season, rules, arrival, nights))
+
+    file = patterns_file(season, arrival - 3, arrival + 3, 10, (at, n) => allows(rules, at, n))
+    expect explain(file, date_in(season, arrival), nights).has_problem == not is_allowed
+  }
+}
+
+fn summary(count: Int, lengths: Int) -> Text {
+  start = match count {
+    0 => "Every night is in some"
+    1 => "1 night is in no"
+    else => "{count} nights are in no"
+  }
+
+  "{start} permitted stay of up to {in_nights(lengths)}."
 }
 
 test "nights matches the model, and none is stranded outside its dates" (
-  drawn: List<DrawnRule>,
-  lengths: Length,
+  hotel: Hotel,
+  options: Options,
 ) {
-  rules = rules_of(drawn)
-  var expected = ""
-  for night in 1..=31 {
-    var is_sold = false
-    for nights in 1..=lengths {
-      for earlier in 0..nights { is_sold = is_sold or allows(rules, night - earlier, nights) }
-    }
-
-    if not is_sold { expected.add("{march(night)}\n") }
+  scope = options.scope(hotel.season)
+  if options.span(hotel) is none {
+    expect list_nights(hotel.file(), scope) fails BadRequest { .. }
+    return
   }
 
-  expect list_nights(calendar_file(rules), Scope { lengths }).output == expected
+  // Where no option sets a limit, the model looks well past the calendar.
+  (rules, lengths) = (hotel.rules(), options.lengths else 7)
+  found = unsold(options.from else -12, options.to else 32, lengths, (day, nights) => {
+    allows(rules, day, nights)
+  })
+
+  expect list_nights(hotel.file(), scope) == Report {
+    output: found.map(night => "{hotel.season.date(night)}\n").join(""),
+    remarks: [summary(found.size, lengths)] + warnings(rules, lengths),
+    has_problem: not found.is_empty(),
+  }
 }
 
 test "a calendar's patterns come back exactly, over the same dates" (
-  drawn: List<DrawnRule>,
+  hotel: Hotel,
   lengths: Length,
 ) {
-  file = patterns_by(rules_of(drawn), lengths)
+  file = Feed { hotel, lengths, flipped: [] }.file()
   report = to_codes(file)
   expect report.remarks == [] and not report.has_problem
   expect to_patterns(report.output, Scope { lengths }).output == file
 }
 
-test "for any patterns, the printed codes differ just as listed, and none is spare" (
-  drawn: List<DrawnRule>,
-  flipped: List<(DayOfMarch, Length)>,
-  lengths: Length,
-) {
-  rules = rules_of(drawn)
-  file = patterns_file(lengths, (day, nights) => {
-    allows(rules, day, nights) != flipped.any(stay => stay.0 == day and stay.1 == nights)
-  })
+test "for any patterns, the printed codes differ just as listed, and none is spare" (feed: Feed) {
+  season = feed.hotel.season
+  report = to_codes(feed.file())
+  recovered = rules_in(season, report.output)
 
-  report = to_codes(file)
-  recovered = rules_in(report.output)
-
-  var expected = List<Text>()
-  for arrival in 10..=16 {
-    for nights in 1..=lengths {
-      is_yes = file.lines()[arrival - 9][10 + nights] == 'Y'
-      if allows(recovered, arrival, nights) != is_yes {
-        expect not is_yes
-        expected.push("  {march(arrival)} for {nights.with_noun("night", "nights")}")
+  var expected = List<Text>(), needed = List<Rule>()
+  for arrival in 0..=feed.hotel.last {
+    for nights in 1..=feed.lengths {
+      culprits = recovered.filter(rule => rule.forbids(arrival, nights))
+      if culprits is [only] { needed.push(only) }
+      if culprits.is_empty() != feed.is_yes(arrival, nights) {
+        expect not feed.is_yes(arrival, nights)
+        expected.push("  {season.date(arrival)} for {in_nights(nights)}")
       }
     }
   }
 
+  stays = if expected.size == 1 { "1 stay" } else { "{expected.size} stays" }
+  heading = "No codes reproduce these patterns exactly. The closest permit {stays} marked N:"
   expect report.has_problem == not expected.is_empty()
-  expect report.remarks.filter(line => line.starts_with("  ")) == expected
-  for rule in recovered {
-    others = recovered.filter(other => other != rule)
-    expect patterns_by(others, lengths) != patterns_by(recovered, lengths)
-  }
+  expect report.remarks == if expected.is_empty() { [] } else { [heading] + expected }
+  expect recovered.all(rule => needed.has(rule))
 }

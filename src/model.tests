@@ -1,0 +1,159 @@
+// A slow model that's written from the spec's words. It counts its own dates, reads and writes its
+// own text, and calls none of the program's code.
+
+pub type Length = Int where 1 <= it <= 10
+pub type Day = Int where 0 <= it <= 20
+
+// A day that may be well outside the dates that have codes.
+pub type AnyDay = Int where -12 <= it <= 32
+
+// The date of day 0. The days after it cross the end of a month.
+pub table Season   | year: Int | month: Int | day: Int {
+  common_february  | 2027      | 2          | 25
+  leap_february    | 2028      | 2          | 25
+  century_february | 2100      | 2          | 15
+  new_year         | 2027      | 12         | 20
+  epoch            | 1969      | 12         | 29
+}
+
+fn days_in(year: Int, month: Int) -> Int {
+  is_leap = year % 4 == 0 and (year % 100 != 0 or year % 400 == 0)
+  [31, if is_leap { 29 } else { 28 }, 31, 30, 31, 30, 31, 31, 30, 31, 30, 31][month - 1]
+}
+
+pub fn Season.date(self, days_later: Int) -> Text {
+  var year = @year, month = @month, day = @day + days_later
+  while day < 1 {
+    (year, month) = if month == 1 { (year - 1, 12) } else { (year, month - 1) }
+    day += days_in(year, month)
+  }
+
+  while day > days_in(year, month) {
+    day -= days_in(year, month)
+    (year, month) = if month == 12 { (year + 1, 1) } else { (year, month + 1) }
+  }
+
+  "{year}-{month.zero_pad(2)}-{day.zero_pad(2)}"
+}
+
+pub type Kind = closed | cta | ctd | min | max | thru
+
+// `nights` means nothing for a kind that takes no number.
+pub data Rule { day: Int, kind: Kind, nights: Int }
+
+pub fn Rule.word(self) -> Text {
+  name = @kind.name.upper_ascii()
+  if @kind is :min | :max | :thru { "{name}{@nights}" } else { name }
+}
+
+pub fn Rule.forbids(self, arrival: Int, nights: Int) -> Bool {
+  is_stayed = List.filled_by(nights, at => arrival + at).has(@day)
+  match @kind {
+    :closed => is_stayed
+    :thru => is_stayed and nights < @nights
+    :cta => @day == arrival
+    :min => @day == arrival and nights < @nights
+    :max => @day == arrival and nights > @nights
+    :ctd => @day == arrival + nights
+  }
+}
+
+pub fn allows(rules: [Rule], arrival: Int, nights: Int) -> Bool {
+  not rules.any(rule => rule.forbids(arrival, nights))
+}
+
+// The nights from `first` to `last` that no stay of up to `lengths` nights includes.
+pub fn unsold(first: Int, last: Int, lengths: Int, is_yes: fn(Int, Int) -> Bool) -> List<Int> {
+  var found = List<Int>()
+  for night in first..=last {
+    var is_sold = false
+    for nights in 1..=lengths {
+      for earlier in 0..nights { is_sold = is_sold or is_yes(night - earlier, nights) }
+    }
+
+    if not is_sold { found.push(night) }
+  }
+
+  found
+}
+
+pub data DrawnRule { day: Day, kind: Kind, nights: Length }
+
+// A generated calendar. Its codes are folded onto days 0 to `last`, so some are crowded and some
+// are sparse.
+pub data Hotel {
+  season: Season,
+  last: Day,
+  drawn: List<DrawnRule>,
+  lists_every_date: Bool,
+  is_backward: Bool,
+}
+
+pub fn Hotel.rules(self) -> List<Rule> {
+  @drawn.map(rule => Rule { day: rule.day % (@last + 1), kind: rule.kind, nights: rule.nights })
+}
+
+// The days that have a row in the file.
+pub fn Hotel.days(self) -> List<Int> {
+  List
+    .filled_by(@last + 1, day => day)
+    .filter(day => @lists_every_date or @rules().any(rule => rule.day == day))
+}
+
+pub fn Hotel.file(self) -> Text {
+  var rows = @days().map(day => {
+    words = @rules().filter(rule => rule.day == day).map(rule => rule.word())
+    "{@season.date(day)},{words.join(" ")}\n"
+  })
+
+  if @is_backward { rows.reverse() }
+  "date,codes\n" + rows.join("")
+}
+
+pub fn patterns_file(
+  season: Season,
+  first: Int,
+  last: Int,
+  lengths: Int,
+  is_yes: fn(Int, Int) -> Bool,
+) -> Text {
+  var text = "arrival,pattern\n"
+  for arrival in first..=last {
+    text.add("{season.date(arrival)},")
+    for nights in 1..=lengths {
+      text.add(if is_yes(arrival, nights) { "Y" } else { "N" })
+    }
+
+    text.add("\n")
+  }
+
+  text
+}
+
+// Generated patterns: a calendar's, with some letters changed.
+pub data Feed { hotel: Hotel, lengths: Length, flipped: List<(Day, Length)> }
+
+pub fn Feed.is_yes(self, arrival: Int, nights: Int) -> Bool {
+  is_flipped = @flipped.any(stay => stay.0 % (@hotel.last + 1) == arrival and stay.1 == nights)
+  0 <= arrival <= @hotel.last and allows(@hotel.rules(), arrival, nights) != is_flipped
+}
+
+pub fn Feed.file(self) -> Text {
+  patterns_file(@hotel.season, 0, @hotel.last, @lengths, (day, nights) => @is_yes(day, nights))
+}
+
+// Reads a calendar that the program printed.
+pub fn rules_in(season: Season, file: Str) -> List<Rule> {
+  dates = List.filled_by(40, day => season.date(day))
+  var rules = List<Rule>()
+  for line in file.lines()[1..] {
+    day = dates.find_where(date => line.starts_with("{date},")) else panic("a row has a date")
+    for word in line[11..].words() {
+      digits = word.trim_chars(ascii_set_where(c => c is 'A'..='Z'))
+      kind = Kind.from_name(word.trim_suffix(digits).lower_ascii()) else panic("it's a code")
+      rules.push(Rule { day, kind, nights: digits.to_int() else 0 })
+    }
+  }
+
+  rules
+}
