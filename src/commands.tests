@@ -1,5 +1,5 @@
 // Compares the commands' whole output with the slow model's.
-import ./model { AnyDay, Feed, Hotel, Kind, Length, Rule, Season, allows, patterns_file }
+import ./model { AnyDay, Day, Feed, Hotel, Kind, Length, Rule, Season, allows, patterns_file }
 import ./model { rules_in, unsold }
 
 fn date_in(season: Season, day: Int) -> Date {
@@ -159,4 +159,82 @@ test "for any patterns, the printed codes differ just as listed, and none is spa
   expect report.has_problem == not expected.is_empty()
   expect report.remarks == if expected.is_empty() { [] } else { [heading] + expected }
   expect recovered.all(rule => needed.has(rule))
+}
+
+test "nights on patterns matches the model" (feed: Feed) {
+  season = feed.hotel.season
+  found = unsold(0, feed.hotel.last, feed.lengths, (day, nights) => feed.is_yes(day, nights))
+
+  // A night is marked if it wouldn't be listed when every earlier arrival is permitted.
+  sure = unsold(0, feed.hotel.last, feed.lengths, (day, n) => day < 0 or feed.is_yes(day, n))
+  mark = " (unless a stay that arrives before {season.date(0)} includes it)"
+  lines = found.map(night => season.date(night) + if sure.has(night) { "" } else { mark })
+  expect list_nights(feed.file(), Scope {}) == Report {
+    output: lines.map(line => "{line}\n").join(""),
+    remarks: [summary(found.size, feed.lengths)],
+    has_problem: not found.is_empty(),
+  }
+}
+
+fn refuses_a_yes(rule: Rule, feed: Feed) -> Bool {
+  for arrival in 0..=feed.hotel.last {
+    for nights in 1..=feed.lengths {
+      if rule.forbids(arrival, nights) and feed.is_yes(arrival, nights) { return true }
+    }
+  }
+
+  false
+}
+
+// Tries every code that could refuse the stay. A limit that only just refuses it is the mildest of
+// its kind, so no other needs trying.
+fn is_refusable(feed: Feed, arrival: Int, nights: Int) -> Bool {
+  for day in arrival..=arrival + nights {
+    for kind in Kind.all {
+      rule = Rule { day, kind, nights: if kind is :max { nights - 1 } else { nights + 1 } }
+      if rule.nights > 0 and rule.forbids(arrival, nights) and not refuses_a_yes(rule, feed) {
+        return true
+      }
+    }
+  }
+
+  false
+}
+
+test "explain names the recovered codes behind every N that any code could refuse" (
+  feed: Feed,
+  day: Day,
+) {
+  // A changed letter is the likeliest to have no code behind it.
+  arrival = (feed.flipped.first().map(stay => stay.0) else day) % (feed.hotel.last + 1)
+  (season, file) = (feed.hotel.season, feed.file())
+  recovered = rules_in(season, to_codes(file).output)
+  for nights in 1..=feed.lengths {
+    is_yes = feed.is_yes(arrival, nights)
+    letter = "  Letter {nights} of {file.lines()[arrival + 1][11..]} is N"
+    why = if is_yes {
+      ""
+    } else if is_refusable(feed, arrival, nights) {
+      "{letter}, which these recovered codes account for:\n"
+        + blame(season, recovered, arrival, nights)
+    } else {
+      "{letter}. No code could refuse this stay without refusing one that's marked Y.\n"
+    }
+
+    expect explain(file, date_in(season, arrival), nights)
+      == verdict(season, arrival, nights, is_yes, why)
+  }
+}
+
+test "explain answers only for the stays that patterns cover" (
+  feed: Feed,
+  arrival: AnyDay,
+  nights: Length,
+) {
+  date = date_in(feed.hotel.season, arrival)
+  if 0 <= arrival <= feed.hotel.last and nights <= feed.lengths {
+    expect explain(feed.file(), date, nights).has_problem == not feed.is_yes(arrival, nights)
+  } else {
+    expect explain(feed.file(), date, nights) fails BadRequest { .. }
+  }
 }
