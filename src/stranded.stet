@@ -1,10 +1,17 @@
 // Finds stranded nights, which are those that no permitted stay includes.
-import ./calendar { Calendar, Nights, permits }
-import ./patterns { Patterns, patterns_for, says_yes }
+import ./calendar { Calendar, Nights, Restrictions, listed, may_include, permits }
+import ./patterns { Patterns, pattern_for, says_yes }
 
 pub spec fn is_in_a_stay(patterns: Patterns, night: Int) -> Bool {
   any arrival: Int, nights: Int {
     says_yes(patterns, arrival, nights) and arrival <= night < arrival + nights
+  }
+}
+
+// Whether some permitted stay of up to `lengths` nights includes this night.
+pub spec fn is_sold(calendar: Calendar, lengths: Int, night: Int) -> Bool {
+  any arrival: Int, nights: Int {
+    nights <= lengths and arrival <= night < arrival + nights and permits(calendar, arrival, nights)
   }
 }
 
@@ -48,20 +55,107 @@ pub fn in_patterns(patterns: Patterns) -> List<Int> {
   stranded
 }
 
+// A barrier is a night whose own codes refuse every stay of up to `lengths` nights. Returns the
+// first from `start` on, or `limit` if there's none before that.
+fn next_barrier(calendar: Calendar, start: Int, limit: Int, lengths: Nights) -> Int {
+  require start <= limit
+
+  claim start <= result <= limit
+  claim every night in start..result { may_include(listed(calendar, night), lengths) }
+  claim result == limit or not may_include(listed(calendar, result), lengths)
+
+  for night in start..limit {
+    date = calendar.on(night)
+    if date.is_closed or date.min_through > lengths { return night }
+  }
+
+  limit
+}
+
+// Whether the stays of up to `lengths` nights that arrive before `day` have all left by `checkout`.
+spec fn have_left(calendar: Calendar, lengths: Int, day: Int, checkout: Int) -> Bool {
+  every arrival: Int, nights: Int {
+    if arrival < day and 1 <= nights <= lengths and permits(calendar, arrival, nights) {
+      arrival + nights <= checkout
+    }
+  }
+}
+
+// Returns the longest stay from `arrival`, or perhaps none if it would end by `last_checkout`.
+//
+// Working out a whole pattern for each arrival would take the square of `lengths`, so that's only
+// done after a date that has codes.
+fn longer_stay(
+  calendar: Calendar,
+  arrival: Int,
+  lengths: Nights,
+  barrier: Int,
+  last_checkout: Int,
+) -> Nights? {
+  proved require arrival <= barrier <= arrival + lengths
+  proved require every night in arrival..barrier { may_include(listed(calendar, night), lengths) }
+  proved require barrier == arrival + lengths or not may_include(listed(calendar, barrier), lengths)
+  proved require have_left(calendar, lengths, arrival, last_checkout)
+
+  claim if result is some(nights) { nights <= lengths and permits(calendar, arrival, nights) }
+  claim every nights in 1..=lengths {
+    if permits(calendar, arrival, nights) {
+      arrival + nights <= last_checkout or (result is some(longest) and nights <= longest)
+    }
+  }
+
+  start = calendar.on(arrival)
+  most = min(barrier - arrival, start.max_stay else lengths)
+  if start.no_arrival or most < start.min_stay or arrival + most <= last_checkout { return none }
+  if most == lengths and not calendar.on(barrier).no_departure { return lengths }
+
+  // Any shorter stay could have begun a day earlier, so its checkout has been counted.
+  if calendar.on(arrival - 1) == Restrictions {} {
+    prove every nights in 1..lengths {
+      if permits(calendar, arrival, nights) { permits(calendar, arrival - 1, nights + 1) }
+    }
+
+    return none
+  }
+
+  Nights.of(longest_stay(pattern_for(calendar, arrival, most)))
+}
+
 // Looks at the nights from `first` up to `end`, and at stays of up to `lengths` nights, including
 // those that arrive before `first`.
 pub fn in_calendar(calendar: Calendar, first: Int, end: Int, lengths: Nights) -> List<Int> {
   require first <= end
 
   claim every night: Int {
-    result.has(night)
-      == (first <= night < end and not any arrival: Int, nights: Int {
-        nights <= lengths
-          and arrival <= night < arrival + nights
-          and permits(calendar, arrival, nights)
-      })
+    result.has(night) == (first <= night < end and not is_sold(calendar, lengths, night))
   }
 
-  patterns = patterns_for(calendar, first - (lengths - 1), end, lengths)
-  in_patterns(patterns).filter(night => night >= first)
+  earliest = first - (lengths - 1)
+  var stranded = List<Int>(), last_checkout = first, barrier = earliest
+  spec var latest = earliest  // The arrival of a stay that ends on last_checkout.
+  for day in earliest..end {
+    invariant have_left(calendar, lengths, day, last_checkout)
+
+    // If last_checkout is still ahead, some stay does last until then.
+    invariant last_checkout >= first
+    invariant last_checkout <= max(first, day)
+      or (latest < day
+        and last_checkout - latest <= lengths
+        and permits(calendar, latest, last_checkout - latest))
+    invariant barrier <= day + lengths
+    invariant every night in day..barrier { may_include(listed(calendar, night), lengths) }
+    invariant every night: Int {
+      stranded.has(night) == (first <= night < day and not is_sold(calendar, lengths, night))
+    }
+
+    barrier = next_barrier(calendar, max(barrier, day), day + lengths, lengths)
+    if longer_stay(calendar, day, lengths, barrier, last_checkout) is some(nights) {
+      spec latest = if day + nights > last_checkout { day } else { latest }
+      last_checkout = max(last_checkout, day + nights)
+    }
+
+    if last_checkout <= day { stranded.push(day) }
+  }
+
+  stranded
 }

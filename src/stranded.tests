@@ -21,3 +21,12 @@ test "a night with no arrivals is reached by an earlier one, if stays are long e
 test "a night is stranded if nobody can leave after it or stay on" {
   expect stranded_by([(4, Restrictions { is_closed: true, no_departure: true })], 7) == [3, 4]
 }
+
+test "a shorter stay counts when a longer one would meet a minimum that it can't reach" {
+  days = [(2, closed), (5, Restrictions { min_through: 6 }), (7, closed)]
+  expect stranded_by(days, 7) == [2, 5, 7]
+}
+
+test "a very long limit on stays doesn't need a pattern for each arrival" {
+  expect stranded_by([(4, Restrictions { is_closed: true, no_departure: true })], 99_999) == [3, 4]
+}

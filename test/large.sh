@@ -44,6 +44,20 @@ try_size() {
 try_size 1000 7
 try_size 2 365
 
+# The longest stay that --lengths accepts, on those two years and on a calendar of one date.
+expect_exit 1 nights calendar.csv --lengths 3652424
+cmp out stranded
+printf 'date,codes\n2027-03-01,CLOSED CTD\n' > one.csv
+for lengths in 99999 3652424; do
+  expect_exit 1 nights one.csv --lengths $lengths
+  printf '2027-02-28\n2027-03-01\n' | cmp - out
+done
+
+printf 'date,codes\n2027-03-01,THRU3652424 CTD\n' > one.csv
+expect_exit 0 nights one.csv --lengths 3652424
+expect_exit 1 nights one.csv --lengths 3652423
+printf '2027-02-28\n2027-03-01\n' | cmp - out
+
 if [ -w /dev/full ]; then
   code=0
   "$PROGRAM" patterns calendar.csv > /dev/full 2> err || code=$?
