@@ -59,7 +59,7 @@ fn shortest_through(patterns: Patterns, night: Int) -> Nights? {
   }
 
   for nights in 1..patterns.lengths + 1 {
-    for arrival in night - nights + 1..night + 1 {
+    for arrival in max(night - nights + 1, patterns.first)..min(night + 1, patterns.end()) {
       if patterns.is_yes(arrival, nights) { return nights }
     }
   }

@@ -58,6 +58,10 @@ expect_exit 0 nights one.csv --lengths 3652424
 expect_exit 1 nights one.csv --lengths 3652423
 printf '2027-02-28\n2027-03-01\n' | cmp - out
 
+# One arrival, with a pattern of ten years.
+printf 'date,codes\n2027-03-01,MIN1000 MAX3000\n' > one.csv
+"$PROGRAM" patterns one.csv --lengths 3653 | "$PROGRAM" codes - | cmp - one.csv
+
 if [ -w /dev/full ]; then
   code=0
   "$PROGRAM" patterns calendar.csv > /dev/full 2> err || code=$?
