@@ -61,9 +61,22 @@ pub fn remove(edit date: Restrictions, code: Code) {
   }
 }
 
+// The order in which one date's codes are written.
+pub spec fn rank(code: Code) -> Int {
+  match code {
+    :closed => 1
+    :no_arrival => 2
+    :no_departure => 3
+    :min_stay(_) => 4
+    :max_stay(_) => 5
+    :min_through(_) => 6
+  }
+}
+
 // Leaves out what restricts nothing, such as a minimum of one night.
 pub fn codes_of(date: Restrictions) -> List<Code> {
   claim every code: Code { result.has(code) == carries(date, code) }
+  claim result.strictly_sorted((a, b) => rank(a) < rank(b))
 
   var codes = List<Code>()
   if date.is_closed { codes.push(:closed) }

@@ -9,7 +9,16 @@ pub data Stay { arrival: Int, nights: Nights }
 // `differences` are the stays that the calendar permits though their patterns say N.
 pub data Recovery { calendar: Calendar, differences: List<Stay> }
 
-// Returns them in order of arrival, and then of length.
+// Whether they're in order of arrival and then of length, and so none is there twice.
+pub spec fn are_in_order(stays: [Stay]) -> Bool {
+  every j in 0..stays.size {
+    every i in 0..j {
+      stays[i].arrival < stays[j].arrival
+        or (stays[i].arrival == stays[j].arrival and stays[i].nights < stays[j].nights)
+    }
+  }
+}
+
 fn differences_between(a: Patterns, b: Patterns) -> List<Stay> {
   require a.first == b.first and a.rows.size == b.rows.size and a.lengths == b.lengths
 
@@ -17,6 +26,8 @@ fn differences_between(a: Patterns, b: Patterns) -> List<Stay> {
     result.has(stay)
       == (says_yes(a, stay.arrival, stay.nights) != says_yes(b, stay.arrival, stay.nights))
   }
+
+  claim are_in_order(result)
 
   var differences = List<Stay>()
   for arrival in a.first..a.end() {
@@ -38,6 +49,8 @@ pub fn recover(patterns: Patterns) -> Recovery {
         and permits(result.calendar, stay.arrival, stay.nights)
           != says_yes(patterns, stay.arrival, stay.nights))
   }
+
+  claim are_in_order(result.differences)
 
   // No guest whom the patterns accept is turned away.
   claim keeps_every_yes(result.calendar, patterns)

@@ -1,6 +1,6 @@
 // Finds the codes that refuse a stay.
 import ./calendar { Calendar, Nights, Restrictions, listed, may_arrive, may_include, permits }
-import ./codes { Code, DatedCode, carries, codes_of }
+import ./codes { Code, DatedCode, carries, codes_of, rank }
 
 fn refuses(code: Code, day: Int, arrival: Int, nights: Nights) -> Bool {
   checkout = arrival + nights
@@ -38,6 +38,16 @@ spec fn is_passed(date: Restrictions, day: Int, arrival: Int, nights: Int) -> Bo
     and if day == arrival + nights { not date.no_departure } else { may_include(date, nights) }
 }
 
+// Whether they're in order of date and then of kind, and so none is there twice.
+pub spec fn are_in_order(reasons: [DatedCode]) -> Bool {
+  every j in 0..reasons.size {
+    every i in 0..j {
+      reasons[i].day < reasons[j].day
+        or (reasons[i].day == reasons[j].day and rank(reasons[i].code) < rank(reasons[j].code))
+    }
+  }
+}
+
 fn refusals_on(date: Restrictions, day: Int, arrival: Int, nights: Nights) -> List<DatedCode> {
   require arrival <= day <= arrival + nights
 
@@ -49,12 +59,13 @@ fn refusals_on(date: Restrictions, day: Int, arrival: Int, nights: Nights) -> Li
         and refuses(reason.code, day, arrival, nights))
   }
 
+  claim are_in_order(result)
+
   codes_of(date)
     .filter(code => refuses(code, day, arrival, nights))
     .map(code => DatedCode { day, code })
 }
 
-// Returns them in order of date.
 pub fn refusals(calendar: Calendar, arrival: Int, nights: Nights) -> List<DatedCode> {
   claim result.is_empty() == permits(calendar, arrival, nights)
   claim every reason: DatedCode {
@@ -62,6 +73,8 @@ pub fn refusals(calendar: Calendar, arrival: Int, nights: Nights) -> List<DatedC
       == (carries(listed(calendar, reason.day), reason.code)
         and refuses(reason.code, reason.day, arrival, nights))
   }
+
+  claim are_in_order(result)
 
   var reasons = List<DatedCode>()
   for day in arrival..arrival + nights + 1 {

@@ -31,6 +31,8 @@ pub fn in_patterns(patterns: Patterns) -> List<Int> {
       == (0 <= night - patterns.first < patterns.rows.size and not is_in_a_stay(patterns, night))
   }
 
+  claim result.strictly_sorted((a, b) => a < b)
+
   var stranded = List<Int>(), last_checkout = patterns.first
   spec var latest = patterns.first  // The arrival of a stay that ends on last_checkout.
   for at, row in patterns.rows {
@@ -129,6 +131,8 @@ pub fn in_calendar(calendar: Calendar, first: Int, end: Int, lengths: Nights) ->
   claim every night: Int {
     result.has(night) == (first <= night < end and not is_sold(calendar, lengths, night))
   }
+
+  claim result.strictly_sorted((a, b) => a < b)
 
   earliest = first - (lengths - 1)
   var stranded = List<Int>(), last_checkout = first, barrier = earliest
