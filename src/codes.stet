@@ -9,20 +9,56 @@ pub type Code =
   | max_stay(Nights)
   | min_through(Nights)
 
-pub Code is Shown {
-  fn text(self) -> Text {
-    match self {
-      :closed => "CLOSED"
-      :no_arrival => "CTA"
-      :no_departure => "CTD"
-      :min_stay(nights) => "MIN{nights}"
-      :max_stay(nights) => "MAX{nights}"
-      :min_through(nights) => "THRU{nights}"
-    }
+// Whether the word is this code, in either case.
+pub spec fn spells(word: [u8], code: Code) -> Bool {
+  upper = word.map(letter => letter.upper_ascii())
+  match code {
+    :closed => upper == "CLOSED"
+    :no_arrival => upper == "CTA"
+    :no_departure => upper == "CTD"
+    :min_stay(nights) => is_numbered(upper, "MIN", nights)
+    :max_stay(nights) => is_numbered(upper, "MAX", nights)
+    :min_through(nights) => is_numbered(upper, "THRU", nights)
   }
 }
 
+spec fn is_numbered(word: [u8], name: [u8], nights: Int) -> Bool {
+  word.starts_with(name) and word[name.size..].parse_digits(10) is some(number) and number == nights
+}
+
+// Such a word needs no quotes in CSV, and isn't split at a space.
+pub spec fn is_plain(word: [u8]) -> Bool {
+  word.size > 0 and every letter in word { 'A' <= letter <= 'Z' or '0' <= letter <= '9' }
+}
+
+pub fn Code.word(self) -> Text {
+  claim spells(result, self) and is_plain(result)
+
+  match self {
+    :closed => "CLOSED"
+    :no_arrival => "CTA"
+    :no_departure => "CTD"
+    :min_stay(nights) => numbered("MIN", nights)
+    :max_stay(nights) => numbered("MAX", nights)
+    :min_through(nights) => numbered("THRU", nights)
+  }
+}
+
+fn numbered(name: Str, nights: Nights) -> Text {
+  claim is_numbered(result, name, nights)
+  claim if is_plain(name) { is_plain(result) }
+
+  proof number_reads_back(nights, 0)
+  "{name}{nights}"
+}
+
+pub Code is Shown {
+  fn text(self) -> Text { @word() }
+}
+
 pub fn Code.parse(word: Str) -> Code? {
+  claim every code: Code { (result == code) == spells(word, code) }
+
   upper = word.upper_ascii()
   if upper == "CLOSED" { return :closed }
   if upper == "CTA" { return :no_arrival }
@@ -33,6 +69,8 @@ pub fn Code.parse(word: Str) -> Code? {
 }
 
 fn nights_after(prefix: Str, word: Str) -> Nights? {
+  claim every nights: Nights { (result == nights) == is_numbered(word, prefix, nights) }
+
   digits = try word.strip_prefix(prefix)
   Nights.of(try digits.parse_digits(10))
 }
