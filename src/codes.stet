@@ -77,6 +77,14 @@ fn nights_after(prefix: Str, word: Str) -> Nights? {
 
 // Every code applies, so of two that are of one kind, the stricter is kept.
 pub fn add(edit date: Restrictions, code: Code) {
+  claim every other: Code {
+    if other == code or imposes(old date, other) { imposes(date, other) }
+  }
+
+  claim every other: Code {
+    if carries(date, other) { other == code or carries(old date, other) }
+  }
+
   match code {
     :closed => date.is_closed = true
     :no_arrival => date.no_arrival = true
@@ -134,6 +142,18 @@ pub spec fn carries(date: Restrictions, code: Code) -> Bool {
     :min_stay(nights) => nights > 1 and date.min_stay == nights
     :max_stay(nights) => date.max_stay == nights
     :min_through(nights) => nights > 1 and date.min_through == nights
+  }
+}
+
+// Whether the date has this code or a stricter one of its kind.
+pub spec fn imposes(date: Restrictions, code: Code) -> Bool {
+  match code {
+    :closed => date.is_closed
+    :no_arrival => date.no_arrival
+    :no_departure => date.no_departure
+    :min_stay(nights) => date.min_stay >= nights
+    :max_stay(nights) => date.max_stay is some(most) and most <= nights
+    :min_through(nights) => date.min_through >= nights
   }
 }
 

@@ -2,7 +2,8 @@
 import cli
 import time { Date }
 import ./calendar { Calendar, Nights, permits }
-import ./codes { DatedCode, codes_of }
+import ./cells { write_codes }
+import ./codes { DatedCode }
 import ./files { date_of }
 import ./patterns { Patterns, covers, letters, pattern_for, says_yes }
 import ./recovery { Recovery, Stay, recover }
@@ -77,7 +78,7 @@ pub fn to_codes(text: Str) -> Report {
   Recovery { calendar, differences } = recover(patterns)
   var output = "date,codes\n"
   for day in patterns.first..patterns.end() + patterns.lengths {
-    written = codes_of(calendar.on(day)).map(code => "{code}").join(" ")
+    written = write_codes(calendar.on(day))
 
     // Every arrival has a row, so that converting back covers the same dates.
     if written.is_empty() and day >= patterns.end() { continue }

@@ -2,7 +2,7 @@
 import csv
 import time { Date }
 import ./calendar { Calendar, Nights, Restrictions }
-import ./codes { Code }
+import ./cells { read_codes }
 import ./patterns { Patterns }
 
 pub data BadFile { line: Int, message: Text }
@@ -57,17 +57,10 @@ fn read_entries(text: Str, date_column: Str, cell_column: Str) -> List<Entry> {
 }
 
 fn read_restrictions(entry: Entry) -> Restrictions {
-  var date = Restrictions {}
-  for word in entry.cell.words() {
-    code = Code.parse(word) else {
-      message = "\"{word}\" isn't a code like MIN3, MAX5, THRU2, CTA, CTD or CLOSED"
-      fail BadFile { line: entry.line, message }
-    }
-
-    codes.add(edit date, code)
+  read_codes(entry.cell) catch bad {
+    message = "\"{bad.word}\" isn't a code like MIN3, MAX5, THRU2, CTA, CTD or CLOSED"
+    fail BadFile { line: entry.line, message }
   }
-
-  date
 }
 
 pub fn read_calendar(text: Str) -> Calendar {

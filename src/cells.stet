@@ -1,0 +1,126 @@
+// Reads and writes the cell that holds one date's codes, such as "CTD MIN3".
+import ./calendar { Restrictions }
+import ./codes { Code, carries, codes_of, imposes, is_plain, spells }
+
+pub data NotACode { word: Text }
+
+// Whether the code is written in the cell.
+pub spec fn says(cell: [u8], code: Code) -> Bool {
+  any word in cell.word_list() { spells(word, code) }
+}
+
+pub spec fn has_only_codes(cell: [u8]) -> Bool {
+  every word in cell.word_list() {
+    any code: Code { spells(word, code) }
+  }
+}
+
+// The date imposes every code that's written, and has none that isn't.
+pub spec fn stands_for(cell: [u8], date: Restrictions) -> Bool {
+  every code: Code {
+    (not says(cell, code) or imposes(date, code)) and (not carries(date, code) or says(cell, code))
+  }
+}
+
+pub fn read_codes(cell: Str) -> Restrictions {
+  claim succeeds == has_only_codes(cell)
+  claim if succeeds { stands_for(cell, result) }
+
+  var date = Restrictions {}
+  words = cell.words().list()
+  for at, word in words {
+    invariant every done in words[..at] {
+      any code: Code { spells(done, code) }
+    }
+
+    invariant every code: Code {
+      if any done in words[..at] { spells(done, code) } { imposes(date, code) }
+    }
+
+    invariant every code: Code {
+      if carries(date, code) {
+        any done in words[..at] { spells(done, code) }
+      }
+    }
+
+    codes.add(edit date, Code.parse(word) else fail NotACode { word })
+  }
+
+  date
+}
+
+// Whether the cell can go in a CSV file with no quotes.
+pub spec fn needs_no_quotes(cell: [u8]) -> Bool {
+  every letter in cell {
+    letter == ' ' or 'A' <= letter <= 'Z' or '0' <= letter <= '9'
+  }
+}
+
+pub fn write_codes(date: Restrictions) -> Text {
+  claim every code: Code { says(result, code) == carries(date, code) }
+  claim has_only_codes(result) and stands_for(result, date) and needs_no_quotes(result)
+  claim result.is_empty() == (date == Restrictions {})
+
+  words = codes_of(date).map(code => code.word())
+  proof splits_again(words)
+  words.join(" ")
+}
+
+proof fn splits_again(words: [[u8]]) {
+  require every word in words { is_plain(word) }
+
+  claim words.join(" ").word_list() == words
+  claim needs_no_quotes(words.join(" "))
+
+  if words.size > 1 {
+    splits_again(words[..words.size - 1])
+    gains_a_word(words[..words.size - 1].join(" "), words[words.size - 1])
+  }
+}
+
+proof fn gains_a_word(cell: [u8], word: [u8]) {
+  require is_plain(word)
+  decreases cell.size
+
+  claim (cell + " " + word).word_list() == cell.word_list() + [word]
+
+  whole = cell + " " + word
+  start = cell.word_start(0)
+  if start < cell.size {
+    end = cell.word_end(start + 1)
+    prove whole.word_start(0) == start
+    prove whole.word_end(start + 1) == end
+    prove whole[end..] == cell[end..] + " " + word
+    gains_a_word(cell[end..], word)
+  } else {
+    prove whole.word_start(0) == cell.size + 1
+    prove whole.word_end(cell.size + 2) == whole.size
+  }
+}
+
+// A cell can't stand for two different sets of restrictions.
+pub proof fn has_one_meaning(cell: [u8], a: Restrictions, b: Restrictions) {
+  require stands_for(cell, a), stands_for(cell, b)
+
+  claim a == b
+
+  imposes_all(cell, a, b)
+  imposes_all(cell, b, a)
+}
+
+proof fn imposes_all(cell: [u8], a: Restrictions, b: Restrictions) {
+  require stands_for(cell, a), stands_for(cell, b)
+
+  claim not b.is_closed or imposes(a, :closed)
+  claim not b.no_arrival or imposes(a, :no_arrival)
+  claim not b.no_departure or imposes(a, :no_departure)
+  claim imposes(a, :min_stay(b.min_stay)) and imposes(a, :min_through(b.min_through))
+  claim if b.max_stay is some(most) { imposes(a, :max_stay(most)) }
+}
+
+// What's written for a date reads back as the same restrictions.
+pub proof fn reads_back(date: Restrictions) {
+  claim read_codes(write_codes(date)) == date
+
+  has_one_meaning(write_codes(date), read_codes(write_codes(date)), date)
+}
