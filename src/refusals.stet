@@ -2,7 +2,8 @@
 import ./calendar { Calendar, Nights, Restrictions, listed, may_arrive, may_include, permits }
 import ./codes { Code, DatedCode, carries, codes_of, rank }
 
-fn refuses(code: Code, day: Int, arrival: Int, nights: Nights) -> Bool {
+// Whether this code, on this day, rules the stay out.
+pub spec fn forbids(code: Code, day: Int, arrival: Int, nights: Int) -> Bool {
   checkout = arrival + nights
   match code {
     :no_arrival => day == arrival
@@ -14,7 +15,7 @@ fn refuses(code: Code, day: Int, arrival: Int, nights: Nights) -> Bool {
   }
 }
 
-// The claims below call `refuses`, so it's tied to the definition of a permitted stay: a code is
+// The claims below rest on `forbids`, so it's tied to the definition of a permitted stay: a code is
 // blamed just when it would refuse the stay all by itself.
 pub proof fn blame_is_deserved(alone: Calendar, dated: DatedCode, arrival: Int, nights: Nights) {
   require every day: Int { day == dated.day or listed(alone, day) == Restrictions {} }
@@ -22,7 +23,7 @@ pub proof fn blame_is_deserved(alone: Calendar, dated: DatedCode, arrival: Int, 
     carries(listed(alone, dated.day), code) == (code == dated.code)
   }
 
-  claim refuses(dated.code, dated.day, arrival, nights) == not permits(alone, arrival, nights)
+  claim forbids(dated.code, dated.day, arrival, nights) == not permits(alone, arrival, nights)
 
   spec date = listed(alone, dated.day)
   prove date.is_closed == carries(date, :closed)
@@ -31,6 +32,20 @@ pub proof fn blame_is_deserved(alone: Calendar, dated: DatedCode, arrival: Int, 
   prove date.min_stay == 1 or carries(date, :min_stay(date.min_stay))
   prove date.min_through == 1 or carries(date, :min_through(date.min_through))
   prove if date.max_stay is some(most) { carries(date, :max_stay(most)) }
+}
+
+fn refuses(code: Code, day: Int, arrival: Int, nights: Nights) -> Bool {
+  claim result == forbids(code, day, arrival, nights)
+
+  checkout = arrival + nights
+  match code {
+    :no_arrival => day == arrival
+    :min_stay(least) => day == arrival and nights < least
+    :max_stay(most) => day == arrival and nights > most
+    :closed => arrival <= day < checkout
+    :min_through(least) => arrival <= day < checkout and nights < least
+    :no_departure => day == checkout
+  }
 }
 
 spec fn is_passed(date: Restrictions, day: Int, arrival: Int, nights: Int) -> Bool {
@@ -56,7 +71,7 @@ fn refusals_on(date: Restrictions, day: Int, arrival: Int, nights: Nights) -> Li
     result.has(reason)
       == (reason.day == day
         and carries(date, reason.code)
-        and refuses(reason.code, day, arrival, nights))
+        and forbids(reason.code, day, arrival, nights))
   }
 
   claim are_in_order(result)
@@ -71,7 +86,7 @@ pub fn refusals(calendar: Calendar, arrival: Int, nights: Nights) -> List<DatedC
   claim every reason: DatedCode {
     result.has(reason)
       == (carries(listed(calendar, reason.day), reason.code)
-        and refuses(reason.code, reason.day, arrival, nights))
+        and forbids(reason.code, reason.day, arrival, nights))
   }
 
   claim are_in_order(result)
@@ -86,7 +101,7 @@ pub fn refusals(calendar: Calendar, arrival: Int, nights: Nights) -> List<DatedC
       reasons.has(reason)
         == (reason.day < day
           and carries(listed(calendar, reason.day), reason.code)
-          and refuses(reason.code, reason.day, arrival, nights))
+          and forbids(reason.code, reason.day, arrival, nights))
     }
 
     reasons.append(refusals_on(calendar.on(day), day, arrival, nights))
