@@ -4,7 +4,8 @@
 // days a to a + n - 1, and checks out on day a + n.
 
 // No stay can be longer than the span from 0000-01-01 to 9999-12-31.
-pub type Nights = Int where 1 <= it <= 3_652_424
+pub const most_nights = 3_652_424
+pub type Nights = Int where 1 <= it <= most_nights
 
 // The restrictions on one date. The defaults restrict nothing.
 pub data Restrictions {

@@ -4,10 +4,11 @@ import time { Date }
 import ./calendar { Calendar, Nights, permits }
 import ./cells { write_codes }
 import ./codes { DatedCode }
-import ./files { date_of }
+import ./files
 import ./patterns { Patterns, covers, letters, pattern_for, says_yes }
 import ./recovery { Recovery, Stay, recover }
 import ./refusals { refusals }
+import ./rows { date_of }
 import ./stranded
 
 pub data Report {

@@ -1,3 +1,5 @@
+import ./calendar { Restrictions }
+
 fn calendar_problem(text: Str) -> Text {
   _ = read_calendar(text) catch e { return "{e.line}: {e.message}" }
   "none"
@@ -53,4 +55,18 @@ test "damaged input is read or refused, without a panic" (position: u8, new_byte
   if new_byte is some(byte) { input[at] = byte } else { input.truncate(at) }
   _ = read_calendar(input.utf8_lossy()) catch BadFile(_) {}
   _ = read_patterns(input.utf8_lossy()) catch BadFile(_) {}
+}
+
+test "a header that isn't CSV is reported, whichever kind of file it is" {
+  expect read_either("date,\"codes\n") fails BadFile { line: 1, .. }
+}
+
+test "a column that's there twice is refused, so that neither is lost" {
+  expect calendar_problem("date,codes,Codes\n2027-03-01,CTA,CTD\n")
+    == "1: two columns have the same name"
+}
+
+test "a pattern that's longer than any stay is refused" {
+  expect patterns_problem("2027-03-01,{"Y".repeat(3_652_425)}\n")
+    == "2: the pattern is longer than any stay can be"
 }

@@ -5,7 +5,7 @@ import system
 import time { Date }
 import ./calendar { Nights }
 import ./commands { BadRequest, Report, Scope }
-import ./files { BadFile }
+import ./rows { BadFile }
 
 // Converts hotel stay restrictions to length-of-stay patterns, and back.
 //

@@ -25,13 +25,17 @@ pub proof fn blame_is_deserved(alone: Calendar, dated: DatedCode, arrival: Int, 
 
   claim forbids(dated.code, dated.day, arrival, nights) == not permits(alone, arrival, nights)
 
-  spec date = listed(alone, dated.day)
-  prove date.is_closed == carries(date, :closed)
-  prove date.no_arrival == carries(date, :no_arrival)
-  prove date.no_departure == carries(date, :no_departure)
-  prove date.min_stay == 1 or carries(date, :min_stay(date.min_stay))
-  prove date.min_through == 1 or carries(date, :min_through(date.min_through))
-  prove if date.max_stay is some(most) { carries(date, :max_stay(most)) }
+  has_its_codes(listed(alone, dated.day))
+}
+
+// Names each code that a date can carry, for the prover to try.
+proof fn has_its_codes(date: Restrictions) {
+  claim date.is_closed == carries(date, :closed)
+  claim date.no_arrival == carries(date, :no_arrival)
+  claim date.no_departure == carries(date, :no_departure)
+  claim date.min_stay == 1 or carries(date, :min_stay(date.min_stay))
+  claim date.min_through == 1 or carries(date, :min_through(date.min_through))
+  claim if date.max_stay is some(most) { carries(date, :max_stay(most)) }
 }
 
 fn refuses(code: Code, day: Int, arrival: Int, nights: Nights) -> Bool {
@@ -51,6 +55,38 @@ fn refuses(code: Code, day: Int, arrival: Int, nights: Nights) -> Bool {
 spec fn is_passed(date: Restrictions, day: Int, arrival: Int, nights: Int) -> Bool {
   (day != arrival or may_arrive(date, nights))
     and if day == arrival + nights { not date.no_departure } else { may_include(date, nights) }
+}
+
+// A stay is never refused except by some code.
+pub proof fn some_code_is_to_blame(calendar: Calendar, arrival: Int, nights: Nights) {
+  require not permits(calendar, arrival, nights)
+
+  claim any day in arrival..=arrival + nights {
+    any code: Code {
+      carries(listed(calendar, day), code) and forbids(code, day, arrival, nights)
+    }
+  }
+
+  prove any day in arrival..=arrival + nights {
+    not is_passed(listed(calendar, day), day, arrival, nights)
+  }
+
+  prove every day in arrival..=arrival + nights {
+    is_passed(listed(calendar, day), day, arrival, nights) or any code: Code {
+      carries(listed(calendar, day), code) and forbids(code, day, arrival, nights)
+    }
+  } by {
+    passed_or_blamed(listed(calendar, day), day, arrival, nights)
+  }
+}
+
+proof fn passed_or_blamed(date: Restrictions, day: Int, arrival: Int, nights: Nights) {
+  require arrival <= day <= arrival + nights
+
+  claim is_passed(date, day, arrival, nights)
+    or any code: Code { carries(date, code) and forbids(code, day, arrival, nights) }
+
+  has_its_codes(date)
 }
 
 // Whether they're in order of date and then of kind, and so none is there twice.

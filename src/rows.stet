@@ -1,0 +1,189 @@
+// The rows of a file, once its CSV has been taken apart, and what they mean.
+import time { Date, DayNumber }
+import ./calendar { Calendar, Nights, Restrictions, listed, most_nights, permits }
+import ./cells { has_only_codes, read_codes, says, stands_for }
+import ./codes { Code, carries }
+import ./patterns { Patterns, says_yes }
+import ./refusals { forbids, some_code_is_to_blame }
+
+pub data BadFile { line: Int, message: Text }
+
+// A row's date and the cell that goes with it.
+pub data Row { line: Int, day: DayNumber, cell: Text }
+
+pub fn date_of(day: Int) -> Date { Date.from_day_number(day) }
+
+// Whether they're in order of date, with no date twice.
+pub spec fn are_by_date(rows: [Row]) -> Bool {
+  every j in 0..rows.size {
+    every i in 0..j { rows[i].day < rows[j].day }
+  }
+}
+
+pub fn by_date(take rows: List<Row>) -> List<Row> {
+  claim succeeds == (old rows).all_distinct(row => row.day)
+  claim if succeeds { is_permutation(result, old rows) and are_by_date(result) }
+
+  rows.sort_by_int(row => row.day)
+  for at in 1..rows.size {
+    invariant rows.is_empty() or are_by_date(rows[..at])
+
+    earlier = rows[at - 1]
+    if rows[at].day == earlier.day {
+      message = "{date_of(earlier.day)} is already on line {earlier.line}"
+      fail BadFile { line: rows[at].line, message }
+    }
+  }
+
+  rows
+}
+
+// Each row stands for its date's restrictions, and every date that has any has a row.
+pub spec fn describes(rows: [Row], calendar: Calendar) -> Bool {
+  (every row in rows { stands_for(row.cell, listed(calendar, row.day)) }) and every day: Int {
+    listed(calendar, day) == Restrictions {} or any row in rows { row.day == day }
+  }
+}
+
+pub spec fn is_forbidden(rows: [Row], arrival: Int, nights: Int) -> Bool {
+  any row in rows {
+    any code: Code {
+      says(row.cell, code) and forbids(code, row.day, arrival, nights)
+    }
+  }
+}
+
+// A stay is permitted just when no code that's written forbids it.
+pub proof fn written_codes_decide(
+  rows: [Row],
+  calendar: Calendar,
+  arrival: DayNumber,
+  nights: Nights,
+) {
+  require describes(rows, calendar)
+
+  claim permits(calendar, arrival, nights) == not is_forbidden(rows, arrival, nights)
+
+  prove every day in arrival..=arrival + nights {
+    every code: Code {
+      if carries(listed(calendar, day), code) and forbids(code, day, arrival, nights) {
+        is_forbidden(rows, arrival, nights)
+      }
+    }
+  }
+
+  if not permits(calendar, arrival, nights) { some_code_is_to_blame(calendar, arrival, nights) }
+}
+
+fn read_restrictions(row: Row) -> Restrictions {
+  read_codes(row.cell) catch bad {
+    message = "\"{bad.word}\" isn't a code like MIN3, MAX5, THRU2, CTA, CTD or CLOSED"
+    fail BadFile { line: row.line, message }
+  }
+}
+
+pub fn calendar_in(rows: [Row]) -> Calendar {
+  proved require are_by_date(rows)
+
+  claim succeeds == every row in rows { has_only_codes(row.cell) }
+  claim if succeeds { describes(rows, result) }
+  claim if succeeds {
+    every day: Int {
+      result.days.has(day) == any row in rows { row.day == day }
+    }
+  }
+
+  var calendar = Calendar {}
+  for at, row in rows {
+    invariant every done in rows[..at] {
+      has_only_codes(done.cell) and stands_for(done.cell, listed(calendar, done.day))
+    }
+
+    invariant every day: Int {
+      calendar.days.has(day) == any done in rows[..at] { done.day == day }
+    }
+
+    calendar.days[row.day] = read_restrictions(row)
+  }
+
+  calendar
+}
+
+spec fn is_pattern(written: [u8], lengths: Int) -> Bool {
+  written.size == lengths and every letter in written { letter is 'Y' | 'y' | 'N' | 'n' }
+}
+
+fn read_pattern(row: Row) -> List<Bool> {
+  spec letters = row.cell.bytes.trim()
+  claim succeeds == (letters.size > 0 and is_pattern(letters, letters.size))
+  claim if succeeds {
+    result.size == letters.size
+      and every at in 0..result.size { result[at] == (letters[at] is 'Y' | 'y') }
+  }
+
+  written = row.cell.trim()
+  upper = written.upper_ascii()
+  if upper.is_empty() or not upper.bytes.all(letter => letter is 'Y' | 'N') {
+    fail BadFile { line: row.line, message: "\"{written}\" isn't a pattern like NNYYYNY" }
+  }
+
+  upper.bytes.map(letter => letter == 'Y')
+}
+
+// Whether the rows are for one date after another, and their patterns have one length.
+pub spec fn are_patterns(rows: [Row]) -> Bool {
+  if rows.size == 0 { return false }
+  lengths = rows[0].cell.bytes.trim().size
+  1 <= lengths <= most_nights and every at in 0..rows.size {
+    rows[at].day == rows[0].day + at and is_pattern(rows[at].cell.bytes.trim(), lengths)
+  }
+}
+
+// Each row is the pattern for its date, and there are no others.
+pub spec fn spell_out(rows: [Row], patterns: Patterns) -> Bool {
+  rows.size == patterns.rows.size and every at in 0..rows.size {
+    letters = rows[at].cell.bytes.trim()
+    rows[at].day == patterns.first + at
+      and letters.size == patterns.lengths
+      and every nights in 1..=letters.size {
+        says_yes(patterns, rows[at].day, nights) == (letters[nights - 1] is 'Y' | 'y')
+      }
+  }
+}
+
+// A missing date or letter is refused, because taking it for either Y or N would be a guess.
+pub fn patterns_in(rows: [Row]) -> Patterns {
+  claim succeeds == are_patterns(rows)
+  claim if succeeds { spell_out(rows, result) }
+
+  first = rows.first() else fail BadFile { line: 1, message: "no patterns follow the header" }
+  lengths = Nights.of(read_pattern(first).size)
+    else fail BadFile { line: first.line, message: "the pattern is longer than any stay can be" }
+
+  var answers = List<List<Bool>>()
+  for at, row in rows {
+    invariant answers.size == at
+    invariant every done in 0..at {
+      letters = rows[done].cell.bytes.trim()
+      rows[done].day == first.day + done
+        and is_pattern(letters, lengths)
+        and answers[done].size == lengths
+        and every i in 0..lengths { answers[done][i] == (letters[i] is 'Y' | 'y') }
+    }
+
+    if row.day != first.day + at {
+      message = "there's no pattern for {date_of(first.day + at)}, which comes before this one"
+      fail BadFile { line: row.line, message }
+    }
+
+    pattern = read_pattern(row)
+    if pattern.size != lengths {
+      message = "the pattern's length is {pattern.size}, but on line {first.line} it's {lengths}"
+      fail BadFile { line: row.line, message }
+    }
+
+    answers.push(pattern)
+  }
+
+  Patterns { first: first.day, lengths, rows: answers }
+}
