@@ -53,6 +53,13 @@ pub spec fn may_include(date: Restrictions, nights: Int) -> Bool {
   not date.is_closed and nights >= date.min_through
 }
 
+// Whether all of its restrictions are on the days from `first` up to `end`.
+pub spec fn is_within(calendar: Calendar, first: Int, end: Int) -> Bool {
+  every day: Int {
+    first <= day < end or listed(calendar, day) == Restrictions {}
+  }
+}
+
 // A night's restrictions reach every stay that includes it, whenever that stay arrived.
 pub proof fn night_binds_every_stay(calendar: Calendar, arrival: Int, nights: Nights, night: Int) {
   require arrival <= night < arrival + nights

@@ -1,14 +1,13 @@
 // What each command prints, given the text of its file. Nothing here uses a port.
 import cli
 import time { Date }
-import ./calendar { Calendar, Nights, permits }
-import ./cells { write_codes }
+import ./calendar { Calendar, Nights, Restrictions, listed, permits }
 import ./codes { DatedCode }
-import ./files
-import ./patterns { Patterns, covers, letters, pattern_for, says_yes }
+import ./files { calendar_text }
+import ./patterns { Patterns, covers, letters, pattern_for, reproduces, says_yes }
 import ./recovery { Recovery, Stay, recover }
 import ./refusals { refusals }
-import ./rows { date_of }
+import ./rows { Row, are_written, date_of, day_text, describes, is_a_date, rows_for }
 import ./stranded
 
 pub data Report {
@@ -67,35 +66,67 @@ pub fn to_patterns(text: Str, scope: Scope) -> Report {
 
 fn nights_text(count: Int) -> Text { count.with_noun("night", "nights") }
 
+// Whether there's a heading that counts the stays, and then a line for each.
+spec fn lists(lines: [Text], stays: [Stay]) -> Bool {
+  if stays.size == 0 { return lines.size == 0 }
+  lines.size == stays.size + 1
+    and lines[0]
+      == "No codes reproduce these patterns exactly. The closest permit "
+        + counted(stays.size, "stay")
+        + " marked N:"
+    and every at, stay in stays {
+      lines[at + 1] == "  " + day_text(stay.arrival) + " for " + counted(stay.nights, "night")
+    }
+}
+
+spec fn counted(count: Int, noun: [u8]) -> [u8] {
+  decimal_with_commas(count) + " " + if count == 1 { noun } else { noun + "s" }
+}
+
 fn describe_differences(differences: [Stay]) -> List<Text> {
+  claim lists(result, differences)
+
   if differences.is_empty() { return [] }
   stays = differences.size.with_noun("stay", "stays")
   ["No codes reproduce these patterns exactly. The closest permit {stays} marked N:"]
     + differences.map(stay => "  {date_of(stay.arrival)} for {nights_text(stay.nights)}")
 }
 
-pub fn to_codes(text: Str) -> Report {
-  patterns = files.read_patterns(text)
-  Recovery { calendar, differences } = recover(patterns)
-  var output = "date,codes\n"
-  for day in patterns.first..patterns.end() + patterns.lengths {
-    written = write_codes(calendar.on(day))
+// Whether the text is a calendar file with a row for each arrival, which has just these codes.
+spec fn shows(text: [u8], calendar: Calendar, patterns: Patterns) -> Bool {
+  any rows: List<Row> {
+    text == calendar_text(rows)
+      and describes(rows, calendar)
+      and are_written(rows, patterns.first, patterns.rows.size)
+  }
+}
 
-    // Every arrival has a row, so that converting back covers the same dates.
-    if written.is_empty() and day >= patterns.end() { continue }
-    if time.DayNumber.of(day) is none {
-      fail BadRequest { message: "the patterns need a code on a date after 9999-12-31" }
-    }
-
-    output.add("{date_of(day)},{written}\n")
+fn codes_for(patterns: Patterns) -> Report {
+  spec recovery = recover(patterns)
+  claim fails == any day: Int {
+    not is_a_date(day)
+      and (covers(patterns, day, 1) or listed(recovery.calendar, day) != Restrictions {})
   }
 
+  claim if succeeds {
+    shows(result.output, recovery.calendar, patterns)
+      and lists(result.remarks, recovery.differences)
+      and result.has_problem == not reproduces(recovery.calendar, patterns)
+  }
+
+  Recovery { calendar, differences } = recover(patterns)
+
+  // Every arrival has a row, so that converting back covers the same dates.
+  rows = rows_for(calendar, patterns.first, patterns.rows.size, patterns.end() + patterns.lengths)
+    else fail BadRequest { message: "the patterns need a code on a date after 9999-12-31" }
   Report {
-    output,
+    output: files.write_calendar(rows),
     remarks: describe_differences(differences),
     has_problem: not differences.is_empty(),
   }
 }
+
+pub fn to_codes(text: Str) -> Report { codes_for(files.read_patterns(text)) }
 
 fn describe(reason: DatedCode) -> Text {
   meaning: Text = match reason.code {

@@ -1,9 +1,10 @@
-// Reads the CSV files that the chains send, which hold a calendar of codes or patterns.
+// Reads and writes the CSV files that the chains send, which hold a calendar of codes or patterns.
 import csv
 import time { Date }
 import ./calendar { Calendar }
 import ./cells { has_only_codes }
 import ./patterns { Patterns }
+import ./rows { date_of, day_text }
 import ./rows {
   BadFile, Row, are_patterns, by_date, calendar_in, describes, patterns_in, spell_out,
 }
@@ -70,4 +71,21 @@ pub fn read_either(text: Str) -> Contents {
       message: "expected either the header date,codes or arrival,pattern",
     }
   }
+}
+
+pub spec fn calendar_text(rows: [Row]) -> [u8] {
+  "date,codes\n" + rows.flat_map(row => day_text(row.day) + "," + row.cell + "\n")
+}
+
+pub fn write_calendar(rows: [Row]) -> Text {
+  claim result == calendar_text(rows)
+
+  var text = "date,codes\n"
+  for at, row in rows {
+    invariant text == calendar_text(rows[..at])
+
+    text.add("{date_of(row.day)},{row.cell}\n")
+  }
+
+  text
 }

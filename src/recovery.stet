@@ -1,5 +1,5 @@
 // Works backward from patterns to codes.
-import ./calendar { Calendar, Nights, permits }
+import ./calendar { Calendar, Nights, is_within, permits }
 import ./patterns { Patterns, covers, patterns_for, reproduces, says_yes }
 import ./simplify { simplify }
 import ./strictest { keeps_every_yes, strictest }
@@ -68,6 +68,13 @@ pub fn recover(patterns: Patterns) -> Recovery {
       reproduces(result.calendar, patterns) and result.differences.is_empty()
     }
   }
+
+  // No code is before the first arrival or after the last checkout, where it wouldn't be printed.
+  claim is_within(
+    result.calendar,
+    patterns.first,
+    patterns.first + patterns.rows.size + patterns.lengths,
+  )
 
   var calendar = strictest(patterns)
   closest = patterns_for(calendar, patterns.first, patterns.end(), patterns.lengths)

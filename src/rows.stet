@@ -1,7 +1,7 @@
 // The rows of a file, once its CSV has been taken apart, and what they mean.
 import time { Date, DayNumber }
-import ./calendar { Calendar, Nights, Restrictions, listed, most_nights, permits }
-import ./cells { has_only_codes, read_codes, says, stands_for }
+import ./calendar { Calendar, Nights, Restrictions, is_within, listed, most_nights, permits }
+import ./cells { has_only_codes, needs_no_quotes, read_codes, says, stands_for, write_codes }
 import ./codes { Code, carries }
 import ./patterns { Patterns, says_yes }
 import ./refusals { forbids, some_code_is_to_blame }
@@ -12,6 +12,12 @@ pub data BadFile { line: Int, message: Text }
 pub data Row { line: Int, day: DayNumber, cell: Text }
 
 pub fn date_of(day: Int) -> Date { Date.from_day_number(day) }
+
+// Whether the day is from 0000-01-01 to 9999-12-31.
+pub spec fn is_a_date(day: Int) -> Bool { -719_528 <= day <= 2_932_896 }
+
+// The day as YYYY-MM-DD.
+pub spec fn day_text(day: Int) -> [u8] { time.date_text(time.date_of_epoch_day(day)) }
 
 // Whether they're in order of date, with no date twice.
 pub spec fn are_by_date(rows: [Row]) -> Bool {
@@ -107,6 +113,50 @@ pub fn calendar_in(rows: [Row]) -> Calendar {
   }
 
   calendar
+}
+
+// The rows are a calendar that can be read back, and the first `count` are for the days from
+// `first`.
+pub spec fn are_written(rows: [Row], first: Int, count: Int) -> Bool {
+  are_by_date(rows)
+    and (every row in rows { has_only_codes(row.cell) and needs_no_quotes(row.cell) })
+    and rows.size >= count
+    and every at in 0..count { rows[at].day == first + at }
+}
+
+// Gives a row to each of `count` days from `first`, and to each later day that has codes. Returns
+// none if one of those has no date.
+pub fn rows_for(calendar: Calendar, first: Int, count: Size, end: Int) -> List<Row>? {
+  proved require first + count <= end and is_within(calendar, first, end)
+
+  claim if result is some(rows) {
+    describes(rows, calendar) and are_written(rows, first, count)
+  }
+
+  claim (result is none) == any day in first..end {
+    not is_a_date(day) and (day < first + count or listed(calendar, day) != Restrictions {})
+  }
+
+  var rows = List<Row>()
+  for day in first..end {
+    invariant are_written(rows, first, min(count, day - first))
+    invariant day > first + count or rows.size == day - first
+    invariant every row in rows {
+      row.day < day and stands_for(row.cell, listed(calendar, row.day))
+    }
+
+    invariant every done in first..day {
+      if done < first + count or listed(calendar, done) != Restrictions {} {
+        any row in rows { row.day == done }
+      }
+    }
+
+    cell = write_codes(calendar.on(day))
+    if cell.is_empty() and day >= first + count { continue }
+    rows.push(Row { line: rows.size + 2, day: try DayNumber.of(day), cell })
+  }
+
+  rows
 }
 
 spec fn is_pattern(written: [u8], lengths: Int) -> Bool {

@@ -1,5 +1,5 @@
 // Makes a calendar readable, by dropping each code that its patterns can do without.
-import ./calendar { Calendar, listed, permits }
+import ./calendar { Calendar, Restrictions, listed, permits }
 import ./codes { Code, DatedCode, codes_of }
 import ./patterns { Patterns, covers, pattern_for, reproduces, says_yes }
 
@@ -51,10 +51,17 @@ fn matches_around(calendar: Calendar, patterns: Patterns, day: Int) -> Bool {
   true
 }
 
+// Whether every day that had no restrictions still has none.
+pub spec fn adds_nothing(after: Calendar, before: Calendar) -> Bool {
+  every day: Int {
+    listed(before, day) != Restrictions {} or listed(after, day) == Restrictions {}
+  }
+}
+
 fn drop_if_spare(edit calendar: Calendar, patterns: Patterns, dated: DatedCode) {
   proved require reproduces(calendar, patterns)
 
-  claim reproduces(calendar, patterns)
+  claim reproduces(calendar, patterns) and adds_nothing(calendar, old calendar)
 
   before = calendar.on(dated.day)
   var looser = before
@@ -68,9 +75,11 @@ fn drop_if_spare(edit calendar: Calendar, patterns: Patterns, dated: DatedCode) 
 pub fn simplify(edit calendar: Calendar, patterns: Patterns) {
   proved require reproduces(calendar, patterns)
 
-  claim reproduces(calendar, patterns)
+  claim reproduces(calendar, patterns) and adds_nothing(calendar, old calendar)
 
   for dated in in_dropping_order(calendar, patterns) {
+    invariant reproduces(calendar, patterns) and adds_nothing(calendar, old calendar)
+
     drop_if_spare(edit calendar, patterns, dated)
   }
 }

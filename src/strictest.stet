@@ -2,7 +2,9 @@
 //
 // A code only ever refuses stays, so patterns can be reproduced just when each N is refused by some
 // code that refuses no Y. Taking all such codes therefore succeeds whenever anything could.
-import ./calendar { Calendar, Nights, Restrictions, listed, may_arrive, may_include, permits }
+import ./calendar {
+  Calendar, Nights, Restrictions, is_within, listed, may_arrive, may_include, permits,
+}
 import ./patterns { Patterns, covers, says_yes }
 
 pub spec fn keeps_every_yes(calendar: Calendar, patterns: Patterns) -> Bool {
@@ -104,6 +106,7 @@ fn strictest_on(patterns: Patterns, day: Int) -> Restrictions {
 
 // Lists each day from the first arrival to the last checkout.
 pub fn strictest(patterns: Patterns) -> Calendar {
+  claim is_within(result, patterns.first, patterns.first + patterns.rows.size + patterns.lengths)
   claim keeps_every_yes(result, patterns)
   claim every other: Calendar, arrival: Int, nights: Int {
     if keeps_every_yes(other, patterns)
@@ -115,6 +118,7 @@ pub fn strictest(patterns: Patterns) -> Calendar {
 
   var calendar = Calendar {}
   for day in patterns.first..patterns.end() + patterns.lengths {
+    invariant is_within(calendar, patterns.first, day)
     invariant every done in patterns.first..day {
       spares_every_yes(listed(calendar, done), done, patterns) and every other: Restrictions {
         if spares_every_yes(other, done, patterns) {
