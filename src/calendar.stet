@@ -25,9 +25,23 @@ pub data Calendar { days: Map<Int, Restrictions> = Map() }
 // A day that isn't listed has no restrictions.
 pub fn Calendar.on(self, day: Int) -> Restrictions { @days.get(day) else Restrictions {} }
 
-pub fn Calendar.first_day(self) -> Int? { @days.keys().min() }
+pub fn Calendar.first_day(self) -> Int? {
+  claim if result is some(first) { @days.has(first) }
+  claim every day: Int {
+    if @days.has(day) { result is some(first) and first <= day }
+  }
 
-pub fn Calendar.last_day(self) -> Int? { @days.keys().max() }
+  @days.keys().min()
+}
+
+pub fn Calendar.last_day(self) -> Int? {
+  claim if result is some(last) { @days.has(last) }
+  claim every day: Int {
+    if @days.has(day) { result is some(last) and day <= last }
+  }
+
+  @days.keys().max()
+}
 
 // The longest stay that any date asks for, by either kind of minimum.
 pub fn Calendar.longest_minimum(self) -> Int {

@@ -3,8 +3,8 @@ import cli
 import time { Date }
 import ./calendar { Calendar, Nights, Restrictions, listed, permits }
 import ./codes { DatedCode }
-import ./files { calendar_text }
-import ./patterns { Patterns, covers, letters, pattern_for, reproduces, says_yes }
+import ./files { calendar_text, patterns_text }
+import ./patterns { Patterns, covers, letters, reproduces, says_yes }
 import ./recovery { Recovery, Stay, recover }
 import ./refusals { refusals }
 import ./rows { Row, are_written, date_of, day_text, describes, is_a_date, rows_for }
@@ -32,8 +32,28 @@ pub Scope is cli.Cli {
 
 const usual_lengths: Nights = 7
 
+// Whether these are the days that were asked for, or else the calendar's first and last.
+spec fn spans(scope: Scope, calendar: Calendar, first: Int, last: Int) -> Bool {
+  starts = if scope.from is some(date) {
+    first == date.day_number()
+  } else {
+    calendar.days.has(first) and every day: Int { day >= first or not calendar.days.has(day) }
+  }
+
+  ends = if scope.to is some(date) {
+    last == date.day_number()
+  } else {
+    calendar.days.has(last) and every day: Int { day <= last or not calendar.days.has(day) }
+  }
+
+  starts and ends and first <= last
+}
+
 // Returns the first and the last day.
 fn Scope.days(self, calendar: Calendar) -> (Int, Int) {
+  claim succeeds == any first: Int, last: Int { spans(self, calendar, first, last) }
+  claim if succeeds { spans(self, calendar, result.0, result.1) }
+
   first = @from?.day_number() else calendar.first_day()
   last = @to?.day_number() else calendar.last_day()
   (some(from), some(to)) = (first, last)
@@ -42,6 +62,7 @@ fn Scope.days(self, calendar: Calendar) -> (Int, Int) {
     fail BadRequest { message: "there are no dates from {date_of(from)} to {date_of(to)}" }
   }
 
+  prove spans(self, calendar, from, to)
   (from, to)
 }
 
@@ -52,16 +73,25 @@ fn remarks_on_lengths(calendar: Calendar, lengths: Nights) -> List<Text> {
   ["The calendar has a minimum of {minimum} nights, which only shows with --lengths {minimum}."]
 }
 
-pub fn to_patterns(text: Str, scope: Scope) -> Report {
-  calendar = files.read_calendar(text)
-  (first, last) = scope.days(calendar)
-  lengths = scope.lengths else usual_lengths
-  var output = "arrival,pattern\n"
-  for arrival in first..=last {
-    output.add("{date_of(arrival)},{letters(pattern_for(calendar, arrival, lengths))}\n")
+fn patterns_from(calendar: Calendar, scope: Scope) -> Report {
+  claim succeeds == any first: Int, last: Int { spans(scope, calendar, first, last) }
+  claim every first: Int, last: Int {
+    if succeeds and spans(scope, calendar, first, last) {
+      result.output == patterns_text(calendar, first, last + 1, scope.lengths else 7)
+        and not result.has_problem
+    }
   }
 
-  Report { output, remarks: remarks_on_lengths(calendar, lengths) }
+  (first, last) = scope.days(calendar)
+  lengths = scope.lengths else usual_lengths
+  Report {
+    output: files.write_patterns(calendar, first, last + 1, lengths),
+    remarks: remarks_on_lengths(calendar, lengths),
+  }
+}
+
+pub fn to_patterns(text: Str, scope: Scope) -> Report {
+  patterns_from(files.read_calendar(text), scope)
 }
 
 fn nights_text(count: Int) -> Text { count.with_noun("night", "nights") }
@@ -101,7 +131,7 @@ spec fn shows(text: [u8], calendar: Calendar, patterns: Patterns) -> Bool {
   }
 }
 
-fn codes_for(patterns: Patterns) -> Report {
+fn codes_from(patterns: Patterns) -> Report {
   spec recovery = recover(patterns)
   claim fails == any day: Int {
     not is_a_date(day)
@@ -126,7 +156,7 @@ fn codes_for(patterns: Patterns) -> Report {
   }
 }
 
-pub fn to_codes(text: Str) -> Report { codes_for(files.read_patterns(text)) }
+pub fn to_codes(text: Str) -> Report { codes_from(files.read_patterns(text)) }
 
 fn describe(reason: DatedCode) -> Text {
   meaning: Text = match reason.code {

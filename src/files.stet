@@ -1,9 +1,9 @@
 // Reads and writes the CSV files that the chains send, which hold a calendar of codes or patterns.
 import csv
 import time { Date }
-import ./calendar { Calendar }
+import ./calendar { Calendar, Nights, permits }
 import ./cells { has_only_codes }
-import ./patterns { Patterns }
+import ./patterns { Patterns, letters, pattern_for }
 import ./rows { date_of, day_text }
 import ./rows {
   BadFile, Row, are_patterns, by_date, calendar_in, describes, patterns_in, spell_out,
@@ -85,6 +85,35 @@ pub fn write_calendar(rows: [Row]) -> Text {
     invariant text == calendar_text(rows[..at])
 
     text.add("{date_of(row.day)},{row.cell}\n")
+  }
+
+  text
+}
+
+spec fn pattern_text(calendar: Calendar, arrival: Int, lengths: Int) -> [u8] {
+  range_list(1, lengths + 1)
+    .map(nights => if permits(calendar, arrival, nights) { u8('Y') } else { u8('N') })
+}
+
+pub spec fn patterns_text(calendar: Calendar, first: Int, end: Int, lengths: Int) -> [u8] {
+  "arrival,pattern\n" + range_list(first, end).flat_map(arrival => {
+    day_text(arrival) + "," + pattern_text(calendar, arrival, lengths) + "\n"
+  })
+}
+
+// Writes the arrivals from `first` up to `end`.
+pub fn write_patterns(calendar: Calendar, first: Int, end: Int, lengths: Nights) -> Text {
+  require first <= end
+
+  claim result == patterns_text(calendar, first, end, lengths)
+
+  var text = "arrival,pattern\n"
+  for arrival in first..end {
+    invariant text == patterns_text(calendar, first, arrival, lengths)
+
+    pattern = letters(pattern_for(calendar, arrival, lengths))
+    prove pattern == pattern_text(calendar, arrival, lengths)
+    text.add("{date_of(arrival)},{pattern}\n")
   }
 
   text
