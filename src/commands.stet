@@ -8,7 +8,7 @@ import ./patterns { Patterns, covers, letters, reproduces, says_yes }
 import ./recovery { Recovery, Stay, recover }
 import ./refusals { refusals }
 import ./rows { Row, are_written, date_of, day_text, describes, is_a_date, rows_for }
-import ./stranded
+import ./stranded { is_in_a_stay, is_sold }
 
 pub data Report {
   output: Text,               // for standard output
@@ -214,13 +214,71 @@ pub fn explain(text: Str, arrival: Date, nights: Nights) -> Report {
   Report { output: "Refused: {stay}\n" + reasons.join(""), has_problem: true }
 }
 
+// Whether the text begins with this count of nights.
+spec fn sums_up(text: [u8], count: Int) -> Bool {
+  text.starts_with(if count == 0 { "Every night" } else { counted(count, "night") })
+}
+
 fn nights_summary(count: Int, lengths: Nights) -> Text {
+  claim sums_up(result, count)
+
   stay = "permitted stay of up to {nights_text(lengths)}"
   if count == 0 { return "Every night is in some {stay}." }
   "{count.with_noun("night is", "nights are")} in no {stay}."
 }
 
+// A remark on the nights before a certain day. The default says nothing.
+data Caveat { before: Int = 0, text: Text = "" }
+
+spec fn night_lines(nights: [Int], caveat: Caveat) -> [u8] {
+  nights.flat_map(
+    night => day_text(night) + (if night < caveat.before { caveat.text.bytes } else { "" }) + "\n"
+  )
+}
+
+fn write_nights(nights: [Int], caveat: Caveat) -> Text {
+  claim result == night_lines(nights, caveat)
+
+  var text = ""
+  for at, night in nights {
+    invariant text == night_lines(nights[..at], caveat)
+
+    text.add("{date_of(night)}{if night < caveat.before { caveat.text[..] } else { "" }}\n")
+  }
+
+  text
+}
+
+// Whether the report has one line for each of the nights, in order, and counts them.
+spec fn reports(report: Report, nights: [Int], caveat: Caveat) -> Bool {
+  nights.strictly_sorted((a, b) => a < b)
+    and report.output == night_lines(nights, caveat)
+    and report.remarks.size > 0
+    and sums_up(report.remarks[0], nights.size)
+    and report.has_problem == (nights.size > 0)
+}
+
+spec fn is_asked_about(scope: Scope, night: Int) -> Bool {
+  is_a_date(night)
+    and (if scope.from is some(date) { date.day_number() <= night })
+    and (if scope.to is some(date) { night <= date.day_number() })
+}
+
 fn nights_in_calendar(calendar: Calendar, scope: Scope) -> Report {
+  proved require every day: Int { is_a_date(day) or not calendar.days.has(day) }
+
+  claim succeeds == any first: Int, last: Int { spans(scope, calendar, first, last) }
+
+  // Only the options limit the answer, so no night is missed for being outside the calendar.
+  claim if succeeds {
+    any found: List<Int> {
+      reports(result, found, Caveat {}) and every night: Int {
+        found.has(night)
+          == (is_asked_about(scope, night) and not is_sold(calendar, scope.lengths else 7, night))
+      }
+    }
+  }
+
   (first, last) = scope.days(calendar)
   lengths = scope.lengths else usual_lengths
 
@@ -228,23 +286,42 @@ fn nights_in_calendar(calendar: Calendar, scope: Scope) -> Report {
   has_eve = scope.from is none and time.DayNumber.of(first - 1) is not none
   nights =
     stranded.in_calendar(calendar, if has_eve { first - 1 } else { first }, last + 1, lengths)
+  prove every night: Int {
+    if is_a_date(night) and not calendar.days.has(night) and not calendar.days.has(night + 1) {
+      permits(calendar, night, 1) and is_sold(calendar, lengths, night)
+    }
+  }
+
+  prove every night: Int {
+    nights.has(night) == (is_asked_about(scope, night) and not is_sold(calendar, lengths, night))
+  }
+
   Report {
-    output: nights.map(night => "{date_of(night)}\n").join(""),
+    output: write_nights(nights, Caveat {}),
     remarks: [nights_summary(nights.size, lengths)] + remarks_on_lengths(calendar, lengths),
     has_problem: not nights.is_empty(),
   }
 }
 
 fn nights_in_patterns(patterns: Patterns) -> Report {
+  claim any found: List<Int>, caveat: Caveat {
+    reports(result, found, caveat)
+      and caveat.before == patterns.first + patterns.lengths - 1
+      and caveat.text
+        == " (unless a stay that arrives before " + day_text(patterns.first) + " includes it)"
+      and every night: Int {
+        found.has(night) == (covers(patterns, night, 1) and not is_in_a_stay(patterns, night))
+      }
+  }
+
   nights = stranded.in_patterns(patterns)
-  caveat = " (unless a stay that arrives before {date_of(patterns.first)} includes it)"
-  lines = nights.map(night => {
-    is_early = night < patterns.first + patterns.lengths - 1
-    if is_early { "{date_of(night)}{caveat}\n" } else { "{date_of(night)}\n" }
-  })
+  caveat = Caveat {
+    before: patterns.first + patterns.lengths - 1,
+    text: " (unless a stay that arrives before {date_of(patterns.first)} includes it)",
+  }
 
   Report {
-    output: lines.join(""),
+    output: write_nights(nights, caveat),
     remarks: [nights_summary(nights.size, patterns.lengths)],
     has_problem: not nights.is_empty(),
   }
