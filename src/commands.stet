@@ -2,13 +2,14 @@
 import cli
 import time { Date }
 import ./calendar { Calendar, Nights, Restrictions, listed, permits }
-import ./codes { DatedCode }
+import ./codes { DatedCode, spells }
 import ./files { calendar_text, patterns_text }
 import ./patterns { Patterns, covers, letters, reproduces, says_yes }
 import ./recovery { Recovery, Stay, recover }
 import ./refusals { refusals }
 import ./rows { Row, are_written, date_of, day_text, describes, is_a_date, rows_for }
 import ./stranded { is_in_a_stay, is_sold }
+import ./strictest { keeps_every_yes }
 
 pub data Report {
   output: Text,               // for standard output
@@ -158,7 +159,20 @@ fn codes_from(patterns: Patterns) -> Report {
 
 pub fn to_codes(text: Str) -> Report { codes_from(files.read_patterns(text)) }
 
+// Whether the line begins with the reason's date and code.
+spec fn names(line: [u8], reason: DatedCode) -> Bool {
+  any word: Text {
+    spells(word, reason.code) and line.starts_with("  " + day_text(reason.day) + " " + word + ":")
+  }
+}
+
+spec fn name_each(lines: [Text], reasons: [DatedCode]) -> Bool {
+  lines.size == reasons.size and every at, reason in reasons { names(lines[at], reason) }
+}
+
 fn describe(reason: DatedCode) -> Text {
+  claim names(result, reason)
+
   meaning: Text = match reason.code {
     :closed => "no stay may include this night"
     :no_arrival => "no stay may arrive on this date"
@@ -168,12 +182,13 @@ fn describe(reason: DatedCode) -> Text {
     :min_through(least) => "a stay that includes this night must be at least {nights_text(least)}"
   }
 
-  "  {date_of(reason.day)} {reason.code}: {meaning}\n"
+  "  {date_of(reason.day)} {reason.code.word()}: {meaning}\n"
 }
 
 // Returns a line for each reason to refuse the stay, and so none if it's permitted.
 fn reasons_in_calendar(calendar: Calendar, arrival: Int, nights: Nights) -> List<Text> {
   claim result.is_empty() == permits(calendar, arrival, nights)
+  claim name_each(result, refusals(calendar, arrival, nights))
 
   refusals(calendar, arrival, nights).map(describe)
 }
@@ -181,6 +196,18 @@ fn reasons_in_calendar(calendar: Calendar, arrival: Int, nights: Nights) -> List
 fn reasons_in_patterns(patterns: Patterns, arrival: Int, nights: Nights) -> List<Text> {
   claim fails == not covers(patterns, arrival, nights)
   claim if succeeds { result.is_empty() == says_yes(patterns, arrival, nights) }
+
+  // After a line about the N, each recovered code that refuses the stay is named.
+  claim if succeeds and result.size > 0 {
+    name_each(result[1..], refusals(recover(patterns).calendar, arrival, nights))
+  }
+
+  // If none is named, it's true that no code could refuse the stay and spare every Y.
+  claim every other: Calendar {
+    if succeeds and result.size == 1 and keeps_every_yes(other, patterns) {
+      permits(other, arrival, nights)
+    }
+  }
 
   if arrival < patterns.first or arrival >= patterns.end() {
     fail BadRequest { message: "there's no pattern for {date_of(arrival)}" }
@@ -193,12 +220,23 @@ fn reasons_in_patterns(patterns: Patterns, arrival: Int, nights: Nights) -> List
   if patterns.is_yes(arrival, nights) { return [] }
 
   letter = "  Letter {nights} of {letters(patterns.rows[arrival - patterns.first])} is N"
-  reasons = reasons_in_calendar(recover(patterns).calendar, arrival, nights)
+  recovery = recover(patterns)
+  reasons = reasons_in_calendar(recovery.calendar, arrival, nights)
   if reasons.is_empty() {
+    prove recovery.differences.has(Stay { arrival, nights })
     return ["{letter}. No code could refuse this stay without refusing one that's marked Y.\n"]
   }
 
   ["{letter}, which these recovered codes account for:\n"] + reasons
+}
+
+fn report_stay(stay: Str, reasons: [Text]) -> Report {
+  claim result.has_problem == (reasons.size > 0)
+  claim result.output
+    == (if reasons.size > 0 { "Refused: " } else { "Permitted: " }) + stay + "\n" + reasons.join("")
+
+  if reasons.is_empty() { return Report { output: "Permitted: {stay}\n" } }
+  Report { output: "Refused: {stay}\n" + reasons.join(""), has_problem: true }
 }
 
 pub fn explain(text: Str, arrival: Date, nights: Nights) -> Report {
@@ -209,9 +247,7 @@ pub fn explain(text: Str, arrival: Date, nights: Nights) -> Report {
     :patterns(patterns) => reasons_in_patterns(patterns, arrival.day_number(), nights)
   }
 
-  stay = "{nights_text(nights)} from {arrival}, checking out on {checkout}"
-  if reasons.is_empty() { return Report { output: "Permitted: {stay}\n" } }
-  Report { output: "Refused: {stay}\n" + reasons.join(""), has_problem: true }
+  report_stay("{nights_text(nights)} from {arrival}, checking out on {checkout}", reasons)
 }
 
 // Whether the text begins with this count of nights.
