@@ -52,6 +52,20 @@ fn complain(exit_code: u8, message: Str) -> u8 {
   io.report(exit_code, "los: {system.unquoted_line(message)}")
 }
 
+fn deliver(report: Report) -> u8 {
+  // Unless the exit code says that output was lost, all of it was printed, and nothing else.
+  claim result == 3
+    or (io.printed() == report.output and result == if report.has_problem { 1 } else { 0 })
+
+  io.with_stdout(add => add(report.output)) catch e {
+    return complain(exit_output_lost, "the output is incomplete: {e}")
+  }
+
+  for remark in report.remarks { io.print_error(remark) }
+
+  if report.has_problem { exit_problem_found } else { 0 }
+}
+
 fn main() -> u8 {
   command = cli.read<Command>("los") catch e { return cli.report(e) }
   report = run(command) catch e {
@@ -62,11 +76,5 @@ fn main() -> u8 {
     })
   }
 
-  io.with_stdout(add => add(report.output)) catch e {
-    return complain(exit_output_lost, "the output is incomplete: {e}")
-  }
-
-  for remark in report.remarks { io.print_error(remark) }
-
-  if report.has_problem { exit_problem_found } else { 0 }
+  deliver(report)
 }

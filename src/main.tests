@@ -255,3 +255,17 @@ test "a file has to be of just one kind" with scenarios {
     }
   })
 }
+
+test "nights takes other dates and very long stays" with scenarios {
+  input = "date,codes\n2027-02-28,CLOSED\n2027-03-02,CLOSED\n2027-03-04,CLOSED\n"
+  with_tool(() => {
+    expect run_command("nights - --from 2027-03-01 --to 2027-03-03 --lengths 99999", input)
+      == CommandResult {
+        exit_code: 1,
+        stdout: "2027-03-02\n",
+        stderr: "1 night is in no permitted stay of up to 99,999 nights.\n",
+      }
+
+    expect run_command("nights - --lengths 3652425", input).exit_code == 2
+  })
+}
