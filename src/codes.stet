@@ -97,6 +97,10 @@ pub fn add(edit date: Restrictions, code: Code) {
 
 // Lifts the date's restriction of this code's kind.
 pub fn remove(edit date: Restrictions, code: Code) {
+  claim every other: Code {
+    carries(date, other) == (carries(old date, other) and rank(other) != rank(code))
+  }
+
   match code {
     :closed => date.is_closed = false
     :no_arrival => date.no_arrival = false

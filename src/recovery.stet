@@ -1,7 +1,8 @@
 // Works backward from patterns to codes.
 import ./calendar { Calendar, Nights, is_within, permits }
+import ./codes { DatedCode }
 import ./patterns { Patterns, covers, patterns_for, reproduces, says_yes }
-import ./simplify { simplify }
+import ./simplify { has_code, is_needed, simplify }
 import ./strictest { keeps_every_yes, strictest }
 
 pub data Stay { arrival: Int, nights: Nights }
@@ -67,6 +68,11 @@ pub fn recover(patterns: Patterns) -> Recovery {
     if reproduces(other, patterns) {
       reproduces(result.calendar, patterns) and result.differences.is_empty()
     }
+  }
+
+  // No code is spare, since each is alone in refusing some N.
+  claim every dated: DatedCode {
+    if has_code(result.calendar, dated) { is_needed(result.calendar, patterns, dated) }
   }
 
   // No code is before the first arrival or after the last checkout, where it wouldn't be printed.

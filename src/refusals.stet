@@ -29,7 +29,7 @@ pub proof fn blame_is_deserved(alone: Calendar, dated: DatedCode, arrival: Int, 
 }
 
 // Names each code that a date can carry, for the prover to try.
-proof fn has_its_codes(date: Restrictions) {
+pub proof fn has_its_codes(date: Restrictions) {
   claim date.is_closed == carries(date, :closed)
   claim date.no_arrival == carries(date, :no_arrival)
   claim date.no_departure == carries(date, :no_departure)

@@ -1,7 +1,8 @@
 // Makes a calendar readable, by dropping each code that its patterns can do without.
-import ./calendar { Calendar, Restrictions, listed, permits }
-import ./codes { Code, DatedCode, codes_of }
+import ./calendar { Calendar, Nights, Restrictions, listed, permits }
+import ./codes { Code, DatedCode, carries, codes_of }
 import ./patterns { Patterns, covers, pattern_for, reproduces, says_yes }
+import ./refusals { forbids, has_its_codes }
 
 // Where several codes would do, the one that's tried last is kept. So one CLOSED is preferred to a
 // CTA and a run of MAXes, and one CTD to a MAX and a MIN on other dates.
@@ -14,10 +15,38 @@ table turn_to_drop(code: Code) -> Int {
   :closed         => 6
 }
 
+pub spec fn has_code(calendar: Calendar, dated: DatedCode) -> Bool {
+  carries(listed(calendar, dated.day), dated.code)
+}
+
+// Whether some N is refused by no code but this one.
+pub spec fn is_needed(calendar: Calendar, patterns: Patterns, dated: DatedCode) -> Bool {
+  any arrival: Int, nights: Int {
+    covers(patterns, arrival, nights)
+      and not says_yes(patterns, arrival, nights)
+      and is_alone(calendar, dated, arrival, nights)
+  }
+}
+
+spec fn is_alone(calendar: Calendar, dated: DatedCode, arrival: Int, nights: Int) -> Bool {
+  every other: DatedCode {
+    other == dated
+      or not (has_code(calendar, other) and forbids(other.code, other.day, arrival, nights))
+  }
+}
+
 fn in_dropping_order(calendar: Calendar, patterns: Patterns) -> List<DatedCode> {
+  claim every dated: DatedCode {
+    if has_code(calendar, dated) { result.has(dated) }
+  }
+
   var all = List<DatedCode>()
   for day, date in calendar.days {
-    for code in codes_of(date) { all.push(DatedCode { day, code }) }
+    invariant every dated: DatedCode {
+      if has_code(calendar, dated) and not _rest.has(dated.day) { all.has(dated) }
+    }
+
+    all.append(codes_of(date).map(code => DatedCode { day, code }))
   }
 
   // The patterns say little about the days after their last arrival, or about whether anyone may
@@ -42,6 +71,11 @@ fn matches_around(calendar: Calendar, patterns: Patterns, day: Int) -> Bool {
     }
   }
 
+  claim result or any arrival: Int, nights: Int {
+    covers(patterns, arrival, nights)
+      and permits(calendar, arrival, nights) != says_yes(patterns, arrival, nights)
+  }
+
   for arrival in reverse max(day - patterns.lengths, patterns.first)..min(day + 1, patterns.end()) {
     if pattern_for(calendar, arrival, patterns.lengths) != patterns.rows[arrival - patterns.first] {
       return false
@@ -63,11 +97,59 @@ fn drop_if_spare(edit calendar: Calendar, patterns: Patterns, dated: DatedCode) 
 
   claim reproduces(calendar, patterns) and adds_nothing(calendar, old calendar)
 
+  claim every other: DatedCode {
+    if has_code(calendar, other) { has_code(old calendar, other) }
+  }
+
+  claim if has_code(calendar, dated) { is_needed(calendar, patterns, dated) }
+
   before = calendar.on(dated.day)
   var looser = before
   codes.remove(edit looser, dated.code)
   calendar.days[dated.day] = looser
-  if not matches_around(calendar, patterns, dated.day) { calendar.days[dated.day] = before }
+  spec dropped = calendar
+  if not matches_around(calendar, patterns, dated.day) {
+    calendar.days[dated.day] = before
+    prove reproduces(calendar, patterns)
+    prove if has_code(calendar, dated) { is_needed(calendar, patterns, dated) } by {
+      is_missed(calendar, dropped, patterns, dated)
+    }
+  }
+}
+
+// Whether `looser` has all of the calendar's codes but one.
+spec fn lacks_only(looser: Calendar, calendar: Calendar, dated: DatedCode) -> Bool {
+  every other: DatedCode {
+    has_code(looser, other) == (has_code(calendar, other) and other != dated)
+  }
+}
+
+// If dropping a code changes a letter, then no other code refused that stay.
+proof fn is_missed(calendar: Calendar, looser: Calendar, patterns: Patterns, dated: DatedCode) {
+  require reproduces(calendar, patterns), not reproduces(looser, patterns)
+  require every day: Int {
+    day == dated.day or listed(looser, day) == listed(calendar, day)
+  }
+
+  require lacks_only(looser, calendar, dated)
+
+  claim is_needed(calendar, patterns, dated)
+
+  (loose, strict) = (listed(looser, dated.day), listed(calendar, dated.day))
+  prove every code: Code {
+    if carries(loose, code) { carries(strict, code) }
+  } by {
+    prove has_code(looser, DatedCode { day: dated.day, code }) == carries(loose, code)
+  }
+
+  has_its_codes(loose)
+  prove every arrival: Int, nights: Nights {
+    if permits(calendar, arrival, nights) { permits(looser, arrival, nights) }
+  }
+
+  prove every arrival: Int, nights: Nights {
+    if permits(looser, arrival, nights) { is_alone(calendar, dated, arrival, nights) }
+  }
 }
 
 // Dropping a code never makes another one spare, so a single pass leaves only those that are
@@ -77,8 +159,16 @@ pub fn simplify(edit calendar: Calendar, patterns: Patterns) {
 
   claim reproduces(calendar, patterns) and adds_nothing(calendar, old calendar)
 
-  for dated in in_dropping_order(calendar, patterns) {
+  claim every dated: DatedCode {
+    if has_code(calendar, dated) { is_needed(calendar, patterns, dated) }
+  }
+
+  order = in_dropping_order(calendar, patterns)
+  for at, dated in order {
     invariant reproduces(calendar, patterns) and adds_nothing(calendar, old calendar)
+    invariant every kept: DatedCode {
+      if has_code(calendar, kept) { order[at..].has(kept) or is_needed(calendar, patterns, kept) }
+    }
 
     drop_if_spare(edit calendar, patterns, dated)
   }
