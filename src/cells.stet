@@ -29,10 +29,6 @@ pub fn read_codes(cell: Str) -> Restrictions {
   var date = Restrictions {}
   words = cell.words().list()
   for at, word in words {
-    invariant every done in words[..at] {
-      any code: Code { spells(done, code) }
-    }
-
     invariant every code: Code {
       if any done in words[..at] { spells(done, code) } { imposes(date, code) }
     }
@@ -84,17 +80,10 @@ proof fn gains_a_word(cell: [u8], word: [u8]) {
 
   claim (cell + " " + word).word_list() == cell.word_list() + [word]
 
-  whole = cell + " " + word
   start = cell.word_start(0)
   if start < cell.size {
     end = cell.word_end(start + 1)
-    prove whole.word_start(0) == start
-    prove whole.word_end(start + 1) == end
-    prove whole[end..] == cell[end..] + " " + word
     gains_a_word(cell[end..], word)
-  } else {
-    prove whole.word_start(0) == cell.size + 1
-    prove whole.word_end(cell.size + 2) == whole.size
   }
 }
 

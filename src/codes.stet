@@ -48,7 +48,6 @@ fn numbered(name: Str, nights: Nights) -> Text {
   claim is_numbered(result, name, nights)
   claim if is_plain(name) { is_plain(result) }
 
-  proof number_reads_back(nights, 0)
   "{name}{nights}"
 }
 

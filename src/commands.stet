@@ -223,7 +223,6 @@ fn reasons_in_patterns(patterns: Patterns, arrival: Int, nights: Nights) -> List
   recovery = recover(patterns)
   reasons = reasons_in_calendar(recovery.calendar, arrival, nights)
   if reasons.is_empty() {
-    prove recovery.differences.has(Stay { arrival, nights })
     return ["{letter}. No code could refuse this stay without refusing one that's marked Y.\n"]
   }
 
@@ -326,10 +325,6 @@ fn nights_in_calendar(calendar: Calendar, scope: Scope) -> Report {
     if is_a_date(night) and not calendar.days.has(night) and not calendar.days.has(night + 1) {
       permits(calendar, night, 1) and is_sold(calendar, lengths, night)
     }
-  }
-
-  prove every night: Int {
-    nights.has(night) == (is_asked_about(scope, night) and not is_sold(calendar, lengths, night))
   }
 
   Report {

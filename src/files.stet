@@ -81,11 +81,7 @@ pub fn write_calendar(rows: [Row]) -> Text {
   claim result == calendar_text(rows)
 
   var text = "date,codes\n"
-  for at, row in rows {
-    invariant text == calendar_text(rows[..at])
-
-    text.add("{date_of(row.day)},{row.cell}\n")
-  }
+  for row in rows { text.add("{date_of(row.day)},{row.cell}\n") }
 
   text
 }

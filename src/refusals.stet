@@ -67,10 +67,6 @@ pub proof fn some_code_is_to_blame(calendar: Calendar, arrival: Int, nights: Nig
     }
   }
 
-  prove any day in arrival..=arrival + nights {
-    not is_passed(listed(calendar, day), day, arrival, nights)
-  }
-
   prove every day in arrival..=arrival + nights {
     is_passed(listed(calendar, day), day, arrival, nights) or any code: Code {
       carries(listed(calendar, day), code) and forbids(code, day, arrival, nights)

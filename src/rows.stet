@@ -70,14 +70,6 @@ pub proof fn written_codes_decide(
 
   claim permits(calendar, arrival, nights) == not is_forbidden(rows, arrival, nights)
 
-  prove every day in arrival..=arrival + nights {
-    every code: Code {
-      if carries(listed(calendar, day), code) and forbids(code, day, arrival, nights) {
-        is_forbidden(rows, arrival, nights)
-      }
-    }
-  }
-
   if not permits(calendar, arrival, nights) { some_code_is_to_blame(calendar, arrival, nights) }
 }
 

@@ -146,10 +146,6 @@ proof fn is_missed(calendar: Calendar, looser: Calendar, patterns: Patterns, dat
   prove every arrival: Int, nights: Nights {
     if permits(calendar, arrival, nights) { permits(looser, arrival, nights) }
   }
-
-  prove every arrival: Int, nights: Nights {
-    if permits(looser, arrival, nights) { is_alone(calendar, dated, arrival, nights) }
-  }
 }
 
 // Dropping a code never makes another one spare, so a single pass leaves only those that are
@@ -165,7 +161,6 @@ pub fn simplify(edit calendar: Calendar, patterns: Patterns) {
 
   order = in_dropping_order(calendar, patterns)
   for at, dated in order {
-    invariant reproduces(calendar, patterns) and adds_nothing(calendar, old calendar)
     invariant every kept: DatedCode {
       if has_code(calendar, kept) { order[at..].has(kept) or is_needed(calendar, patterns, kept) }
     }

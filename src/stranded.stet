@@ -112,13 +112,7 @@ fn longer_stay(
   if most == lengths and not calendar.on(barrier).no_departure { return lengths }
 
   // Any shorter stay could have begun a day earlier, so its checkout has been counted.
-  if calendar.on(arrival - 1) == Restrictions {} {
-    prove every nights in 1..lengths {
-      if permits(calendar, arrival, nights) { permits(calendar, arrival - 1, nights + 1) }
-    }
-
-    return none
-  }
+  if calendar.on(arrival - 1) == Restrictions {} { return none }
 
   Nights.of(longest_stay(pattern_for(calendar, arrival, most)))
 }
@@ -138,19 +132,14 @@ pub fn in_calendar(calendar: Calendar, first: Int, end: Int, lengths: Nights) ->
   var stranded = List<Int>(), last_checkout = first, barrier = earliest
   spec var latest = earliest  // The arrival of a stay that ends on last_checkout.
   for day in earliest..end {
-    invariant have_left(calendar, lengths, day, last_checkout)
+    // No stay that has arrived so far checks out later than last_checkout.
+    invariant have_left(calendar, lengths, day, last_checkout) and last_checkout >= first
 
     // If last_checkout is still ahead, some stay does last until then.
-    invariant last_checkout >= first
     invariant last_checkout <= max(first, day)
       or (latest < day
         and last_checkout - latest <= lengths
         and permits(calendar, latest, last_checkout - latest))
-    invariant barrier <= day + lengths
-    invariant every night in day..barrier { may_include(listed(calendar, night), lengths) }
-    invariant every night: Int {
-      stranded.has(night) == (first <= night < day and not is_sold(calendar, lengths, night))
-    }
 
     barrier = next_barrier(calendar, max(barrier, day), day + lengths, lengths)
     if longer_stay(calendar, day, lengths, barrier, last_checkout) is some(nights) {

@@ -118,7 +118,6 @@ pub fn strictest(patterns: Patterns) -> Calendar {
 
   var calendar = Calendar {}
   for day in patterns.first..patterns.end() + patterns.lengths {
-    invariant is_within(calendar, patterns.first, day)
     invariant every done in patterns.first..day {
       spares_every_yes(listed(calendar, done), done, patterns) and every other: Restrictions {
         if spares_every_yes(other, done, patterns) {
