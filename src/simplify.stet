@@ -19,11 +19,12 @@ pub spec fn has_code(calendar: Calendar, dated: DatedCode) -> Bool {
   carries(listed(calendar, dated.day), dated.code)
 }
 
-// Whether some N is refused by no code but this one.
+// Whether this code refuses some N that no other code does.
 pub spec fn is_needed(calendar: Calendar, patterns: Patterns, dated: DatedCode) -> Bool {
   any arrival: Int, nights: Int {
     covers(patterns, arrival, nights)
       and not says_yes(patterns, arrival, nights)
+      and forbids(dated.code, dated.day, arrival, nights)
       and is_alone(calendar, dated, arrival, nights)
   }
 }
@@ -145,6 +146,19 @@ proof fn is_missed(calendar: Calendar, looser: Calendar, patterns: Patterns, dat
   has_its_codes(loose)
   prove every arrival: Int, nights: Nights {
     if permits(calendar, arrival, nights) { permits(looser, arrival, nights) }
+  }
+
+  prove every code: Code {
+    if carries(strict, code) { code == dated.code or carries(loose, code) }
+  } by {
+    prove has_code(looser, DatedCode { day: dated.day, code }) == carries(loose, code)
+  }
+
+  has_its_codes(strict)
+  prove every arrival: Int, nights: Nights {
+    if permits(looser, arrival, nights) and not permits(calendar, arrival, nights) {
+      forbids(dated.code, dated.day, arrival, nights) and is_alone(calendar, dated, arrival, nights)
+    }
   }
 }
 
