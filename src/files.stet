@@ -4,9 +4,9 @@ import time { Date }
 import ./calendar { Calendar, Nights, permits }
 import ./cells { has_only_codes }
 import ./patterns { Patterns, letters, pattern_for }
-import ./rows { date_of, day_text }
 import ./rows {
-  BadFile, Row, are_patterns, by_date, calendar_in, describes, patterns_in, spell_out,
+  BadFile, Row, are_by_date, are_patterns, by_date, calendar_in, date_of, day_text, describes,
+  patterns_in, spell_out,
 }
 
 fn bad_csv(error: csv.ParseError) -> BadFile {
@@ -35,8 +35,12 @@ fn split_rows(text: Str, date_column: Str, cell_column: Str) -> List<Row> {
   rows
 }
 
-// Returns the rows in order of date.
 fn read_rows(text: Str, date_column: Str, cell_column: Str) -> List<Row> {
+  claim if split_rows(text, date_column, cell_column) returns rows {
+    succeeds == rows.all_distinct(row => row.day)
+      and if succeeds { is_permutation(result, rows) and are_by_date(result) }
+  }
+
   by_date(split_rows(text, date_column, cell_column) catch csv.ParseError(e) { fail bad_csv(e) })
 }
 

@@ -1,4 +1,5 @@
 import ./calendar { Restrictions }
+import ./rows { rows_for }
 
 fn calendar_problem(text: Str) -> Text {
   _ = read_calendar(text) catch e { return "{e.line}: {e.message}" }
@@ -69,4 +70,43 @@ test "a column that's there twice is refused, so that neither is lost" {
 test "a pattern that's longer than any stay is refused" {
   expect patterns_problem("2027-03-01,{"Y".repeat(3_652_425)}\n")
     == "2: the pattern is longer than any stay can be"
+}
+
+type Cell = empty | one_code | two_codes | comma | quote
+data Export { has_mark: Bool, is_swapped: Bool, has_quotes: Bool, has_cr: Bool, has_last_end: Bool }
+
+// The proofs start from these rows, so this is what checks them.
+test "every row is found, however a spreadsheet saved it" (
+  drawn: List<(time.DayNumber, Cell)>,
+  export: Export,
+) {
+  var lines: List<Text> = [if export.is_swapped { "Codes,note,DATE" } else { "date,note,codes" }]
+  var expected = List<Row>()
+  for at, (day, kind) in drawn {
+    cell: Text = ["", "cta", "MIN2 CTD", "CTA,CTD", `a "b"`][Int(kind)]
+    needs_quotes = export.has_quotes or kind is :comma | :quote
+    written: Text = if needs_quotes { "\"{cell.replace("\"", "\"\"")}\"" } else { cell }
+    date = date_of(day)
+    lines.push(if export.is_swapped { "{written},CLOSED,{date}" } else { "{date},,{written}" })
+    expected.push(Row { line: at + 2, day, cell })
+  }
+
+  line_end = if export.has_cr { "\r\n" } else { "\n" }
+  var text = lines.join(line_end)
+  if export.has_mark { text.insert(0, "\u{feff}") }
+  if export.has_last_end { text.add(line_end) }
+  expect split_rows(text, "date", "codes") == expected
+}
+
+test "a calendar that's written reads back, on any dates" (
+  first: time.DayNumber,
+  dates: List<Restrictions>,
+) {
+  end = min(first + dates.size, 2_932_897)  // The day after 9999-12-31.
+  calendar = Calendar {
+    days: Map.of_pairs(List.filled_by(end - first, at => (first + at, dates[at]))),
+  }
+
+  written = rows_for(calendar, first, end - first, end) else panic("every day has a date")
+  expect read_calendar(write_calendar(written)) == calendar
 }

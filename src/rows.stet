@@ -2,7 +2,7 @@
 import time { Date, DayNumber }
 import ./calendar { Calendar, Nights, Restrictions, is_within, listed, most_nights, permits }
 import ./cells { has_only_codes, needs_no_quotes, read_codes, says, stands_for, write_codes }
-import ./codes { Code, carries }
+import ./codes { Code }
 import ./patterns { Patterns, says_yes }
 import ./refusals { forbids, some_code_is_to_blame }
 
