@@ -26,6 +26,9 @@
 5. Recovered codes never turn away a stay that the patterns permit.
 6. A refused stay is explained by every code that refuses it, and a permitted stay by none.
 7. A night is listed exactly when no permitted stay includes it.
+8. A date's written codes restrict just what each of them says, and every recovered code is printed.
+9. Differences, reasons and nights are listed in order of date, each once, and counted rightly.
+10. No recovered code is spare.
 
 ## Other rules that a user would notice
 

@@ -90,22 +90,64 @@ and length that differs on standard error.
 The exit code is 1 if the codes differ from the patterns, the stay is refused or a night is listed.
 It's 2 for bad input, 3 if the output couldn't be written, and otherwise 0.
 
+`--lengths` can be up to 3652424. `nights` needs little memory for any length, but `patterns` holds
+all of its output in memory, and the time of `codes` grows with the square of a pattern's length.
+
 ## What's proved, and what's only tested
 
-These are proved for every calendar and all patterns, once they've been read:
+The proofs start from a file's rows, each a date and a cell, and end at the text that's printed.
+They cover every run that finishes, and say nothing of time or memory.
 
-- A pattern says Y for exactly the stays that the restrictions permit.
+**Reading**
+
+- A calendar refuses a stay exactly when some code that's written in it does. Its rows are rejected
+  just when a date is there twice or a word isn't a code.
+- Each letter of a pattern is read as the answer for its own arrival and length. The rows are
+  rejected just when there are none, a date is repeated or skipped, or the cells aren't patterns of
+  one length, from 1 to 3652424.
 - A night's restrictions apply to every stay that includes it. On the checkout date, only CTD counts.
-- The differences are exactly the stays on which the recovered restrictions and the patterns disagree.
-- If any calendar of these six codes reproduces the patterns, the recovered one does.
-- The recovered calendar refuses no Y, and no calendar could refuse a differing stay without
-  refusing a Y.
-- A stay has reasons against it exactly when it's refused. From a calendar, the reasons are all the
-  codes that refuse it, and no others.
-- Among the nights that are looked at, one is found exactly when no permitted stay, up to the
-  patterns' length, includes it.
 
-These are only tested, by examples or against a slow model: reading and writing the files, which
-dates are looked at, the messages and exit codes, and that no recovered code could be left out.
-Which codes are preferred when several would do is tested by examples. Indexes and arithmetic that
-aren't proved safe are checked at run time.
+**`patterns`** prints one row for each date that was asked for, in order, with Y for exactly the
+stays that the codes permit.
+
+**`codes`**
+
+- Its rows are in order, with one for each arrival, and hold every recovered code and no other. Each
+  cell reads back as the same restrictions. It gives up only if it recovers a code for a date after
+  9999-12-31.
+- The stays that it lists are exactly those on which the codes and the patterns disagree. They're in
+  order, none is there twice, and the count is right.
+- If any calendar of these six codes reproduces the patterns, the recovered one does.
+- The codes refuse no Y, and no calendar could refuse a listed stay without refusing a Y.
+- No code is spare: each refuses some N that no other does.
+
+**`explain`**
+
+- A stay has reasons against it exactly when it's refused.
+- They name each code that refuses it once, in order of date, and no other. Of two codes of one kind
+  on one date, the stricter is named. For patterns, they're the recovered codes.
+- If it names no code for an N, then none could refuse that stay without refusing a Y.
+
+**`nights`**
+
+- It lists a night exactly when no permitted stay, up to the patterns' length, includes it. They're
+  in order, none is there twice, and the count is right.
+- For a calendar, that covers every date that `--from` and `--to` don't rule out, even those outside
+  the file. For patterns, it covers the night of each arrival.
+
+A command's output is printed whole, or else the exit code is 3.
+
+**Only tested,** by examples, on generated files or against a slow model:
+
+- Reading the command line and the file, telling its kind, and splitting its CSV into rows. So is
+  that the printed CSV splits back into the same rows.
+- The few lines that pass a file to each command, and its answer on to be printed.
+- Writing to standard error, which is where differences and counts go.
+- The rest of the messages' wording, the dates in the first line of `explain`, the remark on a
+  minimum that's too long, and the exit code for bad input.
+- Which codes are preferred when several would do.
+- Large files and the largest `--lengths` for `nights`, which test/large.sh runs through the built
+  program.
+
+The model has up to 21 dates and 10 letters, across the ends of months and years. Indexes and
+arithmetic that aren't proved safe are checked at run time.
