@@ -144,9 +144,6 @@ proof fn is_missed(calendar: Calendar, looser: Calendar, patterns: Patterns, dat
   }
 
   has_its_codes(loose)
-  prove every arrival: Int, nights: Nights {
-    if permits(calendar, arrival, nights) { permits(looser, arrival, nights) }
-  }
 
   prove every code: Code {
     if carries(strict, code) { code == dated.code or carries(loose, code) }
