@@ -269,3 +269,9 @@ test "nights takes other dates and very long stays" with scenarios {
     expect run_command("nights - --lengths 3652425", input).exit_code == 2
   })
 }
+
+test "a list of differences that can't be written is lost output"
+    with Stdout = system.FakeStdout.new() {
+  Stderr.write.answer_next(:failed(:full))
+  expect deliver(commands.to_codes(irregular)) == 3
+}

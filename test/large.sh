@@ -66,4 +66,10 @@ if [ -w /dev/full ]; then
   code=0
   "$PROGRAM" patterns calendar.csv > /dev/full 2> err || code=$?
   [ "$code" = 3 ] || { echo "lost output: exited with $code"; exit 1; }
+
+  # The stays that differ are listed on standard error, so that's output too.
+  printf 'arrival,pattern\n2027-03-01,NYNY\n2027-03-02,YYYY\n' > irregular.csv
+  code=0
+  "$PROGRAM" codes irregular.csv > out 2> /dev/full || code=$?
+  [ "$code" = 3 ] || { echo "lost differences: exited with $code"; exit 1; }
 fi
