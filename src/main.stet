@@ -57,6 +57,16 @@ fn deliver(report: Report) -> u8 {
   claim result == 3
     or (io.printed() == report.output and result == if report.has_problem { 1 } else { 0 })
 
+  // The same goes for the remarks, which may be the only list of the stays that differ.
+  claim if result != 3 {
+    Stderr.write.calls.flat_map(call => call.args.bytes)
+        == report.remarks.flat_map(remark => remark.bytes + "\n")
+      and every Stderr.write(_) returned answer { answer is :done }
+  }
+
+  // It says so only when a write failed.
+  claim if result == 3 { io.with_stdout failed _ or Stderr.write returned :failed(_) }
+
   io.with_stdout(add => add(report.output)) catch e {
     return complain(exit_output_lost, "the output is incomplete: {e}")
   }
