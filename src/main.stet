@@ -64,14 +64,17 @@ fn deliver(report: Report) -> u8 {
       and every Stderr.write(_) returned answer { answer is :done }
   }
 
-  // It says so only when a write failed.
+  // Output is said to be lost only when a write has failed.
   claim if result == 3 { io.with_stdout failed _ or Stderr.write returned :failed(_) }
 
   io.with_stdout(add => add(report.output)) catch e {
     return complain(exit_output_lost, "the output is incomplete: {e}")
   }
 
-  for remark in report.remarks { io.print_error(remark) }
+  // There's nowhere left to complain if this fails, so only the exit code can tell.
+  for remark in report.remarks {
+    if Stderr.write("{remark}\n") is :failed(_) { return exit_output_lost }
+  }
 
   if report.has_problem { exit_problem_found } else { 0 }
 }
