@@ -67,6 +67,16 @@ test "a column that's there twice is refused, so that neither is lost" {
     == "1: two columns have the same name"
 }
 
+test "other columns may share a name" {
+  expect read_calendar("date,note,codes,Note\n1970-01-01,a,CTA,b\n").days
+    == Map.of_pairs([(0, Restrictions { no_arrival: true })])
+}
+
+test "another column may have a name from the other kind of file" {
+  expect read_either("date,codes,pattern\n1970-01-01,CTA,weekend\n") is :calendar(_)
+  expect read_either("arrival,pattern,codes\n1970-01-01,NY,BAR\n") is :patterns(_)
+}
+
 test "a pattern that's longer than any stay is refused" {
   expect patterns_problem("2027-03-01,{"Y".repeat(3_652_425)}\n")
     == "2: the pattern is longer than any stay can be"
