@@ -108,6 +108,48 @@ test "every row is found, however a spreadsheet saved it" (
   expect split_rows(text, "date", "codes") == expected
 }
 
+type OtherName = note | unnamed | space | other_date | other_cell
+data OtherColumn { name: OtherName, is_upper: Bool, position: u8 }
+
+test "other columns change nothing, unless they complete the other kind's header" (
+  is_calendar: Bool,
+  others: List<OtherColumn>,
+) {
+  calendar: List<(Text, Text)> = [("date", "2027-03-01"), ("codes", "CTA")]
+  patterns: List<(Text, Text)> = [("arrival", "2027-04-01"), ("pattern", "NY")]
+  (own, foreign) = if is_calendar { (calendar, patterns) } else { (patterns, calendar) }
+
+  var columns = copy own
+  for other in others {
+    (name, cell) = match other.name {
+      :note => ("note", "CLOSED")
+      :unnamed => ("", "YY")
+      :space => (" ", "")
+      :other_date => (foreign[0].0[..], foreign[0].1[..])
+      :other_cell => (foreign[1].0[..], foreign[1].1[..])
+    }
+
+    heading: Text = if other.is_upper { name.upper_ascii() } else { name }
+    columns.insert(Int(other.position) % (columns.size + 1), (heading, cell))
+  }
+
+  (file, plain) = (file_of(columns), read_either(file_of(own)))
+  expect plain
+    == if is_calendar { :calendar(read_calendar(file)) } else { :patterns(read_patterns(file)) }
+
+  names = others.map(other => other.name)
+  if names.has(:other_date) and names.has(:other_cell) {
+    expect read_either(file) fails BadFile { line: 1, .. }
+  } else {
+    expect read_either(file) == plain
+  }
+}
+
+// Takes each column's name and its one cell.
+fn file_of(columns: [(Text, Text)]) -> Text {
+  "{columns.map(column => column.0).join(",")}\n{columns.map(column => column.1).join(",")}\n"
+}
+
 test "a calendar that's written reads back, on any dates" (
   first: time.DayNumber,
   dates: List<Restrictions>,
