@@ -35,6 +35,8 @@
 - A date that's in a file twice is refused. Two codes of one kind on one date both apply, so the
   stricter is the one that counts and is named.
 - Codes, patterns and headers may be in either case.
+- A header is refused if it repeats one of the two columns that are read. `explain` and `nights`
+  also refuse one that has both columns of both kinds of file.
 - `patterns` and `nights` say on standard error if a calendar has a minimum that's longer than
   `--lengths`, since it then looks like a closure.
 - Recovery knows only the stays that the patterns cover. So MIN10 comes back from 7 letters as CTA,

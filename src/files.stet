@@ -13,19 +13,27 @@ fn bad_csv(error: csv.ParseError) -> BadFile {
   BadFile { line: error.line, message: "{error.kind.message()}" }
 }
 
-fn open(text: Str) -> csv.Reader {
-  var reader = csv.named_reader(text, ',')
-  reader.rename_columns(name => name.trim().lower_ascii())
-  reader
+// Returns the columns' names. csv.named_reader won't do, since it refuses a repeated name even
+// among the columns that are ignored.
+fn read_header(edit reader: csv.Reader) -> List<Text> {
+  if reader.next() { reader.row.map(name => name.trim().lower_ascii()) } else { [] }
 }
 
 fn split_rows(text: Str, date_column: Str, cell_column: Str) -> List<Row> {
-  var reader = open(text)
-  (some(date_at), some(cell_at)) = (reader.names.find(date_column), reader.names.find(cell_column))
+  var reader = csv.reader(text, ',')
+  names = read_header(edit reader)
+  (some(date_at), some(cell_at)) = (names.find(date_column), names.find(cell_column))
     else fail BadFile { line: 1, message: "expected the header {date_column},{cell_column}" }
+  if names.count(name => name == date_column or name == cell_column) > 2 {
+    fail csv.ParseError { line: 1, kind: :duplicate_column }
+  }
 
   var rows = List<Row>()
   while reader.next() {
+    if reader.row.size != names.size {
+      fail csv.ParseError { line: reader.line, kind: :wrong_cell_count }
+    }
+
     written = reader.row[date_at].trim()
     date = Date.parse(written)
       else fail BadFile { line: reader.line, message: "\"{written}\" isn't a date like 2027-03-01" }
@@ -66,8 +74,9 @@ pub type Contents = calendar(Calendar) | patterns(Patterns)
 
 // Tells the two kinds of file apart by the header.
 pub fn read_either(text: Str) -> Contents {
-  reader = open(text) catch csv.ParseError(e) { fail bad_csv(e) }
-  match (reader.names.has("codes"), reader.names.has("pattern")) {
+  var reader = csv.reader(text, ',')
+  names = read_header(edit reader) catch csv.ParseError(e) { fail bad_csv(e) }
+  match (names.has("date") and names.has("codes"), names.has("arrival") and names.has("pattern")) {
     (true, false) => :calendar(read_calendar(text))
     (false, true) => :patterns(read_patterns(text))
     else => fail BadFile {

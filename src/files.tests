@@ -28,6 +28,11 @@ test "a code after a comma is refused, and not lost" {
     == "2: a row has a different number of cells than the header"
 }
 
+test "a row that's cut short is refused" {
+  expect calendar_problem("date,codes\n2027-03-01,CTA\n2027-03-02")
+    == "3: a row has a different number of cells than the header"
+}
+
 fn patterns_problem(rows: Str) -> Text {
   _ = read_patterns("arrival,pattern\n{rows}") catch e { return "{e.line}: {e.message}" }
   "none"
@@ -64,6 +69,8 @@ test "a header that isn't CSV is reported, whichever kind of file it is" {
 
 test "a column that's there twice is refused, so that neither is lost" {
   expect calendar_problem("date,codes,Codes\n2027-03-01,CTA,CTD\n")
+    == "1: two columns have the same name"
+  expect calendar_problem("date,codes,date\n2027-03-01,CTA,2027-03-02\n")
     == "1: two columns have the same name"
 }
 
