@@ -12,6 +12,16 @@ test "a calendar may come from a spreadsheet, in any order" {
     == Map.of_pairs([(0, Restrictions {}), (2, Restrictions { min_stay: 3, no_departure: true })])
 }
 
+test "a spreadsheet's empty row is skipped, like a blank line" {
+  expect read_calendar("date,codes\n1970-01-01,CTA\n,\n").days
+    == Map.of_pairs([(0, Restrictions { no_arrival: true })])
+}
+
+test "a row with anything in it needs a date" {
+  row = each(",CTA,", ",,closed for Easter")
+  expect calendar_problem("date,codes,note\n{row}\n") == `2: "" isn't a date like 2027-03-01`
+}
+
 test "a mistake in a calendar is reported with its line" {
   expect calendar_problem("2027-03-01,CTA\n") == "1: expected the header date,codes"
   expect calendar_problem("") == "1: expected the header date,codes"
