@@ -99,23 +99,37 @@ test "a pattern that's longer than any stay is refused" {
     == "2: the pattern is longer than any stay can be"
 }
 
+type Gap = no_gap | blank_line | commas | spaces | quotes
 type Cell = empty | one_code | two_codes | comma | quote
 data Export { has_mark: Bool, is_swapped: Bool, has_quotes: Bool, has_cr: Bool, has_last_end: Bool }
 
+fn Gap.lines(self) -> List<Text> {
+  match self {
+    :no_gap => []
+    :blank_line => [""]
+    :commas => [",,"]
+    :spaces => [" ", " , , "]
+    :quotes => [`"","",""`]
+  }
+}
+
 // The proofs start from these rows, so this is what checks them.
 test "every row is found, however a spreadsheet saved it" (
-  drawn: List<(time.DayNumber, Cell)>,
+  drawn: List<(time.DayNumber, Cell, Gap)>,
   export: Export,
+  top: Gap,
 ) {
-  var lines: List<Text> = [if export.is_swapped { "Codes,note,DATE" } else { "date,note,codes" }]
+  var lines = top.lines()
+  lines.push(if export.is_swapped { "Codes,note,DATE" } else { "date,note,codes" })
   var expected = List<Row>()
-  for at, (day, kind) in drawn {
+  for (day, kind, gap) in drawn {
     cell: Text = ["", "cta", "MIN2 CTD", "CTA,CTD", `a "b"`][Int(kind)]
     needs_quotes = export.has_quotes or kind is :comma | :quote
     written: Text = if needs_quotes { "\"{cell.replace("\"", "\"\"")}\"" } else { cell }
     date = date_of(day)
     lines.push(if export.is_swapped { "{written},CLOSED,{date}" } else { "{date},,{written}" })
-    expected.push(Row { line: at + 2, day, cell })
+    expected.push(Row { line: lines.size, day, cell })
+    lines.append(gap.lines())
   }
 
   line_end = if export.has_cr { "\r\n" } else { "\n" }
