@@ -35,6 +35,7 @@
 - A date that's in a file twice is refused. Two codes of one kind on one date both apply, so the
   stricter is the one that counts and is named.
 - Codes, patterns and headers may be in either case.
+- A row whose cells are all blank is skipped. Any other row needs a date.
 - A header is refused if it repeats one of the two columns that are read. `explain` and `nights`
   also refuse one that has both columns of both kinds of file.
 - `patterns` and `nights` say on standard error if a calendar has a minimum that's longer than

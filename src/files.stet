@@ -13,23 +13,36 @@ fn bad_csv(error: csv.ParseError) -> BadFile {
   BadFile { line: error.line, message: "{error.kind.message()}" }
 }
 
+// Moves to the next row that has anything in it. A spreadsheet saves an empty row as just commas.
+fn next_row(edit reader: csv.Reader) -> Bool {
+  while reader.next() {
+    if reader.row.any(cell => not cell.is_blank()) { return true }
+  }
+
+  false
+}
+
 // Returns the columns' names. csv.named_reader won't do, since it refuses a repeated name even
 // among the columns that are ignored.
 fn read_header(edit reader: csv.Reader) -> List<Text> {
-  if reader.next() { reader.row.map(name => name.trim().lower_ascii()) } else { [] }
+  if next_row(edit reader) { reader.row.map(name => name.trim().lower_ascii()) } else { [] }
 }
 
 fn split_rows(text: Str, date_column: Str, cell_column: Str) -> List<Row> {
   var reader = csv.reader(text, ',')
   names = read_header(edit reader)
   (some(date_at), some(cell_at)) = (names.find(date_column), names.find(cell_column))
-    else fail BadFile { line: 1, message: "expected the header {date_column},{cell_column}" }
+    else fail BadFile {
+      line: reader.line,
+      message: "expected the header {date_column},{cell_column}",
+    }
+
   if names.count(name => name == date_column or name == cell_column) > 2 {
-    fail csv.ParseError { line: 1, kind: :duplicate_column }
+    fail csv.ParseError { line: reader.line, kind: :duplicate_column }
   }
 
   var rows = List<Row>()
-  while reader.next() {
+  while next_row(edit reader) {
     if reader.row.size != names.size {
       fail csv.ParseError { line: reader.line, kind: :wrong_cell_count }
     }
@@ -80,7 +93,7 @@ pub fn read_either(text: Str) -> Contents {
     (true, false) => :calendar(read_calendar(text))
     (false, true) => :patterns(read_patterns(text))
     else => fail BadFile {
-      line: 1,
+      line: reader.line,
       message: "expected either the header date,codes or arrival,pattern",
     }
   }

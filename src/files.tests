@@ -24,6 +24,7 @@ test "a row with anything in it needs a date" {
 
 test "a mistake in a calendar is reported with its line" {
   expect calendar_problem("2027-03-01,CTA\n") == "1: expected the header date,codes"
+  expect calendar_problem(",\n\nday,codes\n") == "3: expected the header date,codes"
   expect calendar_problem("") == "1: expected the header date,codes"
   expect calendar_problem("date,codes\n2027-02-29,CTA\n")
     == `2: "2027-02-29" isn't a date like 2027-03-01`
