@@ -127,6 +127,17 @@ test "nights includes the eve of the calendar, unless it's told where to start" 
   })
 }
 
+test "nights can be asked to stop at the eve of the calendar" with scenarios {
+  with_tool(() => {
+    expect run_command("nights - --to 2027-02-28", input: "date,codes\n2027-03-01,CLOSED CTD\n")
+      == CommandResult {
+        exit_code: 1,
+        stdout: "2027-02-28\n",
+        stderr: "1 night is in no permitted stay of up to 7 nights.\n",
+      }
+  })
+}
+
 test "nights points out a minimum that only a longer stay could meet" with scenarios {
   calendar = "date,codes\n2027-03-01,THRU10\n"
   with_tool(() => {
