@@ -304,6 +304,11 @@ fn nights_in_calendar(calendar: Calendar, scope: Scope) -> Report {
 
   claim succeeds == any first: Int, last: Int { spans(scope, calendar, first, last) }
 
+  // A request is never refused while a night that it asks about is stranded.
+  claim every night: Int {
+    if fails and is_asked_about(scope, night) { is_sold(calendar, scope.lengths else 7, night) }
+  }
+
   // Only the options limit the answer, so no night is missed for being outside the calendar.
   claim if succeeds {
     any found: List<Int> {
