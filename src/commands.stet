@@ -299,10 +299,25 @@ spec fn is_asked_about(scope: Scope, night: Int) -> Bool {
     and (if scope.to is some(date) { night <= date.day_number() })
 }
 
+// The first date's codes can strand the night before it, by letting nobody leave or stay on.
+fn eve_of(calendar: Calendar) -> Date? {
+  first = try calendar.first_day()
+  date_of(try time.DayNumber.of(first - 1))
+}
+
+spec fn asks_only_up_to_eve(scope: Scope, calendar: Calendar) -> Bool {
+  scope.from is none
+    and scope.to is some(date)
+    and calendar.first_day() is some(first)
+    and date.day_number() == first - 1
+}
+
 fn nights_in_calendar(calendar: Calendar, scope: Scope) -> Report {
   proved require every day: Int { is_a_date(day) or not calendar.days.has(day) }
 
-  claim succeeds == any first: Int, last: Int { spans(scope, calendar, first, last) }
+  claim succeeds
+    == (asks_only_up_to_eve(scope, calendar)
+      or any first: Int, last: Int { spans(scope, calendar, first, last) })
 
   // A request is never refused while a night that it asks about is stranded.
   claim every night: Int {
@@ -319,19 +334,21 @@ fn nights_in_calendar(calendar: Calendar, scope: Scope) -> Report {
     }
   }
 
-  (first, last) = scope.days(calendar)
-  lengths = scope.lengths else usual_lengths
-
-  // The first date's codes can strand the night before it, by letting nobody leave or stay on.
-  has_eve = scope.from is none and time.DayNumber.of(first - 1) is not none
-  nights =
-    stranded.in_calendar(calendar, if has_eve { first - 1 } else { first }, last + 1, lengths)
   prove every night: Int {
     if is_a_date(night) and not calendar.days.has(night) and not calendar.days.has(night + 1) {
-      permits(calendar, night, 1) and is_sold(calendar, lengths, night)
+      permits(calendar, night, 1) and is_sold(calendar, scope.lengths else 7, night)
     }
   }
 
+  (first, last) = Scope { ..scope, from: scope.from else eve_of(calendar) }.days(calendar)
+  prove if scope.from is none and calendar.first_day() is some(start) {
+    spans(scope, calendar, start, last) or asks_only_up_to_eve(scope, calendar)
+  } else {
+    spans(scope, calendar, first, last)
+  }
+
+  lengths = scope.lengths else usual_lengths
+  nights = stranded.in_calendar(calendar, first, last + 1, lengths)
   Report {
     output: write_nights(nights, Caveat {}),
     remarks: [nights_summary(nights.size, lengths)] + remarks_on_lengths(calendar, lengths),

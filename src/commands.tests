@@ -109,7 +109,8 @@ test "nights matches the model, and none is stranded outside its dates" (
   options: Options,
 ) {
   scope = options.scope(hotel.season)
-  if options.span(hotel) is none {
+  is_eve_last = options.from is none and options.to is some(to) and hotel.days().min() == to + 1
+  if options.span(hotel) is none and not is_eve_last {
     expect list_nights(hotel.file(), scope) fails BadRequest { .. }
     return
   }
