@@ -33,6 +33,7 @@ pub fn read_codes(cell: Str) -> Restrictions {
       if any done in words[..at] { spells(done, code) } { imposes(date, code) }
     }
 
+    // The other half of `stands_for`: the date has no code that wasn't written.
     invariant every code: Code {
       if carries(date, code) {
         any done in words[..at] { spells(done, code) }
