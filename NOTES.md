@@ -14,6 +14,14 @@
 - **When no codes reproduce the patterns, which way should the recovered ones be wrong?** Ours never
   refuse a stay that the patterns permit. So they permit some that the patterns refuse, and those
   are listed.
+- **Should a long run of all-N patterns come back as closed nights?** Two weeks of CTA or MIN10, at 7
+  letters, comes back as 6 days of CTA and 8 of CLOSED. That gives the same patterns, but refuses a
+  longer stay that the first calendar permitted. CTA on every date would give them too, but would
+  let a long stay through a real closure.
+- **Should `patterns` start before the calendar's first date?** It doesn't unless `--from` says so.
+  So a CLOSED, THRU or CTD near the start also refuses some earlier arrivals, which get no row.
+- **Do any chains send files that aren't UTF-8, or that use semicolons?** They're refused, even if
+  the only odd byte is in a column that's ignored. Accepting them means guessing the format.
 
 ## Rules that must always hold
 
@@ -29,6 +37,7 @@
 8. A date's written codes restrict just what each of them says, and every recovered code is printed.
 9. Differences, reasons and nights are listed in order of date, each once, and counted rightly.
 10. No recovered code is spare.
+11. If any of an answer couldn't be written, even to standard error, the exit code says so.
 
 ## Other rules that a user would notice
 
@@ -40,14 +49,17 @@
   also refuse one that has both columns of both kinds of file.
 - `patterns` and `nights` say on standard error if a calendar has a minimum that's longer than
   `--lengths`, since it then looks like a closure.
-- Recovery knows only the stays that the patterns cover. So MIN10 comes back from 7 letters as CTA,
-  a pattern that ends in Y gets no MAX, and nothing is promised about other arrivals or longer stays.
+- Recovery knows only the stays that the patterns cover. So MIN10 comes back from 7 letters as CTA
+  or CLOSED, a pattern that ends in Y gets no MAX, and nothing is promised about other arrivals or
+  longer stays.
 - A recovered MIN or MAX is the shortest or longest stay that's really permitted, even if another
   code refuses some of the same stays.
 - Where several codes would do, recovery prefers CLOSED, then CTA, MIN, CTD, MAX and THRU. It uses a
   date after the last arrival, or closes a night before the first Y, only as a last resort.
 - For a calendar, `nights` counts stays that arrive before its first date. Unless `--from` is given,
   it also looks at the night before that date, which the first date's codes can strand.
+- `patterns` and `nights` refuse a range with no dates in it, such as a lone `--from` that's after
+  the calendar's last date.
 - For patterns, `nights` looks at the night of each arrival date, and marks a listed night that an
   arrival before the file's first might include. It takes no options then.
 - For patterns, `explain` refuses to answer about an arrival or a length that they don't cover.

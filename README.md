@@ -8,7 +8,8 @@ Build it with `stet release -o out/los`. The examples assume that out/ is on you
 
 ## The files
 
-Both kinds are CSV, with dates in any order. Other columns are ignored, and `-` is standard input.
+Both kinds are CSV in UTF-8, with dates in any order. Other columns are ignored, and `-` is standard
+input.
 
 A **calendar** has the header `date,codes`, with spaces between a date's codes. A date that isn't
 listed has no restrictions.
@@ -88,10 +89,13 @@ and length that differs on standard error.
     1 night is in no permitted stay of up to 7 nights.
 
 The exit code is 1 if the codes differ from the patterns, the stay is refused or a night is listed.
-It's 2 for bad input, 3 if the output couldn't be written, and otherwise 0.
+It's 2 for bad input, 3 if standard output or standard error couldn't be written, and otherwise 0.
+Closing the output's pipe early, as `| head` does, ends the program with the usual 141.
 
 `--lengths` can be up to 3652424. `nights` needs little memory for any length, but `patterns` holds
-all of its output in memory, and the time of `codes` grows with the square of a pattern's length.
+all of its output in memory. The time of `codes`, and of `explain` for an N, grows with the number
+of arrivals times the square of a pattern's length. Two years of arrivals take under 0.1 s at 99
+letters, about 2 s at 365 and about 20 s at 999.
 
 ## What's proved, and what's only tested
 
@@ -133,16 +137,17 @@ stays that the codes permit.
 - It lists a night exactly when no permitted stay, up to the patterns' length, includes it. They're
   in order, none is there twice, and the count is right.
 - For a calendar, that covers every date that `--from` and `--to` don't rule out, even those outside
-  the file. For patterns, it covers the night of each arrival.
+  the file. If it refuses the range as empty, there was no night to list.
+- For patterns, it covers the night of each arrival, and counts only the stays that they mark Y.
 
-A command's output is printed whole, or else the exit code is 3.
+A command's answer is printed whole, with its differences and counts on standard error, or else the
+exit code is 3. It's 3 only if a write failed.
 
 **Only tested,** by examples, on generated files or against a slow model:
 
 - Reading the command line and the file, telling its kind, and splitting its CSV into rows. So is
   that the printed CSV splits back into the same rows.
 - The few lines that pass a file to each command, and its answer on to be printed.
-- Writing to standard error, which is where differences and counts go.
 - The rest of the messages' wording, the dates in the first line of `explain`, the remark on a
   minimum that's too long, and the exit code for bad input.
 - Which codes are preferred when several would do.
