@@ -2,26 +2,7 @@
 
 ## Open questions about the spec
 
-- **Does a minimum stay bind only the guests who arrive on its date?** The spec says that a
-  restriction on a night applies to every stay that includes it, but it also lists "minimum stay"
-  apart from "a minimum for any stay touching a date". We follow the trade: `MIN` and `CTA` are on an
-  arrival, `CTD` is on a checkout, and `THRU` is on a night.
-- **Are the four codes that it names the only ones?** We added `MAX` and `CLOSED`. Without them,
-  common patterns such as YYYNNNN have no readable codes, or none at all.
-- **How long a stay counts when we look for nights that no permitted stay includes?** Only as long
-  as a pattern covers, which is 7 nights unless the user says otherwise. With no limit, the spec's
-  four codes could never strand a night, since one stay could span the whole calendar.
-- **When no codes reproduce the patterns, which way should the recovered ones be wrong?** Ours never
-  refuse a stay that the patterns permit. So they permit some that the patterns refuse, and those
-  are listed.
-- **Should a long run of all-N patterns come back as closed nights?** Two weeks of CTA or MIN10, at 7
-  letters, comes back as 6 days of CTA and 8 of CLOSED. That gives the same patterns, but refuses a
-  longer stay that the first calendar permitted. CTA on every date would give them too, but would
-  let a long stay through a real closure.
-- **Should `patterns` start before the calendar's first date?** It doesn't unless `--from` says so.
-  So a CLOSED, THRU or CTD near the start also refuses some earlier arrivals, which get no row.
-- **Do any chains send files that aren't UTF-8, or that use semicolons?** They're refused, even if
-  the only odd byte is in a column that's ignored. Accepting them means guessing the format.
+None.
 
 ## Rules that must always hold
 
@@ -38,9 +19,22 @@
 9. Differences, reasons and nights are listed in order of date, each once, and counted rightly.
 10. No recovered code is spare.
 11. If any of an answer couldn't be written, even to standard error, the exit code says so.
+12. Without `--from`, `patterns` says so exactly when an arrival before its first row would have
+    an N.
+13. Running it again with the `--from` that it names leaves out no earlier N, and the first row then
+    has an N.
 
 ## Other rules that a user would notice
 
+- `MIN` binds the stays that arrive on its date, and `THRU` binds those that include its night.
+  `MAX` and `CLOSED` are codes too, beside the four that the spec names.
+- `nights` counts only stays up to the patterns' length.
+- When no codes reproduce the patterns, the recovered ones keep every Y, and so permit some Ns.
+- A long run of all-N patterns comes back as closed nights. The letters can't tell a closure from a
+  long minimum, and selling through a closure is the worse mistake.
+- A file that isn't UTF-8, or that uses semicolons, is refused, even if the only odd byte is in a
+  column that's ignored.
+- Very long patterns needn't be any faster or smaller than README.md says.
 - A date that's in a file twice is refused. Two codes of one kind on one date both apply, so the
   stricter is the one that counts and is named.
 - Codes, patterns and headers may be in either case.
@@ -49,6 +43,10 @@
   also refuse one that has both columns of both kinds of file.
 - `patterns` and `nights` say on standard error if a calendar has a minimum that's longer than
   `--lengths`, since it then looks like a closure.
+- Without `--from`, `patterns` starts at the calendar's first date, since earlier rows would
+  overwrite what an earlier file said. If an earlier arrival would have an N at the `--lengths` in
+  use, it names the earliest on standard error, after any remark on a minimum. The code behind that
+  N may be on any date, even one after `--to`. No arrival is earlier than 0000-01-01.
 - Recovery knows only the stays that the patterns cover. So MIN10 comes back from 7 letters as CTA
   or CLOSED, a pattern that ends in Y gets no MAX, and nothing is promised about other arrivals or
   longer stays.
