@@ -2,7 +2,9 @@
 
 ## Open questions about the spec
 
-None.
+- **Should a run of all-N patterns at the very start of a file come back as closed nights too?** As
+  built, it comes back as CTA, since no Y comes before it. So a closure that opens a file no longer
+  stops a guest who arrives earlier from staying through it.
 
 ## Rules that must always hold
 
@@ -30,8 +32,8 @@ None.
   `MAX` and `CLOSED` are codes too, beside the four that the spec names.
 - `nights` counts only stays up to the patterns' length.
 - When no codes reproduce the patterns, the recovered ones keep every Y, and so permit some Ns.
-- A long run of all-N patterns comes back as closed nights. The letters can't tell a closure from a
-  long minimum, and selling through a closure is the worse mistake.
+- A long run of all-N patterns comes back as closed nights, once there has been a Y. The letters
+  can't tell a closure from a long minimum, and selling through a closure is the worse mistake.
 - A file that isn't UTF-8, or that uses semicolons, is refused, even if the only odd byte is in a
   column that's ignored.
 - Very long patterns needn't be any faster or smaller than README.md says.

@@ -67,6 +67,11 @@ that you started from.
     2027-03-08,CTA
     2027-03-09,CLOSED
 
+The letters can't tell a closure from a long minimum, so a long run of all-N patterns comes back as
+closed nights. Such codes may refuse longer stays that the sender permits: at 7 letters, two weeks
+of MIN10 come back as 6 days of CTA and 8 of CLOSED. A run at the very start of a file comes back as
+CTA.
+
 If no codes reproduce the patterns, it prints the closest that keep every Y, and lists each arrival
 and length that differs on standard error.
 

@@ -60,6 +60,8 @@ test "bad input is refused with a reason" with scenarios {
   with_tool(() => {
     expect run_command("patterns x") == bad_input(`"x": no such file or folder`)
     expect run_command("patterns -", input: [0xff]) == bad_input("the file isn't UTF-8 text")
+    expect run_command("patterns -", input: "date;codes\n2027-03-01;CTA\n")
+      == bad_input("line 1: expected the header date,codes")
     expect run_command("patterns -", input: "date,codes\nsoon,CTA\n")
       == bad_input(`line 2: "soon" isn't a date like 2027-03-01`)
     expect run_command("patterns -", input: "date,codes\n")

@@ -44,6 +44,11 @@ test "a closure of several nights stays a closure" {
   expect round_trip([(4, :closed), (5, :closed), (6, :closed)]) == "4 CLOSED, 5 CLOSED, 6 CLOSED"
 }
 
+test "a long run of all-N patterns comes back as closed nights, unless it opens the file" {
+  expect recovered("YYY NNN NNN NNN NNN YYY") == "1 CTA, 2 CTA, 3 CLOSED, 4 CLOSED"
+  expect recovered("NNN NNN NNN NNN YYY") == "0 CTA, 1 CTA, 2 CTA, 3 CTA"
+}
+
 test "a night isn't closed on no evidence" { expect recovered("NNN YYY") == "0 CTA" }
 
 test "an N that no code can account for is listed" {
