@@ -1,5 +1,5 @@
 // Patterns, which say yes or no to each length of stay, and how a calendar is converted to them.
-import ./calendar { Calendar, Nights, listed, permits }
+import ./calendar { Calendar, Nights, Restrictions, earliest_day, listed, permits }
 
 // One row for each arrival day from `first` on, with an answer for each of 1 to `lengths` nights.
 pub data Patterns { first: Int, lengths: Nights, rows: List<List<Bool>> }
@@ -80,6 +80,27 @@ pub fn patterns_for(calendar: Calendar, first: Int, end: Int, lengths: Nights) -
 
   rows = List.filled_by(end - first, at => pattern_for(calendar, first + at, lengths))
   Patterns { first, lengths, rows }
+}
+
+// How many days before a date a stay of up to `lengths` nights can arrive and be refused by it.
+fn reach_back(date: Restrictions, lengths: Nights) -> Int {
+  if date.no_departure { return lengths }
+
+  // The earliest stay that a night refuses is the longest, and has it as its last night.
+  longest_refused = if date.is_closed { lengths } else { min(date.min_through - 1, lengths) }
+  max(longest_refused - 1, 0)
+}
+
+// Returns the earliest arrival before the calendar's first date whose pattern has an N.
+//
+// It goes by the codes, since a pattern for each arrival would take the square of `lengths`.
+pub fn earliest_no_before(calendar: Calendar, lengths: Nights) -> Int? {
+  first = try calendar.first_day()
+  var earliest = first
+  for day, date in calendar.days { earliest = min(earliest, day - reach_back(date, lengths)) }
+
+  arrival = max(earliest, earliest_day)
+  if arrival < first { arrival } else { none }
 }
 
 // Writes a pattern as the chains do, such as NNYYYNY.

@@ -26,3 +26,27 @@ test "the spec's pattern" {
   days = Map.of_pairs([(0, Restrictions { min_stay: 3 }), (6, Restrictions { no_departure: true })])
   expect letters(pattern_for(Calendar { days }, 0, 7)) == "NNYYYNY"
 }
+
+// The earliest N before day 0, in patterns of 4 letters, when day 0 is listed and `day` has codes.
+fn earliest_no(day: Int, date: Restrictions) -> Int? {
+  var calendar = Calendar { days: Map.of_pairs([(0, Restrictions {})]) }
+  calendar.days[day] = date
+  earliest_no_before(calendar, 4)
+}
+
+test "codes on a night or a checkout refuse earlier arrivals, and those on an arrival don't" {
+  expect earliest_no(0, Restrictions { no_departure: true }) == -4
+  expect earliest_no(0, Restrictions { is_closed: true }) == -3
+  expect earliest_no(0, Restrictions { min_through: each(5, 99) }) == -3
+  expect earliest_no(0, Restrictions { min_through: 4 }) == -2
+  expect earliest_no(0, Restrictions { min_through: 2 }) is none
+  expect earliest_no(0, Restrictions { no_arrival: true, min_stay: 3, max_stay: 1 }) is none
+}
+
+test "a later date's codes count only if an earlier arrival can reach them" {
+  expect earliest_no(3, Restrictions { no_departure: true }) == -1
+  expect earliest_no(4, Restrictions { no_departure: true }) is none
+  expect earliest_no(2, Restrictions { is_closed: true }) == -1
+  expect earliest_no(3, Restrictions { is_closed: true }) is none
+  expect earliest_no_before(Calendar {}, 4) is none
+}
