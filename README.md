@@ -51,11 +51,16 @@ a file have the same length.
     2027-03-07,YYNNNNN
     2027-03-08,NNNNNNN
     2027-03-09,NNNNNNN
+    The calendar also refuses stays that arrive before 2027-03-01, which only show with --from 2027-02-28.
+
+That last line is on standard error. A CLOSED, THRU or CTD can refuse stays that arrive before the
+calendar's first date, and those arrivals get no row. So unless `--from` is given, `patterns` names
+the earliest that would have an N.
 
 `codes` works backward. Different calendars can give the same patterns, so this may not be the one
 that you started from.
 
-    $ los patterns examples/march.csv | los codes -
+    $ los patterns examples/march.csv --from 2027-03-01 | los codes -
     date,codes
     2027-03-01,MIN3
     2027-03-02,

@@ -4,7 +4,7 @@ import time { Date }
 import ./calendar { Calendar, Nights, Restrictions, listed, permits }
 import ./codes { DatedCode, spells }
 import ./files { calendar_text, patterns_text }
-import ./patterns { Patterns, covers, letters, reproduces, says_yes }
+import ./patterns { Patterns, covers, earliest_no_before, letters, reproduces, says_yes }
 import ./recovery { Recovery, Stay, recover }
 import ./refusals { refusals }
 import ./rows { Row, are_written, date_of, day_text, describes, is_a_date, rows_for }
@@ -74,6 +74,17 @@ fn remarks_on_lengths(calendar: Calendar, lengths: Nights) -> List<Text> {
   ["The calendar has a minimum of {minimum} nights, which only shows with --lengths {minimum}."]
 }
 
+// Earlier arrivals get no row, so the user is told if that hides an N, unless they chose the start.
+fn remarks_on_start(calendar: Calendar, scope: Scope, lengths: Nights) -> List<Text> {
+  if scope.from is not none { return [] }
+  first = calendar.first_day() else return []
+  earliest = earliest_no_before(calendar, lengths) else return []
+  [
+    "The calendar also refuses stays that arrive before {date_of(first)}, "
+      + "which only show with --from {date_of(earliest)}.",
+  ]
+}
+
 fn patterns_from(calendar: Calendar, scope: Scope) -> Report {
   claim succeeds == any first: Int, last: Int { spans(scope, calendar, first, last) }
   claim every first: Int, last: Int {
@@ -87,7 +98,7 @@ fn patterns_from(calendar: Calendar, scope: Scope) -> Report {
   lengths = scope.lengths else usual_lengths
   Report {
     output: files.write_patterns(calendar, first, last + 1, lengths),
-    remarks: remarks_on_lengths(calendar, lengths),
+    remarks: remarks_on_lengths(calendar, lengths) + remarks_on_start(calendar, scope, lengths),
   }
 }
 

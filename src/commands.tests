@@ -33,6 +33,21 @@ fn warnings(rules: [Rule], lengths: Int) -> List<Text> {
   ["The calendar has a minimum of {longest} nights, which only shows with --lengths {longest}."]
 }
 
+// Tries every stay, from well before any code could reach.
+fn earlier_warnings(season: Season, rules: [Rule], first: Int, lengths: Int) -> List<Text> {
+  for arrival in -30..first {
+    for nights in 1..=lengths {
+      if allows(rules, arrival, nights) { continue }
+      return [
+        "The calendar also refuses stays that arrive before {season.date(first)}, "
+          + "which only show with --from {season.date(arrival)}.",
+      ]
+    }
+  }
+
+  []
+}
+
 test "patterns matches the model" (hotel: Hotel, options: Options) {
   scope = options.scope(hotel.season)
   (first, last) = options.span(hotel) else {
@@ -41,10 +56,33 @@ test "patterns matches the model" (hotel: Hotel, options: Options) {
   }
 
   (rules, lengths) = (hotel.rules(), options.lengths else 7)
+  earlier = if options.from is none {
+    earlier_warnings(hotel.season, rules, first, lengths)
+  } else {
+    []
+  }
+
   expect to_patterns(hotel.file(), scope) == Report {
     output: patterns_file(hotel.season, first, last, lengths, (day, n) => allows(rules, day, n)),
-    remarks: warnings(rules, lengths),
+    remarks: warnings(rules, lengths) + earlier,
   }
+}
+
+test "patterns leaves out no N, once any --from that it names is given" (
+  hotel: Hotel,
+  lengths: Length,
+) {
+  scope = Scope { to: date_in(hotel.season, 20), lengths }
+  file = Hotel { ..hotel, lists_every_date: true }.file()
+  var report = to_patterns(file, scope)
+  if report.remarks.last()?.cut_text("--from ") is some((_, some(named))) {
+    from = Date.parse(named.trim_suffix(".")) else panic("the remark ends with a date")
+    report = to_patterns(file, Scope { ..scope, from })
+    expect report.output.lines()[1].has('N')
+  }
+
+  everything = to_patterns(file, Scope { ..scope, from: date_in(hotel.season, -30) })
+  expect report.output.count("N") == everything.output.count("N")
 }
 
 fn meaning(rule: Rule) -> Text {

@@ -31,10 +31,19 @@ fn bad_input(message: Str) -> CommandResult {
   CommandResult { exit_code: 2, stderr: "los: {message}\n" }
 }
 
+fn earlier_remark(first: Str, from: Str) -> Text {
+  "The calendar also refuses stays that arrive before {first}, which only show with --from {from}.\n"
+}
+
 test "patterns covers every date from the calendar's first to its last" with scenarios {
+  expected = CommandResult {
+    stdout: march_patterns,
+    stderr: earlier_remark("2027-03-01", "2027-02-28"),
+  }
+
   with_tool(() => {
-    expect run_command("patterns march.csv") == CommandResult { stdout: march_patterns }
-    expect run_command("patterns -", input: march) == CommandResult { stdout: march_patterns }
+    expect run_command("patterns march.csv") == expected
+    expect run_command("patterns -", input: march) == expected
   })
 }
 
@@ -51,8 +60,65 @@ test "a minimum that's longer than the patterns is pointed out" with scenarios {
   with_tool(() => {
     expect run_command("patterns -", input: "date,codes\n2027-03-01,THRU8\n") == CommandResult {
       stdout: "arrival,pattern\n2027-03-01,NNNNNNN\n",
-      stderr: "The calendar has a minimum of 8 nights, which only shows with --lengths 8.\n",
+      stderr: "The calendar has a minimum of 8 nights, which only shows with --lengths 8.\n"
+        + earlier_remark("2027-03-01", "2027-02-23"),
     }
+  })
+}
+
+// Runs patterns on a calendar with these rows.
+fn patterns_of(calendar: Str, options: Str = "") -> CommandResult {
+  run_command("patterns - {options}", input: "date,codes\n{calendar}\n")
+}
+
+fn prints(patterns: Str, stderr: Str = "") -> CommandResult {
+  CommandResult { stdout: "arrival,pattern\n{patterns}\n", stderr }
+}
+
+test "patterns names the earliest arrival that would have an N" with scenarios {
+  with_tool(() => {
+    expect patterns_of("2027-12-24,CLOSED\n2027-12-25,CLOSED") == prints(
+      "2027-12-24,NNNNNNN\n2027-12-25,NNNNNNN",
+      "The calendar also refuses stays that arrive before 2027-12-24, "
+        + "which only show with --from 2027-12-18.\n",
+    )
+    expect patterns_of("2027-12-24,CTD")
+      == prints("2027-12-24,YYYYYYY", earlier_remark("2027-12-24", "2027-12-17"))
+    expect patterns_of("2027-03-09,THRU3")
+      == prints("2027-03-09,NNYYYYY", earlier_remark("2027-03-09", "2027-03-08"))
+  })
+}
+
+test "a code after --to can refuse an earlier arrival" with scenarios {
+  with_tool(() => {
+    expect patterns_of("2027-03-01,\n2027-03-04,CLOSED", "--lengths 5 --to 2027-03-02")
+      == prints("2027-03-01,YYYNN\n2027-03-02,YYNNN", earlier_remark("2027-03-01", "2027-02-28"))
+  })
+}
+
+test "nothing is said of earlier arrivals if none has an N, or --from is given" with scenarios {
+  with_tool(() => {
+    expect patterns_of("2027-03-01,MIN2 MAX2 THRU2\n2027-03-03,CLOSED", "--lengths 3")
+      == prints("2027-03-01,NYN\n2027-03-02,YNN\n2027-03-03,NNN")
+    expect patterns_of("2027-12-24,CLOSED", "--from 2027-12-23")
+      == prints("2027-12-23,YNNNNNN\n2027-12-24,NNNNNNN")
+    expect patterns_of("2027-12-24,CLOSED", "--from 2027-12-24") == prints("2027-12-24,NNNNNNN")
+  })
+}
+
+test "the remark on earlier arrivals follows the one on a minimum" with scenarios {
+  minimum = "The calendar has a minimum of 10 nights, which only shows with --lengths 10.\n"
+  with_tool(() => {
+    expect patterns_of("2027-12-24,THRU10")
+      == prints("2027-12-24,NNNNNNN", minimum + earlier_remark("2027-12-24", "2027-12-18"))
+  })
+}
+
+test "no arrival is earlier than 0000-01-01" with scenarios {
+  with_tool(() => {
+    expect patterns_of("0000-01-03,CLOSED")
+      == prints("0000-01-03,NNNNNNN", earlier_remark("0000-01-03", "0000-01-01"))
+    expect patterns_of("0000-01-01,CLOSED CTD") == prints("0000-01-01,NNNNNNN")
   })
 }
 

@@ -58,6 +58,16 @@ expect_exit 0 nights one.csv --lengths 3652424
 expect_exit 1 nights one.csv --lengths 3652423
 printf '2027-02-28\n2027-03-01\n' | cmp - out
 
+# The remark on earlier arrivals, at that length. In the second calendar, the earliest is the only
+# one with an N, and the code behind it is on the last date that there is.
+expect_exit 0 patterns calendar.csv --lengths 3652424 --to 2000-01-01
+grep -q 'before 2000-01-01, which only show with --from 0000-01-01\.$' err
+printf 'date,codes\n0000-01-02,\n9999-12-31,CTD\n' > far.csv
+expect_exit 0 patterns far.csv --lengths 3652424 --to 0000-01-02
+grep -q 'before 0000-01-02, which only show with --from 0000-01-01\.$' err
+expect_exit 0 patterns far.csv --lengths 3652423 --to 0000-01-02
+[ ! -s err ]
+
 # One arrival, with a pattern of ten years.
 printf 'date,codes\n2027-03-01,MIN1000 MAX3000\n' > one.csv
 "$PROGRAM" patterns one.csv --lengths 3653 | "$PROGRAM" codes - | cmp - one.csv
