@@ -4,7 +4,7 @@ import time { Date }
 import ./calendar { Calendar, Nights, Restrictions, listed, permits }
 import ./codes { DatedCode, spells }
 import ./files { calendar_text, patterns_text }
-import ./patterns { Patterns, covers, earliest_no_before, letters, reproduces, says_yes }
+import ./patterns { Patterns, covers, earliest_no_before, has_a_no, letters, reproduces, says_yes }
 import ./recovery { Recovery, Stay, recover }
 import ./refusals { refusals }
 import ./rows { Row, are_written, date_of, day_text, describes, is_a_date, rows_for }
@@ -74,8 +74,38 @@ fn remarks_on_lengths(calendar: Calendar, lengths: Nights) -> List<Text> {
   ["The calendar has a minimum of {minimum} nights, which only shows with --lengths {minimum}."]
 }
 
+// Whether there's one line that names the earliest arrival with an N, if that's before `first`, and
+// otherwise no line.
+spec fn warns_of_earlier(lines: [Text], calendar: Calendar, first: Int, lengths: Int) -> Bool {
+  if lines.size == 0 { return is_all_yes_before(calendar, first, lengths) }
+  lines.size == 1 and any earliest: Int {
+    is_a_date(earliest)
+      and earliest < first
+      and has_a_no(calendar, earliest, lengths)
+      and is_all_yes_before(calendar, earliest, lengths)
+      and lines[0]
+        == "The calendar also refuses stays that arrive before "
+          + day_text(first)
+          + ", which only show with --from "
+          + day_text(earliest)
+          + "."
+  }
+}
+
+spec fn is_all_yes_before(calendar: Calendar, end: Int, lengths: Int) -> Bool {
+  every arrival: Int {
+    if is_a_date(arrival) and arrival < end { not has_a_no(calendar, arrival, lengths) }
+  }
+}
+
 // Earlier arrivals get no row, so the user is told if that hides an N, unless they chose the start.
 fn remarks_on_start(calendar: Calendar, scope: Scope, lengths: Nights) -> List<Text> {
+  claim if scope.from is none and calendar.first_day() is some(first) {
+    warns_of_earlier(result, calendar, first, lengths)
+  } else {
+    result.is_empty()
+  }
+
   if scope.from is not none { return [] }
   first = calendar.first_day() else return []
   earliest = earliest_no_before(calendar, lengths) else return []
@@ -91,6 +121,21 @@ fn patterns_from(calendar: Calendar, scope: Scope) -> Report {
     if succeeds and spans(scope, calendar, first, last) {
       result.output == patterns_text(calendar, first, last + 1, scope.lengths else 7)
         and not result.has_problem
+    }
+  }
+
+  // After any remark on a minimum, an N before the first row is pointed out, unless --from is
+  // given.
+  claim every first: Int, last: Int {
+    if succeeds and spans(scope, calendar, first, last) {
+      any lines: List<Text> {
+        result.remarks == remarks_on_lengths(calendar, scope.lengths else 7) + lines
+          and if scope.from is none {
+            warns_of_earlier(lines, calendar, first, scope.lengths else 7)
+          } else {
+            lines.size == 0
+          }
+      }
     }
   }
 

@@ -82,6 +82,11 @@ pub fn patterns_for(calendar: Calendar, first: Int, end: Int, lengths: Nights) -
   Patterns { first, lengths, rows }
 }
 
+// Whether the arrival's pattern has an N.
+pub spec fn has_a_no(calendar: Calendar, arrival: Int, lengths: Int) -> Bool {
+  any nights in 1..=lengths { not permits(calendar, arrival, nights) }
+}
+
 // How many days before a date a stay of up to `lengths` nights can arrive and be refused by it.
 fn reach_back(date: Restrictions, lengths: Nights) -> Int {
   if date.no_departure { return lengths }
@@ -91,13 +96,47 @@ fn reach_back(date: Restrictions, lengths: Nights) -> Int {
   max(longest_refused - 1, 0)
 }
 
+// An arrival before all of the calendar's dates has an N just when one of them reaches back to it.
+proof fn no_means_in_reach(calendar: Calendar, arrival: Int, lengths: Nights) {
+  require every day: Int { day > arrival or not calendar.days.has(day) }
+
+  claim has_a_no(calendar, arrival, lengths) == any day: Int {
+    calendar.days.has(day) and day - reach_back(listed(calendar, day), lengths) <= arrival
+  }
+
+  // The shortest stay that's refused either checks out on that date, or has it as its last night.
+  prove every day: Int {
+    if calendar.days.has(day) and day - reach_back(listed(calendar, day), lengths) <= arrival {
+      if listed(calendar, day).no_departure {
+        not permits(calendar, arrival, day - arrival)
+      } else {
+        not permits(calendar, arrival, day - arrival + 1)
+      }
+    }
+  }
+}
+
 // Returns the earliest arrival before the calendar's first date whose pattern has an N.
 //
 // It goes by the codes, since a pattern for each arrival would take the square of `lengths`.
 pub fn earliest_no_before(calendar: Calendar, lengths: Nights) -> Int? {
+  claim if result is some(arrival) {
+    calendar.first_day() is some(first)
+      and earliest_day <= arrival < first
+      and has_a_no(calendar, arrival, lengths)
+  }
+
+  claim if calendar.first_day() is some(first) {
+    every arrival in earliest_day..(result else first) { not has_a_no(calendar, arrival, lengths) }
+  }
+
   first = try calendar.first_day()
-  var earliest = first
-  for day, date in calendar.days { earliest = min(earliest, day - reach_back(date, lengths)) }
+  earliest = calendar.days.map((day, date) => day - reach_back(date, lengths)).min() else first
+  prove every day in earliest_day..first {
+    has_a_no(calendar, day, lengths) == (earliest <= day)
+  } by {
+    no_means_in_reach(calendar, day, lengths)
+  }
 
   arrival = max(earliest, earliest_day)
   if arrival < first { arrival } else { none }
