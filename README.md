@@ -121,8 +121,12 @@ They cover every run that finishes, and say nothing of time or memory.
   one length, from 1 to 3652424.
 - A night's restrictions apply to every stay that includes it. On the checkout date, only CTD counts.
 
-**`patterns`** prints one row for each date that was asked for, in order, with Y for exactly the
-stays that the codes permit.
+**`patterns`**
+
+- It prints one row for each date that was asked for, in order, with Y for exactly the stays that
+  the codes permit.
+- It remarks on earlier arrivals exactly when `--from` isn't given and an arrival before its first
+  row, from 0000-01-01 on, would have an N. The date that it names has an N, and no earlier one does.
 
 **`codes`**
 
@@ -161,8 +165,8 @@ exit code is 3. It's 3 only if a write failed.
 - The rest of the messages' wording, the dates in the first line of `explain`, the remark on a
   minimum that's too long, and the exit code for bad input.
 - Which codes are preferred when several would do.
-- Large files and the largest `--lengths` for `nights`, which test/large.sh runs through the built
-  program.
+- Large files, and the largest `--lengths` for `patterns` and `nights`, which test/large.sh runs
+  through the built program.
 
 The model has up to 21 dates and 10 letters, across the ends of months and years. Indexes and
 arithmetic that aren't proved safe are checked at run time.
