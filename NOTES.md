@@ -21,8 +21,8 @@
 9. Differences, reasons and nights are listed in order of date, each once, and counted rightly.
 10. No recovered code is spare.
 11. If any of an answer couldn't be written, even to standard error, the exit code says so.
-12. Without `--from`, `patterns` says so exactly when an arrival before its first row would have
-    an N.
+12. Without `--from`, `patterns` says that earlier arrivals are refused exactly when an arrival
+    before its first row would have an N.
 13. Running it again with the `--from` that it names leaves out no earlier N, and the first row then
     has an N.
 
