@@ -2,9 +2,7 @@
 
 ## Open questions about the spec
 
-- **Should a run of all-N patterns at the very start of a file come back as closed nights too?** As
-  built, it comes back as CTA, since no Y comes before it. So a closure that opens a file no longer
-  stops a guest who arrives earlier from staying through it.
+None.
 
 ## Rules that must always hold
 
@@ -25,6 +23,12 @@
     before its first row would have an N.
 13. Running it again with the `--from` that it names leaves out no earlier N, and the first row then
     has an N.
+14. A file of rules gets the same answers as the calendar that lists its dates one by one, apart
+    from the line numbers.
+15. Read back, what `codes --rules` prints gives every date exactly the codes that `codes` prints
+    for it, and gives no other date any.
+16. For a file of rules, each reason names all the rows that give its date that very code, in order
+    and each once, and no other row.
 
 ## Other rules that a user would notice
 
@@ -33,16 +37,26 @@
 - `nights` counts only stays up to the patterns' length.
 - When no codes reproduce the patterns, the recovered ones keep every Y, and so permit some Ns.
 - A long run of all-N patterns comes back as closed nights, once there has been a Y. The letters
-  can't tell a closure from a long minimum, and selling through a closure is the worse mistake.
+  can't tell a closure from a long minimum, and selling through a closure is the worse mistake. A
+  run that opens a file comes back as CTA, since closing those nights could turn away stays that an
+  earlier file permits.
 - A file that isn't UTF-8, or that uses semicolons, is refused, even if the only odd byte is in a
   column that's ignored.
 - Very long patterns needn't be any faster or smaller than README.md says.
-- A date that's in a file twice is refused. Two codes of one kind on one date both apply, so the
-  stricter is the one that counts and is named.
-- Codes, patterns and headers may be in either case.
-- A row whose cells are all blank is skipped. Any other row needs a date.
-- A header is refused if it repeats one of the two columns that are read. `explain` and `nights`
-  also refuse one that has both columns of both kinds of file.
+- A date that's in a file twice is refused, unless it's a file of rules. Two codes of one kind on one
+  date both apply, so the stricter is the one that counts and is named.
+- Codes, patterns, weekdays and headers may be in either case.
+- A row whose cells are all blank is skipped. Any other row needs its date, or both of a rule's.
+- A header is refused if it repeats one of the columns that are read. `explain` and `nights` also
+  refuse one that has all the columns of patterns and of either form of calendar.
+- A header with `date` and `codes` is a calendar of dates, whatever else it has. One that has `from`,
+  `to` or `days` and no `date` is told of the header for rules, if it's refused.
+- A rule is refused, by its line, if a date is missing or bad, `to` is before `from`, a day or code
+  is unknown, or none of its dates falls on its days. That goes for a rule with no codes too.
+- A rule's days may mix ranges and single days, and may repeat. A range has no spaces in it.
+- Hundreds of overlapping rules take no noticeable time to read, even if they run to 9999-12-31.
+- `codes --rules` never gives a date the same code in two rows, even where that would save a row.
+  Its first row stays bare, even if another has the same dates.
 - `patterns` and `nights` say on standard error if a calendar has a minimum that's longer than
   `--lengths`, since it then looks like a closure.
 - Without `--from`, `patterns` starts at the calendar's first date, since earlier rows would
