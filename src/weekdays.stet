@@ -1,0 +1,34 @@
+// Reads the cell that holds a rule's days of the week, such as "Wed Fri-Mon".
+
+// Monday is 0.
+pub type Weekday = Int where 0 <= it <= 6
+
+// Whether each weekday is included.
+pub type Weekdays = [Bool; 7]
+
+pub const every_day: Weekdays = [true; 7]
+
+const names: [Str; 7] = ["Mon", "Tue", "Wed", "Thu", "Fri", "Sat", "Sun"]
+
+pub data NotADay { word: Text }
+
+// Day 0, which is 1970-01-01, was a Thursday.
+pub fn weekday(day: Int) -> Weekday { (day.floor_mod(7) + 3) % 7 }
+
+fn weekday_named(word: Str) -> Weekday? {
+  names.find_where(name => name.equals_no_case_ascii(word))
+}
+
+pub fn read_days(cell: Str) -> Weekdays {
+  if cell.is_blank() { return every_day }
+
+  var days = [false; 7]
+  for word in cell.words() {
+    (start, end) = word.cut('-')
+    (some(first), some(last)) = (weekday_named(start), weekday_named(end else start))
+      else fail NotADay { word }
+    for later in 0..=(last - first).floor_mod(7) { days[(first + later) % 7] = true }
+  }
+
+  days
+}
