@@ -23,10 +23,25 @@ pub data Restrictions {
   no_departure: Bool = false,
 }
 
-pub data Calendar { days: Map<Int, Restrictions> = Map() }
+// `seasons` holds the first day of each season, in order. A season repeats its first week until the
+// next one starts, so that a rule which runs for centuries needs only a few entries in `days`. A
+// calendar that's written date by date has no seasons.
+pub data Calendar { days: Map<Int, Restrictions> = Map(), seasons: List<Int> = [] }
 
-// A day that isn't listed has no restrictions.
-pub fn Calendar.on(self, day: Int) -> Restrictions { @days.get(day) else Restrictions {} }
+// Returns the day in the first week of this day's season that falls on the same weekday.
+fn Calendar.repeated_day(self, day: Int) -> Int? {
+  started = @seasons.partition_point(start => start <= day)
+  if started == 0 { return none }
+  start = @seasons[started - 1]
+  start + (day - start) % 7
+}
+
+// A day that isn't listed, and repeats none that is, has no restrictions.
+pub fn Calendar.on(self, day: Int) -> Restrictions {
+  if @days.get(day) is some(date) { return date }
+  repeated = @repeated_day(day) else return Restrictions {}
+  @days.get(repeated) else Restrictions {}
+}
 
 pub fn Calendar.first_day(self) -> Int? {
   claim if result is some(first) { @days.has(first) }
