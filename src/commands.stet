@@ -8,6 +8,7 @@ import ./patterns { Patterns, covers, earliest_no_before, has_a_no, letters, rep
 import ./recovery { Recovery, Stay, recover }
 import ./refusals { refusals }
 import ./rows { Row, are_written, date_of, day_text, describes, is_a_date, rows_for }
+import ./rules { calendar_of }
 import ./stranded { is_in_a_stay, is_sold }
 import ./strictest { keeps_every_yes }
 
@@ -148,7 +149,7 @@ fn patterns_from(calendar: Calendar, scope: Scope) -> Report {
 }
 
 pub fn to_patterns(text: Str, scope: Scope) -> Report {
-  patterns_from(files.read_calendar(text), scope)
+  patterns_from(files.read_any_calendar(text), scope)
 }
 
 fn nights_text(count: Int) -> Text { count.with_noun("night", "nights") }
@@ -299,6 +300,7 @@ pub fn explain(text: Str, arrival: Date, nights: Nights) -> Report {
     else fail BadRequest { message: "the stay would end after 9999-12-31" }
   reasons = match files.read_either(text) {
     :calendar(calendar) => reasons_in_calendar(calendar, arrival.day_number(), nights)
+    :rules(rules) => reasons_in_calendar(calendar_of(rules), arrival.day_number(), nights)
     :patterns(patterns) => reasons_in_patterns(patterns, arrival.day_number(), nights)
   }
 
@@ -439,6 +441,7 @@ fn nights_in_patterns(patterns: Patterns) -> Report {
 pub fn list_nights(text: Str, scope: Scope) -> Report {
   match files.read_either(text) {
     :calendar(calendar) => nights_in_calendar(calendar, scope)
+    :rules(rules) => nights_in_calendar(calendar_of(rules), scope)
     :patterns(patterns) if scope == Scope {} => nights_in_patterns(patterns)
     :patterns(_) => fail BadRequest {
       message: "--from, --to and --lengths are only for a calendar of codes",

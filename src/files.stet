@@ -1,6 +1,6 @@
 // Reads and writes the CSV files that the chains send, which hold a calendar of codes or patterns.
 import csv
-import time { Date }
+import time { Date, DayNumber }
 import ./calendar { Calendar, Nights, permits }
 import ./cells { has_only_codes }
 import ./patterns { Patterns, letters, pattern_for }
@@ -8,6 +8,8 @@ import ./rows {
   BadFile, Row, are_by_date, are_patterns, by_date, calendar_in, date_of, day_text, describes,
   patterns_in, spell_out,
 }
+import ./rules { Dates, Rule, RuleRow, calendar_of, rules_in }
+import ./weekdays { read_days }
 
 fn bad_csv(error: csv.ParseError) -> BadFile {
   BadFile { line: error.line, message: "{error.kind.message()}" }
@@ -28,29 +30,67 @@ fn read_header(edit reader: csv.Reader) -> List<Text> {
   if next_row(edit reader) { reader.row.map(name => name.trim().lower_ascii()) } else { [] }
 }
 
+// Returns where each of the wanted columns is among the header's names.
+fn find_columns(names: [Text], wanted: [Str], line: Size) -> List<Int> {
+  columns = wanted.map(column => {
+    names.find(column) else fail BadFile { line, message: "expected the header {wanted.join(",")}" }
+  })
+
+  if names.count(name => wanted.has(name)) > wanted.size {
+    fail csv.ParseError { line, kind: :duplicate_column }
+  }
+
+  columns
+}
+
+fn next_whole_row(edit reader: csv.Reader, width: Int) -> Bool {
+  if not next_row(edit reader) { return false }
+  if reader.row.size != width {
+    fail csv.ParseError { line: reader.line, kind: :wrong_cell_count }
+  }
+
+  true
+}
+
+fn read_day(cell: Str, line: Int) -> DayNumber {
+  written = cell.trim()
+  date = Date.parse(written)
+    else fail BadFile { line, message: "\"{written}\" isn't a date like 2027-03-01" }
+  date.day_number()
+}
+
 fn split_rows(text: Str, date_column: Str, cell_column: Str) -> List<Row> {
   var reader = csv.reader(text, ',')
   names = read_header(edit reader)
-  (some(date_at), some(cell_at)) = (names.find(date_column), names.find(cell_column))
-    else fail BadFile {
-      line: reader.line,
-      message: "expected the header {date_column},{cell_column}",
-    }
-
-  if names.count(name => name == date_column or name == cell_column) > 2 {
-    fail csv.ParseError { line: reader.line, kind: :duplicate_column }
-  }
+  at = find_columns(names, [date_column, cell_column], reader.line)
 
   var rows = List<Row>()
-  while next_row(edit reader) {
-    if reader.row.size != names.size {
-      fail csv.ParseError { line: reader.line, kind: :wrong_cell_count }
+  while next_whole_row(edit reader, names.size) {
+    line = reader.line
+    rows.push(Row { line, day: read_day(reader.row[at[0]], line), cell: reader.row[at[1]] })
+  }
+
+  rows
+}
+
+const rule_columns: [Str; 4] = ["from", "to", "days", "codes"]
+
+fn split_rules(text: Str) -> List<RuleRow> {
+  var reader = csv.reader(text, ',')
+  names = read_header(edit reader)
+  at = find_columns(names, rule_columns, reader.line)
+
+  var rows = List<RuleRow>()
+  while next_whole_row(edit reader, names.size) {
+    line = reader.line
+    from = read_day(reader.row[at[0]], line)
+    to = read_day(reader.row[at[1]], line)
+    days = read_days(reader.row[at[2]]) catch bad {
+      message = "\"{bad.word}\" isn't a day like Fri, or a range like Fri-Mon"
+      fail BadFile { line, message }
     }
 
-    written = reader.row[date_at].trim()
-    date = Date.parse(written)
-      else fail BadFile { line: reader.line, message: "\"{written}\" isn't a date like 2027-03-01" }
-    rows.push(Row { line: reader.line, day: date.day_number(), cell: reader.row[cell_at] })
+    rows.push(RuleRow { line, dates: Dates { from, to, days }, cell: reader.row[at[3]] })
   }
 
   rows
@@ -83,18 +123,36 @@ pub fn read_patterns(text: Str) -> Patterns {
   patterns_in(read_rows(text, "arrival", "pattern"))
 }
 
-pub type Contents = calendar(Calendar) | patterns(Patterns)
+fn read_rules(text: Str) -> List<Rule> {
+  rules_in(split_rules(text) catch csv.ParseError(e) { fail bad_csv(e) })
+}
 
-// Tells the two kinds of file apart by the header.
+// A header that has only some of the columns for rules counts, so that it's told what it lacks.
+fn is_for_rules(names: [Text]) -> Bool {
+  not names.has("date") and names.any(name => name is "from" | "to" | "days")
+}
+
+// Reads a calendar that's written either date by date or as rules.
+pub fn read_any_calendar(text: Str) -> Calendar {
+  var reader = csv.reader(text, ',')
+  names = read_header(edit reader) catch csv.ParseError(e) { fail bad_csv(e) }
+  if is_for_rules(names) { calendar_of(read_rules(text)) } else { read_calendar(text) }
+}
+
+pub type Contents = calendar(Calendar) | rules(List<Rule>) | patterns(Patterns)
+
+// Tells the kinds of file apart by the header.
 pub fn read_either(text: Str) -> Contents {
   var reader = csv.reader(text, ',')
   names = read_header(edit reader) catch csv.ParseError(e) { fail bad_csv(e) }
-  match (names.has("date") and names.has("codes"), names.has("arrival") and names.has("pattern")) {
+  columns: List<Str> = if is_for_rules(names) { copy rule_columns[..] } else { ["date", "codes"] }
+  match (columns.all(column => names.has(column)), names.has("arrival") and names.has("pattern")) {
+    (true, false) if is_for_rules(names) => :rules(read_rules(text))
     (true, false) => :calendar(read_calendar(text))
     (false, true) => :patterns(read_patterns(text))
     else => fail BadFile {
       line: reader.line,
-      message: "expected either the header date,codes or arrival,pattern",
+      message: "expected either the header {columns.join(",")} or arrival,pattern",
     }
   }
 }

@@ -194,3 +194,56 @@ test "a calendar that's written reads back, on any dates" (
   written = rows_for(calendar, first, end - first, end) else panic("every day has a date")
   expect read_calendar(write_calendar(written)) == calendar
 }
+
+fn rules_problem(text: Str) -> Text {
+  _ = read_any_calendar(text) catch e { return "{e.line}: {e.message}" }
+  "none"
+}
+
+test "a mistake in a rule is reported with its line" {
+  (row, message) = each(
+    (",2027-03-31,,CTA", `"" isn't a date like 2027-03-01`),
+    ("2027-03-01,,,CTA", `"" isn't a date like 2027-03-01`),
+    ("2027-03-01,2027-04-31,,CTA", `"2027-04-31" isn't a date like 2027-03-01`),
+    ("2027-03-02,2027-03-01,,", "the rule ends on 2027-03-01, before it starts on 2027-03-02"),
+    ("2027-03-01,2027-03-31,Fry,CTA", `"Fry" isn't a day like Fri, or a range like Fri-Mon`),
+    ("2027-03-01,2027-03-31,,X", `"X" isn't a code like MIN3, MAX5, THRU2, CTA, CTD or CLOSED`),
+    (
+      "2027-03-01,2027-03-06,Sun,",
+      "no date from 2027-03-01 to 2027-03-06 falls on the rule's days",
+    ),
+    ("2027-03-01,2027-03-31,Fri,Sat,CTA", "a row has a different number of cells than the header"),
+  )
+  expect rules_problem("from,to,days,codes\n2027-03-01,2027-03-07,Sun,\n\n{row}\n")
+    == "4: {message}"
+}
+
+test "rules may come from a spreadsheet, with other columns and empty rows" {
+  text = "\u{feff},,\r\nNote, Codes ,DAYS,To,note,From\r\n,,,,,\r\n"
+    + "\"a, b\",min3,\"thu\", 1970-01-09,,1970-01-01 \r\n"
+  dates = Dates { from: 0, to: 8, days: read_days("Thu") }
+  expect read_either(text) == :rules([Rule { line: 4, dates, codes: Restrictions { min_stay: 3 } }])
+}
+
+test "rules need each of their four columns, once" {
+  header = each("to,days,codes", "from,days,codes", "from,to,codes", "from,to,days")
+  expect rules_problem(header) == "1: expected the header from,to,days,codes"
+  expect read_either(header) fails BadFile {
+    line: 1,
+    message: "expected either the header from,to,days,codes or arrival,pattern",
+  }
+
+  expect rules_problem("from,to,days,codes,{each("From", "to", "days", "codes")}")
+    == "1: two columns have the same name"
+}
+
+test "the columns for rules don't change how another whole header is read" {
+  expect read_either("date,from,to,days,days,codes\n1970-01-01,a,b,c,d,CTA\n") is :calendar(_)
+  expect read_either("arrival,pattern,from,to,days\n1970-01-01,NY,a,b,c\n") is :patterns(_)
+}
+
+test "a header for both rules and patterns is refused only where either would do" {
+  header = "from,to,days,codes,arrival,pattern"
+  expect read_either(header) fails BadFile { line: 1, .. }
+  expect read_any_calendar(header) == Calendar {}
+}

@@ -18,6 +18,11 @@ import ./rows { BadFile }
 // THRU2   a stay that includes this night is at least 2 nights
 // CLOSED  no stay includes this night
 //
+// A calendar may instead be rules, with the header from,to,days,codes and rows such as
+// 2027-04-01,2027-10-31,Fri Sat,MIN2. A row gives its codes to each date from the first to the
+// second that falls on one of its days. Fri-Mon is a range of days, and blank is every day. Where
+// rows overlap, they all apply.
+//
 // Patterns have the header arrival,pattern and rows such as 2027-03-05,NNYYYNY. The first letter is
 // for 1 night, the second for 2, and so on.
 //

@@ -354,3 +354,63 @@ test "a list of differences that can't be written is lost output"
   Stderr.write.answer_next(:failed(:full))
   expect deliver(commands.to_codes(irregular)) == 3
 }
+
+fn rules_file(rows: [Str]) -> Text { "from,to,days,codes\n{rows.join("\n")}\n" }
+
+test "patterns reads rules" with scenarios {
+  input = rules_file([
+    "2027-03-01,2027-03-09,fri-Mon,MIN2",
+    "2027-03-05,2027-03-06,,MIN3",
+    "2027-02-27,2027-03-10,Tue,CTD",
+  ])
+  stdout = """
+    arrival,pattern
+    2027-02-27,YYNY
+    2027-02-28,YNYY
+    2027-03-01,NYYY
+    2027-03-02,YYYY
+    2027-03-03,YYYY
+    2027-03-04,YYYY
+    2027-03-05,NNYN
+    2027-03-06,NNNY
+    2027-03-07,NNYY
+    2027-03-08,NYYY
+    2027-03-09,YYYY
+    2027-03-10,YYYY
+
+    """
+  with_tool(() => {
+    expect run_command("patterns - --lengths 4", input)
+      == CommandResult { stdout, stderr: earlier_remark("2027-02-27", "2027-02-26") }
+  })
+}
+
+test "nights reads rules" with scenarios {
+  input = rules_file([
+    "2027-03-01,2027-03-14,Sat,CTA",
+    "2027-03-01,2027-03-07,Sun,CLOSED",
+    "2027-03-01,2027-03-31,Sun,CTD",
+  ])
+  with_tool(() => {
+    expect run_command("nights -", input) == CommandResult {
+      exit_code: 1,
+      stdout: "2027-03-06\n2027-03-07\n",
+      stderr: "2 nights are in no permitted stay of up to 7 nights.\n",
+    }
+  })
+}
+
+test "a rule that has no dates is bad input" with scenarios {
+  input = rules_file(["2027-03-01,2027-03-31,Sat,MIN2", "2027-03-08,2027-03-12,Sat Sun,CTA"])
+  with_tool(() => {
+    expect run_command("patterns -", input)
+      == bad_input("line 3: no date from 2027-03-08 to 2027-03-12 falls on the rule's days")
+  })
+}
+
+test "a file with date and codes isn't rules, whatever else it has" with scenarios {
+  input = "date,from,to,days,codes\n2027-03-01,2027-03-01,2027-03-03,Tue,MIN2\n2027-03-02,,,,\n"
+  with_tool(() => {
+    expect run_command("patterns - --lengths 2", input) == prints("2027-03-01,NY\n2027-03-02,YY")
+  })
+}

@@ -73,10 +73,10 @@ pub proof fn written_codes_decide(
   if not permits(calendar, arrival, nights) { some_code_is_to_blame(calendar, arrival, nights) }
 }
 
-fn read_restrictions(row: Row) -> Restrictions {
-  read_codes(row.cell) catch bad {
+pub fn read_restrictions(cell: Str, line: Int) -> Restrictions {
+  read_codes(cell) catch bad {
     message = "\"{bad.word}\" isn't a code like MIN3, MAX5, THRU2, CTA, CTD or CLOSED"
-    fail BadFile { line: row.line, message }
+    fail BadFile { line, message }
   }
 }
 
@@ -101,7 +101,7 @@ pub fn calendar_in(rows: [Row]) -> Calendar {
       calendar.days.has(day) == any done in rows[..at] { done.day == day }
     }
 
-    calendar.days[row.day] = read_restrictions(row)
+    calendar.days[row.day] = read_restrictions(row.cell, row.line)
   }
 
   calendar

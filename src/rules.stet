@@ -3,6 +3,7 @@
 import time { DayNumber }
 import ./calendar { Calendar, Restrictions }
 import ./codes { codes_of }
+import ./rows { BadFile, date_of, read_restrictions }
 import ./weekdays { Weekdays, weekday }
 
 // Each date from `from` to `to`, both included, that falls on one of `days`.
@@ -11,6 +12,34 @@ pub data Dates { from: DayNumber, to: DayNumber, days: Weekdays }
 pub fn Dates.has(self, day: Int) -> Bool { @from <= day <= @to and @days[weekday(day)] }
 
 pub data Rule { line: Int, dates: Dates, codes: Restrictions }
+
+// A rule's row in a file, with its codes as they're written.
+pub data RuleRow { line: Int, dates: Dates, cell: Text }
+
+// A first week has every weekday that a later one does.
+fn Dates.is_empty(self) -> Bool {
+  for day in @from..@from + 7 {
+    if @has(day) { return false }
+  }
+
+  true
+}
+
+fn rule_in(row: RuleRow) -> Rule {
+  RuleRow { line, dates, cell } = row
+  (from, to) = (date_of(dates.from), date_of(dates.to))
+  if dates.to < dates.from {
+    fail BadFile { line, message: "the rule ends on {to}, before it starts on {from}" }
+  }
+
+  if dates.is_empty() {
+    fail BadFile { line, message: "no date from {from} to {to} falls on the rule's days" }
+  }
+
+  Rule { line, dates, codes: read_restrictions(cell, line) }
+}
+
+pub fn rules_in(rows: [RuleRow]) -> List<Rule> { rows.map(rule_in) }
 
 // The days that a calendar has to list, in order: each season's first week, and the last day.
 fn days_to_list(seasons: [Int], last: Int) -> List<Int> {
