@@ -8,7 +8,7 @@ import ./patterns { Patterns, covers, earliest_no_before, has_a_no, letters, rep
 import ./recovery { Recovery, Stay, recover }
 import ./refusals { refusals }
 import ./rows { Row, are_written, date_of, day_text, describes, is_a_date, rows_for }
-import ./rules { calendar_of }
+import ./rules { calendar_of, lines_giving }
 import ./stranded { is_in_a_stay, is_sold }
 import ./strictest { keeps_every_yes }
 
@@ -227,7 +227,13 @@ spec fn name_each(lines: [Text], reasons: [DatedCode]) -> Bool {
   lines.size == reasons.size and every at, reason in reasons { names(lines[at], reason) }
 }
 
-fn describe(reason: DatedCode) -> Text {
+fn cite(lines: [Int]) -> Text {
+  if lines.is_empty() { return "" }
+  numbers = lines.map(line => "{line}").join(", ")
+  if lines.size == 1 { " (line {numbers})" } else { " (lines {numbers})" }
+}
+
+fn describe(reason: DatedCode, rules: [rules.Rule]) -> Text {
   claim names(result, reason)
 
   meaning: Text = match reason.code {
@@ -239,15 +245,21 @@ fn describe(reason: DatedCode) -> Text {
     :min_through(least) => "a stay that includes this night must be at least {nights_text(least)}"
   }
 
-  "  {date_of(reason.day)} {reason.code.word()}: {meaning}\n"
+  "  {date_of(reason.day)} {reason.code.word()}: {meaning}{cite(lines_giving(rules, reason))}\n"
 }
 
-// Returns a line for each reason to refuse the stay, and so none if it's permitted.
-fn reasons_in_calendar(calendar: Calendar, arrival: Int, nights: Nights) -> List<Text> {
+// Returns a line for each reason to refuse the stay, and so none if it's permitted. `rules` are
+// those that the calendar was made from, if any.
+fn reasons_in_calendar(
+  calendar: Calendar,
+  arrival: Int,
+  nights: Nights,
+  rules: [rules.Rule] = [],
+) -> List<Text> {
   claim result.is_empty() == permits(calendar, arrival, nights)
   claim name_each(result, refusals(calendar, arrival, nights))
 
-  refusals(calendar, arrival, nights).map(describe)
+  refusals(calendar, arrival, nights).map(reason => describe(reason, rules))
 }
 
 fn reasons_in_patterns(patterns: Patterns, arrival: Int, nights: Nights) -> List<Text> {
@@ -300,7 +312,7 @@ pub fn explain(text: Str, arrival: Date, nights: Nights) -> Report {
     else fail BadRequest { message: "the stay would end after 9999-12-31" }
   reasons = match files.read_either(text) {
     :calendar(calendar) => reasons_in_calendar(calendar, arrival.day_number(), nights)
-    :rules(rules) => reasons_in_calendar(calendar_of(rules), arrival.day_number(), nights)
+    :rules(rules) => reasons_in_calendar(calendar_of(rules), arrival.day_number(), nights, rules)
     :patterns(patterns) => reasons_in_patterns(patterns, arrival.day_number(), nights)
   }
 

@@ -414,3 +414,31 @@ test "a file with date and codes isn't rules, whatever else it has" with scenari
     expect run_command("patterns - --lengths 2", input) == prints("2027-03-01,NY\n2027-03-02,YY")
   })
 }
+
+test "explain names the rows that give each reason's very code" with scenarios {
+  input = rules_file([
+    "2027-07-01,2027-08-31,,MIN3",
+    "2027-04-01,2027-10-31,Fri Sat,MIN2",
+    "2027-07-10,2027-07-10,,MIN3 THRU2",
+    "2027-07-01,2027-07-31,Fri,MIN3",
+    "2027-01-01,9999-12-31,Sun,CTD",
+  ])
+  stdout = """
+    Refused: 1 night from 2027-07-10, checking out on 2027-07-11
+      2027-07-10 MIN3: a stay that arrives on this date must be at least 3 nights (lines 2, 4)
+      2027-07-10 THRU2: a stay that includes this night must be at least 2 nights (line 4)
+      2027-07-11 CTD: no stay may check out on this date (line 6)
+
+    """
+  with_tool(() => {
+    expect run_command("explain - 2027-07-10 1", input) == CommandResult { exit_code: 1, stdout }
+  })
+}
+
+test "explain counts blank lines, and names a row once however it spells the code" with scenarios {
+  row = "2027-03-01,2027-03-01,Mon Mon,min02 MIN2"
+  input = rules_file([row, "\n".repeat(996), row])
+  with_tool(() => {
+    expect run_command("explain - 2027-03-01 1", input).stdout.ends_with("nights (lines 2, 1000)\n")
+  })
+}

@@ -2,7 +2,7 @@
 // make.
 import time { DayNumber }
 import ./calendar { Calendar, Restrictions }
-import ./codes { codes_of }
+import ./codes { DatedCode, codes_of }
 import ./rows { BadFile, date_of, read_restrictions }
 import ./weekdays { Weekdays, weekday }
 
@@ -40,6 +40,13 @@ fn rule_in(row: RuleRow) -> Rule {
 }
 
 pub fn rules_in(rows: [RuleRow]) -> List<Rule> { rows.map(rule_in) }
+
+// Returns the lines of the rules that give this date this very code.
+pub fn lines_giving(rules: [Rule], dated: DatedCode) -> List<Int> {
+  rules
+    .filter(rule => rule.dates.has(dated.day) and codes_of(rule.codes).has(dated.code))
+    .map(rule => rule.line)
+}
 
 // The days that a calendar has to list, in order: each season's first week, and the last day.
 fn days_to_list(seasons: [Int], last: Int) -> List<Int> {
