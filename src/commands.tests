@@ -1,6 +1,6 @@
 // Compares the commands' whole output with the slow model's.
 import ./model { AnyDay, Day, Feed, Hotel, Kind, Length, Rule, Season, allows, patterns_file }
-import ./model { rules_in, unsold }
+import ./model { Plan, rules_in, unsold }
 
 fn date_in(season: Season, day: Int) -> Date {
   Date.parse(season.date(day)) else panic("the model's dates exist")
@@ -276,4 +276,62 @@ test "explain answers only for the stays that patterns cover" (
   } else {
     expect explain(feed.file(), date, nights) fails BadRequest { .. }
   }
+}
+
+// Leaves out the rows that have no dates, which the next test shows to be refused.
+fn Plan.valid(self) -> Plan {
+  Plan { season: @season, rows: @rows.filter(row => not row.dates(@season).is_empty()) }
+}
+
+test "rules are refused at the first row that has no dates" (plan: Plan) {
+  if plan.rows.find_where(row => row.dates(plan.season).is_empty()) is some(at) {
+    _ = files.read_any_calendar(plan.file()) catch bad {
+      expect bad.line == at + 2
+      return
+    }
+
+    expect false
+  }
+
+  expect files.read_any_calendar(plan.file()) succeeds
+}
+
+fn outcome<E: Shown>(command: fn() -> Report fails E) -> Report {
+  command() catch e { Report { output: "failed: {e}" } }
+}
+
+test "rules get the same patterns and nights as their dates one by one" (
+  drawn: Plan,
+  options: Options,
+) {
+  plan = drawn.valid()
+  (rules, dated) = (plan.file(), plan.dated_file())
+  for scope in [options.scope(plan.season), Scope { lengths: options.scope(plan.season).lengths }] {
+    expect outcome(() => to_patterns(rules, scope)) == outcome(() => to_patterns(dated, scope))
+    expect outcome(() => list_nights(rules, scope)) == outcome(() => list_nights(dated, scope))
+  }
+}
+
+// Adds the lines of the rows that give the reason's date its code.
+fn with_lines(reason: Str, plan: Plan) -> Text {
+  var lines = List<Text>()
+  for at, row in plan.rows {
+    is_on_date = row.dates(plan.season).any(day => plan.season.date(day) == reason[2..12])
+    if is_on_date and row.words().has(reason[13..].cut(':').0) { lines.push("{at + 2}") }
+  }
+
+  "{reason} ({if lines.size == 1 { "line" } else { "lines" }} {lines.join(", ")})\n"
+}
+
+test "rules are explained as their dates one by one are, with their lines" (
+  drawn: Plan,
+  day: AnyDay,
+  nights: Length,
+) {
+  plan = drawn.valid()
+  arrival = date_in(plan.season, day)
+  dated = explain(plan.dated_file(), arrival, nights)
+  lines = dated.output.lines()
+  output = "{lines[0]}\n" + lines[1..].map(reason => with_lines(reason, plan)).join("")
+  expect explain(plan.file(), arrival, nights) == Report { ..dated, output }
 }

@@ -7,13 +7,19 @@ pub type Day = Int where 0 <= it <= 20
 // A day that may be well outside the dates that have codes.
 pub type AnyDay = Int where -12 <= it <= 32
 
+pub type DayName = mon | tue | wed | thu | fri | sat | sun
+
 // The date of day 0. The days after it cross the end of a month.
-pub table Season   | year: Int | month: Int | day: Int {
-  common_february  | 2027      | 2          | 25
-  leap_february    | 2028      | 2          | 25
-  century_february | 2100      | 2          | 15
-  new_year         | 2027      | 12         | 20
-  epoch            | 1969      | 12         | 29
+pub table Season   | year: Int | month: Int | day: Int | starts_on: DayName {
+  common_february  | 2027      | 2          | 25       | :thu
+  leap_february    | 2028      | 2          | 25       | :fri
+  century_february | 2100      | 2          | 15       | :mon
+  new_year         | 2027      | 12         | 20       | :mon
+  epoch            | 1969      | 12         | 29       | :mon
+}
+
+pub fn Season.day_name(self, days_later: Int) -> DayName {
+  DayName.all[(Int(@starts_on) + days_later).floor_mod(7)]
 }
 
 fn days_in(year: Int, month: Int) -> Int {
@@ -156,4 +162,62 @@ pub fn rules_in(season: Season, file: Str) -> List<Rule> {
   }
 
   rules
+}
+
+// One day, or a range of them.
+pub data DayWord { first: DayName, last: DayName? }
+
+fn DayWord.text(self) -> Text {
+  if @last is some(last) { "{@first.name}-{last.name.upper_ascii()}" } else { @first.name }
+}
+
+fn DayWord.includes(self, name: DayName) -> Bool {
+  var day = @first
+  while day != name and day != (@last else @first) { day = DayName.all[(Int(day) + 1) % 7] }
+
+  day == name
+}
+
+// A generated row in a file of rules.
+pub data PlanRow { from: Day, more_days: Day, days: List<DayWord>, codes: List<(Kind, Length)> }
+
+pub fn PlanRow.dates(self, season: Season) -> List<Int> {
+  List
+    .filled_by(@more_days + 1, at => @from + at)
+    .filter(day => @days.is_empty() or @days.any(word => word.includes(season.day_name(day))))
+}
+
+pub fn PlanRow.words(self) -> List<Text> {
+  @codes.map(((kind, nights)) => Rule { day: 0, kind, nights }.word())
+}
+
+// A generated file of rules.
+pub data Plan { season: Season, rows: List<PlanRow> }
+
+pub fn Plan.file(self) -> Text {
+  "from,to,days,codes\n"
+    + @rows
+      .map(row => {
+        (from, to) = (@season.date(row.from), @season.date(row.from + row.more_days))
+        "{from},{to},{row.days.map(word => word.text()).join(" ")},{row.words().join(" ")}\n"
+      })
+      .join("")
+}
+
+// The calendar that lists its dates one by one.
+pub fn Plan.dated_file(self) -> Text {
+  var text = "date,codes\n"
+  first = @rows.map(row => row.from).min() else return text
+  last = @rows.map(row => row.from + row.more_days).max() else return text
+  dates = @rows.map(row => row.dates(@season))
+  for day in first..=last {
+    var words = List<Text>()
+    for at, row in @rows {
+      if dates[at].has(day) { words.append(row.words()) }
+    }
+
+    text.add("{@season.date(day)},{words.join(" ")}\n")
+  }
+
+  text
 }
