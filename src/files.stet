@@ -9,7 +9,7 @@ import ./rows {
   patterns_in, spell_out,
 }
 import ./rules { Dates, Rule, RuleRow, calendar_of, rules_in }
-import ./weekdays { read_days }
+import ./weekdays { read_days, write_days }
 
 fn bad_csv(error: csv.ParseError) -> BadFile {
   BadFile { line: error.line, message: "{error.kind.message()}" }
@@ -166,6 +166,16 @@ pub fn write_calendar(rows: [Row]) -> Text {
 
   var text = "date,codes\n"
   for row in rows { text.add("{date_of(row.day)},{row.cell}\n") }
+
+  text
+}
+
+pub fn write_rules(rows: [RuleRow]) -> Text {
+  var text = "from,to,days,codes\n"
+  for row in rows {
+    Dates { from, to, days } = row.dates
+    text.add("{date_of(from)},{date_of(to)},{write_days(days)},{row.cell}\n")
+  }
 
   text
 }

@@ -1,4 +1,4 @@
-// Reads the cell that holds a rule's days of the week, such as "Wed Fri-Mon".
+// Reads and writes the cell that holds a rule's days of the week, such as "Wed Fri-Mon".
 
 // Monday is 0.
 pub type Weekday = Int where 0 <= it <= 6
@@ -31,4 +31,15 @@ pub fn read_days(cell: Str) -> Weekdays {
   }
 
   days
+}
+
+pub fn write_days(days: Weekdays) -> Text {
+  if days == every_day { return "" }
+
+  var words = List<Str>()
+  for at, name in names {
+    if days[at] { words.push(name) }
+  }
+
+  words.join(" ")
 }

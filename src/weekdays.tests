@@ -26,3 +26,17 @@ test "the first word that isn't a day or a range is named" {
 test "a day's weekday is its date's" (day: DayNumber) {
   expect weekday(day) + 1 == Date.from_day_number(day).weekday()
 }
+
+test "days are written singly from Monday, and every day as a blank" {
+  expect write_days(read_days("sat-TUE")) == "Mon Tue Sat Sun"
+  expect write_days(read_days("Wed-Tue")) == ""
+}
+
+test "every choice of days reads back as it's written" {
+  for bits in 1..128 {
+    var days = every_day
+    for at in 0..7 { days[at] = ((bits >> at) & 1) == 1 }
+
+    expect read_days(write_days(days)) == days
+  }
+}
