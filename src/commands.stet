@@ -3,6 +3,7 @@ import cli
 import time { Date }
 import ./calendar { Calendar, Nights, Restrictions, listed, permits }
 import ./codes { DatedCode, spells }
+import ./condense { condense }
 import ./files { calendar_text, patterns_text }
 import ./patterns { Patterns, covers, earliest_no_before, has_a_no, letters, reproduces, says_yes }
 import ./recovery { Recovery, Stay, recover }
@@ -31,6 +32,13 @@ pub data Scope {
 pub Scope is cli.Cli {
   from as "--from DATE", to as "--to DATE", lengths as "--lengths N"
 }
+
+// The form in which recovered codes are printed.
+pub data Form {
+  rules: Bool = false,  // print them as rules, with the header from,to,days,codes
+}
+
+pub Form is cli.Cli
 
 const usual_lengths: Nights = 7
 
@@ -189,7 +197,7 @@ spec fn shows(text: [u8], calendar: Calendar, patterns: Patterns) -> Bool {
   }
 }
 
-fn codes_from(patterns: Patterns) -> Report {
+fn codes_from(patterns: Patterns, form: Form) -> Report {
   spec recovery = recover(patterns)
   claim fails == any day: Int {
     not is_a_date(day)
@@ -207,14 +215,22 @@ fn codes_from(patterns: Patterns) -> Report {
   // Every arrival has a row, so that converting back covers the same dates.
   rows = rows_for(calendar, patterns.first, patterns.rows.size, patterns.end() + patterns.lengths)
     else fail BadRequest { message: "the patterns need a code on a date after 9999-12-31" }
+  output = if form.rules {
+    files.write_rules(condense(calendar, rows[0].day, rows[rows.size - 1].day))
+  } else {
+    files.write_calendar(rows)
+  }
+
   Report {
-    output: files.write_calendar(rows),
+    output,
     remarks: describe_differences(differences),
     has_problem: not differences.is_empty(),
   }
 }
 
-pub fn to_codes(text: Str) -> Report { codes_from(files.read_patterns(text)) }
+pub fn to_codes(text: Str, form: Form = Form {}) -> Report {
+  codes_from(files.read_patterns(text), form)
+}
 
 // Whether the line begins with the reason's date and code.
 spec fn names(line: [u8], reason: DatedCode) -> Bool {

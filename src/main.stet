@@ -4,7 +4,7 @@ import io
 import system
 import time { Date }
 import ./calendar { Nights }
-import ./commands { BadRequest, Report, Scope }
+import ./commands { BadRequest, Form, Report, Scope }
 import ./rows { BadFile }
 
 // Converts hotel stay restrictions to length-of-stay patterns, and back.
@@ -21,7 +21,7 @@ import ./rows { BadFile }
 // A calendar may instead be rules, with the header from,to,days,codes and rows such as
 // 2027-04-01,2027-10-31,Fri Sat,MIN2. A row gives its codes to each date from the first to the
 // second that falls on one of its days. Fri-Mon is a range of days, and blank is every day. Where
-// rows overlap, they all apply.
+// rows overlap, they all apply. codes FILE --rules prints a calendar in this form.
 //
 // Patterns have the header arrival,pattern and rows such as 2027-03-05,NNYYYNY. The first letter is
 // for 1 night, the second for 2, and so on.
@@ -29,7 +29,7 @@ import ./rows { BadFile }
 // The commands are:
 type Command =
   | patterns(file: cli.FileOrDash, Scope)  // convert a calendar of codes to patterns
-  | codes(file: cli.FileOrDash)  // recover a calendar of codes from patterns
+  | codes(file: cli.FileOrDash, Form)  // recover a calendar of codes from patterns
   | explain(file: cli.FileOrDash, arrival: Date, nights: Nights)  // say why a stay is refused
   | nights(file: cli.FileOrDash, Scope)  // list the nights that no permitted stay includes
 
@@ -47,7 +47,7 @@ fn read_text(file: cli.FileOrDash) -> Text {
 fn run(command: Command) -> Report {
   match command {
     :patterns(file, scope) => commands.to_patterns(read_text(file), scope)
-    :codes(file) => commands.to_codes(read_text(file))
+    :codes(file, form) => commands.to_codes(read_text(file), form)
     :explain(file, arrival, nights) => commands.explain(read_text(file), arrival, nights)
     :nights(file, scope) => commands.list_nights(read_text(file), scope)
   }

@@ -442,3 +442,72 @@ test "explain counts blank lines, and names a row once however it spells the cod
     expect run_command("explain - 2027-03-01 1", input).stdout.ends_with("nights (lines 2, 1000)\n")
   })
 }
+
+// Takes the patterns for the arrivals from 2027-03-01, a Monday, with spaces between them.
+fn rules_from(patterns: Str) -> CommandResult {
+  var input = "arrival,pattern\n"
+  for at, pattern in patterns.words().list() {
+    input.add("2027-03-{(at + 1).zero_pad(2)},{pattern}\n")
+  }
+
+  run_command("codes - --rules", input)
+}
+
+test "codes --rules finds weekends, odd dates and runs" with scenarios {
+  patterns = """
+    YYY YYY YYY YYY NYY NYY YYY
+    YYY YYY NYY YYY NYY NYY YYY
+    YYY YYY YYY YYY NYY NYY YYY
+    NNY NNY NNY YYY NYY NYY YYY
+    """
+  stdout = rules_file([
+    "2027-03-01,2027-03-28,,",
+    "2027-03-05,2027-03-27,Fri Sat,MIN2",
+    "2027-03-10,2027-03-10,,MIN2",
+    "2027-03-22,2027-03-24,,MIN3",
+  ])
+  with_tool(() => { expect rules_from(patterns) == CommandResult { stdout } })
+}
+
+test "codes --rules breaks a tie by the latest end, and shares a row" with scenarios {
+  patterns = """
+    NYYN NYYY YYYY YYYY YYYY YYYY YYYY
+    NYYN YYYY YYYY YYYY YYYY YYYY YYYY
+    NYYN YYYY
+    """
+  stdout = rules_file([
+    "2027-03-01,2027-03-16,,",
+    "2027-03-01,2027-03-15,Mon,MIN2 MAX3",
+    "2027-03-02,2027-03-02,,MIN2",
+  ])
+  with_tool(() => { expect rules_from(patterns) == CommandResult { stdout } })
+}
+
+test "codes --rules lists the stays that differ" with scenarios {
+  with_tool(() => {
+    expect rules_from("NYNY NYYY YYYY") == CommandResult {
+      exit_code: 1,
+      stdout: rules_file(["2027-03-01,2027-03-03,,", "2027-03-01,2027-03-02,,MIN2"]),
+      stderr: "No codes reproduce these patterns exactly. The closest permit 1 stay marked N:\n"
+        + "  2027-03-01 for 3 nights\n",
+    }
+  })
+}
+
+test "the first row of codes --rules is bare, and reaches the last code" with scenarios {
+  with_tool(() => {
+    expect rules_from("NY NY").stdout
+      == rules_file(["2027-03-01,2027-03-02,,", "2027-03-01,2027-03-02,,MIN2"])
+    expect rules_from("YNY").stdout
+      == rules_file(["2027-03-01,2027-03-03,,", "2027-03-03,2027-03-03,,CTD"])
+    expect run_command("codes - --rules", input: "arrival,pattern\n9999-12-31,YNY\n")
+      == bad_input("the patterns need a code on a date after 9999-12-31")
+  })
+}
+
+test "the help shows the form of rules, and the option that prints it" with scenarios {
+  with_tool(() => {
+    expect run_command("--help").stdout.contains("from,to,days,codes")
+    expect run_command(each("--help", "codes --help")).stdout.contains("--rules")
+  })
+}
