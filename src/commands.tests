@@ -1,6 +1,6 @@
 // Compares the commands' whole output with the slow model's.
 import ./model { AnyDay, Day, Feed, Hotel, Kind, Length, Rule, Season, allows, patterns_file }
-import ./model { Plan, rules_in, unsold }
+import ./model { Plan, as_rules, rules_in, unsold }
 
 fn date_in(season: Season, day: Int) -> Date {
   Date.parse(season.date(day)) else panic("the model's dates exist")
@@ -334,4 +334,28 @@ test "rules are explained as their dates one by one are, with their lines" (
   lines = dated.output.lines()
   output = "{lines[0]}\n" + lines[1..].map(reason => with_lines(reason, plan)).join("")
   expect explain(plan.file(), arrival, nights) == Report { ..dated, output }
+}
+
+fn check_rules_from(season: Season, file: Str) {
+  (dated, ruled) = (to_codes(file), to_codes(file, Form { rules: true }))
+  expect ruled == Report { ..dated, output: as_rules(season, dated.output) }
+
+  (expected, read_back) = (files.read_calendar(dated.output), files.read_any_calendar(ruled.output))
+  for day in -12..60 {
+    number = date_in(season, day).day_number()
+    expect read_back.on(number) == expected.on(number)
+  }
+}
+
+test "codes --rules matches the model and reads back, for any patterns" (feed: Feed) {
+  check_rules_from(feed.hotel.season, feed.file())
+}
+
+// These have long weekly runs that overlap, which few generated calendars do.
+test "codes --rules matches the model and reads back, for patterns made from rules" (
+  drawn: Plan,
+  lengths: Length,
+) {
+  scope = Scope { from: date_in(drawn.season, 0), to: date_in(drawn.season, 29), lengths }
+  check_rules_from(drawn.season, to_patterns(drawn.valid().file(), scope).output)
 }

@@ -221,3 +221,58 @@ pub fn Plan.dated_file(self) -> Text {
 
   text
 }
+
+// Tries every end and every choice of weekdays, for a rule that starts on the first date left.
+fn widest(season: Season, left: [Int]) -> List<Int> {
+  var best = List<Int>()
+  for choice in 1..128 {
+    var taken = List<Int>()
+    for day in left[0]..=left[left.size - 1] {
+      if ((choice >> Int(season.day_name(day))) & 1) == 0 { continue }
+      if not left.has(day) { break }
+      taken.push(day)
+      if taken[0] == left[0] and (taken.size, day) > (best.size, best.last() else 0) {
+        best = taken
+      }
+    }
+  }
+
+  best
+}
+
+fn days_cell(season: Season, dates: [Int]) -> Text {
+  if dates.size == dates[dates.size - 1] - dates[0] + 1 { return "" }
+  DayName.all
+    .filter(name => dates.any(day => season.day_name(day) == name))
+    .map(name => name.name[..1].upper_ascii() + name.name[1..])
+    .join(" ")
+}
+
+// Rewrites a calendar that has a row for day 0, and at most one code of each kind on a date.
+pub fn as_rules(season: Season, file: Str) -> Text {
+  all = rules_in(season, file)
+  var kinds = all.map(rule => Rule { ..rule, day: 0 })
+  kinds.sort_by(code => (Int(code.kind), code.nights))
+  kinds.dedup()
+
+  var rows = Map<List<Int>, List<Rule>>()
+  for code in kinds {
+    var left = all.filter(rule => rule.word() == code.word()).map(rule => rule.day)
+    while not left.is_empty() {
+      dates = widest(season, left)
+      rows.get_or_insert(dates, []).push(code)
+      left.retain(day => not dates.has(day))
+    }
+  }
+
+  lines = file.lines()
+  var text = "from,to,days,codes\n{lines[1][..10]},{lines[lines.size - 1][..10]},,\n"
+  for row in rows.entry_list()
+      .sorted_by(row => (row.key[0], row.key[row.key.size - 1], Int(row.value[0].kind))) {
+    (from, to) = (season.date(row.key[0]), season.date(row.key[row.key.size - 1]))
+    words = row.value.map(code => code.word()).join(" ")
+    text.add("{from},{to},{days_cell(season, row.key)},{words}\n")
+  }
+
+  text
+}
