@@ -28,6 +28,8 @@ try_size() {
   "$PROGRAM" patterns calendar.csv --lengths "$2" > patterns.csv
   "$PROGRAM" codes patterns.csv > recovered.csv
   "$PROGRAM" patterns - --lengths "$2" < recovered.csv | cmp - patterns.csv
+  "$PROGRAM" codes patterns.csv --rules > rules.csv
+  "$PROGRAM" patterns rules.csv --lengths "$2" | cmp - patterns.csv
 
   # Each month loses its two closed nights, and the one between them.
   grep -E -- '-2[012],' calendar.csv | cut -d, -f1 > stranded
@@ -71,6 +73,29 @@ expect_exit 0 patterns far.csv --lengths 3652423 --to 0000-01-02
 # One arrival, with a pattern of ten years.
 printf 'date,codes\n2027-03-01,MIN1000 MAX3000\n' > one.csv
 "$PROGRAM" patterns one.csv --lengths 3653 | "$PROGRAM" codes - | cmp - one.csv
+
+# Prints 500 overlapping rules that start across five years, and all end on $1.
+rules() {
+  awk -v to="$1" 'BEGIN {
+    split("Fri-Sat,MIN2 Sun,CTD Tue,MAX6 Mon-Mon,CTA Wed,THRU2", kinds)
+    print "from,to,days,codes"
+    for (at = 0; at < 500; at++)
+      printf "%d-%02d-%02d,%s,%s\n", 2027 + at / 100, 1 + at % 12, 1 + at % 23, to, kinds[1 + at % 5]
+  }'
+}
+
+# Running on to the last date that there is changes nothing in those years.
+rules 2032-01-31 > five.csv
+rules 9999-12-31 > endless.csv
+"$PROGRAM" patterns five.csv --to 2031-12-31 > patterns.csv 2> err
+"$PROGRAM" patterns endless.csv --to 2031-12-31 2> err | cmp - patterns.csv
+expect_exit 0 nights endless.csv
+expect_exit 1 explain endless.csv 9999-12-25 1
+[ "$(grep -c -E '(MIN2|CTD): .* [(]lines [0-9]+(, [0-9]+){99}[)]$' out)" = 2 ]
+
+# Every date that there is, to patterns and back to the same two rules.
+printf 'from,to,days,codes\n0000-01-01,9999-12-31,,\n0000-01-01,9999-12-31,Fri Sat,MIN2\n' > all.csv
+"$PROGRAM" patterns all.csv --lengths 2 | "$PROGRAM" codes - --rules | cmp - all.csv
 
 if [ -w /dev/full ]; then
   code=0
