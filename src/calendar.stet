@@ -28,19 +28,17 @@ pub data Restrictions {
 // calendar that's written date by date has no seasons.
 pub data Calendar { days: Map<Int, Restrictions> = Map(), seasons: List<Int> = [] }
 
-// Returns the day in the first week of this day's season that falls on the same weekday.
-fn Calendar.repeated_day(self, day: Int) -> Int? {
+// Returns the restrictions on the same weekday, in the first week of this day's season.
+fn Calendar.repeated_on(self, day: Int) -> Restrictions {
   started = @seasons.partition_point(start => start <= day)
-  if started == 0 { return none }
+  if started == 0 { return Restrictions {} }
   start = @seasons[started - 1]
-  start + (day - start) % 7
+  @days.get(start + (day - start) % 7) else Restrictions {}
 }
 
 // A day that isn't listed, and repeats none that is, has no restrictions.
-pub fn Calendar.on(self, day: Int) -> Restrictions {
-  if @days.get(day) is some(date) { return date }
-  repeated = @repeated_day(day) else return Restrictions {}
-  @days.get(repeated) else Restrictions {}
+pub inline fn Calendar.on(self, day: Int) -> Restrictions {
+  @days.get(day) else if @seasons.is_empty() { Restrictions {} } else { @repeated_on(day) }
 }
 
 pub fn Calendar.first_day(self) -> Int? {
