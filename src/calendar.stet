@@ -30,8 +30,10 @@ pub data Calendar { days: Map<Int, Restrictions> = Map(), seasons: List<Int> = [
 
 // Returns the restrictions on the same weekday, in the first week of this day's season.
 fn Calendar.repeated_on(self, day: Int) -> Restrictions {
+  claim @days.has(day) or result == listed(self, day)
+
   started = @seasons.partition_point(start => start <= day)
-  if started == 0 { return Restrictions {} }
+  if started == 0 or started == @seasons.size { return Restrictions {} }
   start = @seasons[started - 1]
   @days.get(start + (day - start) % 7) else Restrictions {}
 }
@@ -72,7 +74,27 @@ pub spec fn permits(calendar: Calendar, arrival: Int, nights: Int) -> Bool {
 }
 
 pub spec fn listed(calendar: Calendar, day: Int) -> Restrictions {
-  calendar.days.get(day) else Restrictions {}
+  opaque
+
+  claim if calendar.days.get(day) is some(date) { result == date }
+  claim if calendar.seasons.size == 0 and not calendar.days.has(day) { result == Restrictions {} }
+  claim result == Restrictions {} or Int.min_value() <= day <= Int.max_value()
+
+  calendar.days.get(day)
+    else calendar.days.get(repeated(calendar.seasons, day))
+    else Restrictions {}
+}
+
+// The day in the first week of this day's season that falls on the same weekday.
+pub spec fn repeated(seasons: [Int], day: Int) -> Int {
+  opaque
+
+  claim result <= day and (result == day or Int.min_value() <= day <= Int.max_value())
+  claim if seasons.size == 0 { result == day }
+
+  started = seasons.partition_point(start => start <= day)
+  if started == 0 or started == seasons.size { return day }
+  seasons[started - 1] + (day - seasons[started - 1]) % 7
 }
 
 pub spec fn may_arrive(date: Restrictions, nights: Int) -> Bool {
@@ -87,6 +109,15 @@ pub spec fn may_include(date: Restrictions, nights: Int) -> Bool {
 pub spec fn is_within(calendar: Calendar, first: Int, end: Int) -> Bool {
   every day: Int {
     first <= day < end or listed(calendar, day) == Restrictions {}
+  }
+}
+
+// Whether nothing is restricted before the calendar's first date, or after its last.
+pub spec fn is_open_outside(calendar: Calendar) -> Bool {
+  every day: Int {
+    listed(calendar, day) == Restrictions {}
+      or ((any first: Int { calendar.days.has(first) and first <= day })
+        and any last: Int { calendar.days.has(last) and day <= last })
   }
 }
 

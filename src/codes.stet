@@ -94,6 +94,30 @@ pub fn add(edit date: Restrictions, code: Code) {
   }
 }
 
+// Every code of both applies.
+pub fn stricter(date: Restrictions, other: Restrictions) -> Restrictions {
+  claim every code: Code {
+    imposes(result, code) == (imposes(date, code) or imposes(other, code))
+  }
+
+  claim every code: Code {
+    if carries(result, code) { carries(date, code) or carries(other, code) }
+  }
+
+  Restrictions {
+    is_closed: date.is_closed or other.is_closed,
+    min_through: max(date.min_through, other.min_through),
+    no_arrival: date.no_arrival or other.no_arrival,
+    min_stay: max(date.min_stay, other.min_stay),
+    max_stay: if date.max_stay is some(most) {
+      min(most, other.max_stay else most)
+    } else {
+      other.max_stay
+    },
+    no_departure: date.no_departure or other.no_departure,
+  }
+}
+
 // Lifts the date's restriction of this code's kind.
 pub fn remove(edit date: Restrictions, code: Code) {
   claim every other: Code {

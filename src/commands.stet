@@ -1,7 +1,7 @@
 // What each command prints, given the text of its file. Nothing here uses a port.
 import cli
 import time { Date }
-import ./calendar { Calendar, Nights, Restrictions, listed, permits }
+import ./calendar { Calendar, Nights, Restrictions, is_open_outside, listed, permits }
 import ./codes { DatedCode, spells }
 import ./condense { condense }
 import ./files { calendar_text, patterns_text }
@@ -205,7 +205,7 @@ fn codes_from(patterns: Patterns, form: Form) -> Report {
   }
 
   claim if succeeds {
-    shows(result.output, recovery.calendar, patterns)
+    (form.rules or shows(result.output, recovery.calendar, patterns))
       and lists(result.remarks, recovery.differences)
       and result.has_problem == not reproduces(recovery.calendar, patterns)
   }
@@ -400,6 +400,7 @@ spec fn asks_only_up_to_eve(scope: Scope, calendar: Calendar) -> Bool {
 
 fn nights_in_calendar(calendar: Calendar, scope: Scope) -> Report {
   proved require every day: Int { is_a_date(day) or not calendar.days.has(day) }
+  proved require is_open_outside(calendar)
 
   claim succeeds
     == (asks_only_up_to_eve(scope, calendar)
@@ -421,7 +422,9 @@ fn nights_in_calendar(calendar: Calendar, scope: Scope) -> Report {
   }
 
   prove every night: Int {
-    if is_a_date(night) and not calendar.days.has(night) and not calendar.days.has(night + 1) {
+    if is_a_date(night)
+        and listed(calendar, night) == Restrictions {}
+        and listed(calendar, night + 1) == Restrictions {} {
       permits(calendar, night, 1) and is_sold(calendar, scope.lengths else 7, night)
     }
   }

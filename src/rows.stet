@@ -84,7 +84,7 @@ pub fn calendar_in(rows: [Row]) -> Calendar {
   proved require are_by_date(rows)
 
   claim succeeds == every row in rows { has_only_codes(row.cell) }
-  claim if succeeds { describes(rows, result) }
+  claim if succeeds { describes(rows, result) and result.seasons.is_empty() }
   claim if succeeds {
     every day: Int {
       result.days.has(day) == any row in rows { row.day == day }

@@ -1,15 +1,25 @@
 // Rules, which give codes to some weekdays from one date to another, and the calendar that they
 // make.
 import time { DayNumber }
-import ./calendar { Calendar, Restrictions }
-import ./codes { DatedCode, codes_of }
+import ./calendar { Calendar, Restrictions, is_open_outside, listed, repeated }
+import ./cells { has_only_codes, says, stands_for }
+import ./codes { Code, DatedCode, carries, codes_of, imposes, stricter }
+import ./refusals { has_its_codes }
 import ./rows { BadFile, date_of, read_restrictions }
-import ./weekdays { Weekdays, weekday }
+import ./weekdays { Weekdays, weekday, falls_on }
 
 // Each date from `from` to `to`, both included, that falls on one of `days`.
 pub data Dates { from: DayNumber, to: DayNumber, days: Weekdays }
 
-pub fn Dates.has(self, day: Int) -> Bool { @from <= day <= @to and @days[weekday(day)] }
+pub spec fn takes(dates: Dates, day: Int) -> Bool {
+  dates.from <= day <= dates.to and dates.days[falls_on(day)]
+}
+
+pub fn Dates.has(self, day: Int) -> Bool {
+  claim result == takes(self, day)
+
+  @from <= day <= @to and @days[weekday(day)]
+}
 
 pub data Rule { line: Int, dates: Dates, codes: Restrictions }
 
@@ -18,6 +28,12 @@ pub data RuleRow { line: Int, dates: Dates, cell: Text }
 
 // A first week has every weekday that a later one does.
 fn Dates.is_empty(self) -> Bool {
+  claim result == not any day: Int { takes(self, day) }
+
+  prove every day: Int {
+    if takes(self, day) { takes(self, @from + (day - @from) % 7) }
+  }
+
   for day in @from..@from + 7 {
     if @has(day) { return false }
   }
@@ -25,7 +41,22 @@ fn Dates.is_empty(self) -> Bool {
   true
 }
 
+pub spec fn is_a_rule(row: RuleRow) -> Bool {
+  has_only_codes(row.cell) and any day: Int { takes(row.dates, day) }
+}
+
+pub spec fn is_read_as(row: RuleRow, rule: Rule) -> Bool {
+  rule.line == row.line and rule.dates == row.dates and stands_for(row.cell, rule.codes)
+}
+
+pub spec fn are_read_as(rows: [RuleRow], rules: [Rule]) -> Bool {
+  rules.size == rows.size and every at in 0..rows.size { is_read_as(rows[at], rules[at]) }
+}
+
 fn rule_in(row: RuleRow) -> Rule {
+  claim succeeds == is_a_rule(row)
+  claim if succeeds { is_read_as(row, result) }
+
   RuleRow { line, dates, cell } = row
   (from, to) = (date_of(dates.from), date_of(dates.to))
   if dates.to < dates.from {
@@ -39,10 +70,21 @@ fn rule_in(row: RuleRow) -> Rule {
   Rule { line, dates, codes: read_restrictions(cell, line) }
 }
 
-pub fn rules_in(rows: [RuleRow]) -> List<Rule> { rows.map(rule_in) }
+pub fn rules_in(rows: [RuleRow]) -> List<Rule> {
+  claim succeeds == every row in rows { is_a_rule(row) }
+  claim if succeeds { are_read_as(rows, result) }
+
+  rows.map(rule_in)
+}
+
+pub spec fn gives(rule: Rule, day: Int, code: Code) -> Bool {
+  takes(rule.dates, day) and carries(rule.codes, code)
+}
 
 // Returns the lines of the rules that give this date this very code.
 pub fn lines_giving(rules: [Rule], dated: DatedCode) -> List<Int> {
+  claim result == rules.filter(rule => gives(rule, dated.day, dated.code)).map(rule => rule.line)
+
   rules
     .filter(rule => rule.dates.has(dated.day) and codes_of(rule.codes).has(dated.code))
     .map(rule => rule.line)
@@ -50,8 +92,13 @@ pub fn lines_giving(rules: [Rule], dated: DatedCode) -> List<Int> {
 
 // The days that a calendar has to list, in order: each season's first week, and the last day.
 fn days_to_list(seasons: [Int], last: Int) -> List<Int> {
+  claim result.strictly_sorted((a, b) => a < b)
+  claim every day: Int { result.has(day) == is_to_list(seasons, last, day) }
+
   var days: List<Int> = [last]
-  for start in seasons {
+  for at, start in seasons {
+    invariant every day: Int { days.has(day) == is_to_list(seasons[..at], last, day) }
+
     for day in start..min(start + 7, last) { days.push(day) }
   }
 
@@ -60,23 +107,127 @@ fn days_to_list(seasons: [Int], last: Int) -> List<Int> {
   days
 }
 
-pub fn calendar_of(rules: [Rule]) -> Calendar {
-  last = rules.map(rule => rule.dates.to).max() else return Calendar {}
+spec fn is_to_list(seasons: [Int], last: Int, day: Int) -> Bool {
+  day == last or (day < last and any start in seasons { start <= day < start + 7 })
+}
 
-  // No rule starts or ends within a season, so its weeks are all alike.
-  seasons =
-    (rules.map(rule => Int(rule.dates.from)) + rules.map(rule => rule.dates.to + 1)).sorted()
-  days = days_to_list(seasons, last)
-  var dates = List.filled(days.size, Restrictions {})
-  for rule in rules {
-    start = days.partition_point(day => day < rule.dates.from)
-    end = days.partition_point(day => day <= rule.dates.to)
-    for code in codes_of(rule.codes) {
-      for at in start..end {
-        if rule.dates.has(days[at]) { codes.add(edit dates[at], code) }
-      }
+// The date imposes every code that a rule gives this day, and has none that no rule does.
+pub spec fn combines(date: Restrictions, rules: [Rule], day: Int) -> Bool {
+  every code: Code {
+    is_given = any rule in rules { gives(rule, day, code) }
+    (not is_given or imposes(date, code)) and (not carries(date, code) or is_given)
+  }
+}
+
+// Gives the rule's codes to its dates, where `dates` holds the restrictions for each of `days`.
+fn apply(edit dates: List<Restrictions>, days: [Int], rule: Rule) {
+  proved require dates.size == days.size and days.strictly_sorted((a, b) => a < b)
+
+  claim dates.size == days.size
+  claim every at in 0..days.size {
+    if takes(rule.dates, days[at]) {
+      dates[at] == stricter((old dates)[at], rule.codes)
+    } else {
+      dates[at] == (old dates)[at]
     }
   }
 
-  Calendar { days: Map.of_pairs(List.filled_by(days.size, at => (days[at], dates[at]))), seasons }
+  start = days.partition_point(day => day < rule.dates.from)
+  end = days.partition_point(day => day <= rule.dates.to)
+  for at in start..end {
+    if rule.dates.has(days[at]) { dates[at] = stricter(dates[at], rule.codes) }
+  }
+}
+
+// Whether the calendar's first date is the earliest `from`, and its last is the latest `to`.
+pub spec fn has_span_of(calendar: Calendar, rules: [Rule]) -> Bool {
+  (every rule in rules {
+    (any day: Int { calendar.days.has(day) and day <= rule.dates.from })
+      and any day: Int { calendar.days.has(day) and day >= rule.dates.to }
+  })
+    and every day: Int {
+      if calendar.days.has(day) {
+        (any rule in rules { rule.dates.from <= day })
+          and any rule in rules { day <= rule.dates.to }
+      }
+    }
+}
+
+// Returns the day on which each rule starts, and the day after it ends, in order.
+fn seasons_of(rules: [Rule]) -> List<Int> {
+  claim are_seasons_of(result, rules)
+
+  (rules.map(rule => Int(rule.dates.from)) + rules.map(rule => rule.dates.to + 1)).sorted()
+}
+
+spec fn are_seasons_of(seasons: [Int], rules: [Rule]) -> Bool {
+  (every j in 0..seasons.size {
+    every i in 0..j { seasons[i] <= seasons[j] }
+  })
+    and (every rule in rules {
+      seasons.has(rule.dates.from) and seasons.has(rule.dates.to + 1)
+    })
+    and every start in seasons {
+      any rule in rules { start == rule.dates.from or start == rule.dates.to + 1 }
+    }
+}
+
+fn combine_on(days: [Int], rules: [Rule]) -> Map<Int, Restrictions> {
+  proved require days.strictly_sorted((a, b) => a < b)
+
+  claim every day: Int { result.has(day) == days.has(day) }
+  claim every day: Int {
+    if result.get(day) is some(date) { combines(date, rules, day) }
+  }
+
+  var dates = List.filled(days.size, Restrictions {})
+  for done, rule in rules {
+    invariant dates.size == days.size
+    invariant every at in 0..days.size { combines(dates[at], rules[..done], days[at]) }
+
+    apply(edit dates, days, rule)
+  }
+
+  Map.of_pairs(List.filled_by(days.size, at => (days[at], dates[at])))
+}
+
+// No rule starts or ends within a season, so its weeks are all alike.
+proof fn weeks_are_alike(seasons: [Int], rules: [Rule], day: Int) {
+  require are_seasons_of(seasons, rules)
+
+  spec alike = repeated(seasons, day)
+  claim every rule in rules {
+    takes(rule.dates, alike) == takes(rule.dates, day)
+      and (alike <= rule.dates.to) == (day <= rule.dates.to)
+  }
+
+  claim (any start in seasons { start <= alike < start + 7 })
+    or (every rule in rules { day < rule.dates.from })
+    or every rule in rules { day > rule.dates.to }
+
+  prove falls_on(alike) == falls_on(day)
+  prove every start in seasons { (start <= alike) == (start <= day) }
+}
+
+pub fn calendar_of(rules: [Rule]) -> Calendar {
+  proved require every rule in rules { rule.dates.from <= rule.dates.to }
+
+  claim every day: Int { combines(listed(result, day), rules, day) }
+  claim has_span_of(result, rules) and is_open_outside(result)
+
+  last = rules.map(rule => rule.dates.to).max() else return Calendar {}
+  seasons = seasons_of(rules)
+  calendar = Calendar { days: combine_on(days_to_list(seasons, last), rules), seasons }
+  prove every day: Int { combines(listed(calendar, day), rules, day) } by {
+    weeks_are_alike(calendar.seasons, rules, day)
+  }
+
+  prove calendar.days.has(last) and every rule in rules { calendar.days.has(rule.dates.from) }
+  prove every day: Int {
+    listed(calendar, day) == Restrictions {} or any rule in rules { takes(rule.dates, day) }
+  } by {
+    has_its_codes(listed(calendar, day))
+  }
+
+  calendar
 }

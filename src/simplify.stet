@@ -37,6 +37,8 @@ spec fn is_alone(calendar: Calendar, dated: DatedCode, arrival: Int, nights: Int
 }
 
 fn in_dropping_order(calendar: Calendar, patterns: Patterns) -> List<DatedCode> {
+  proved require calendar.seasons.is_empty()
+
   claim every dated: DatedCode {
     if has_code(calendar, dated) { result.has(dated) }
   }
@@ -94,7 +96,7 @@ pub spec fn adds_nothing(after: Calendar, before: Calendar) -> Bool {
 }
 
 fn drop_if_spare(edit calendar: Calendar, patterns: Patterns, dated: DatedCode) {
-  proved require reproduces(calendar, patterns)
+  proved require reproduces(calendar, patterns) and calendar.seasons.is_empty()
 
   claim reproduces(calendar, patterns) and adds_nothing(calendar, old calendar)
 
@@ -162,7 +164,7 @@ proof fn is_missed(calendar: Calendar, looser: Calendar, patterns: Patterns, dat
 // Dropping a code never makes another one spare, so a single pass leaves only those that are
 // needed.
 pub fn simplify(edit calendar: Calendar, patterns: Patterns) {
-  proved require reproduces(calendar, patterns)
+  proved require reproduces(calendar, patterns) and calendar.seasons.is_empty()
 
   claim reproduces(calendar, patterns) and adds_nothing(calendar, old calendar)
 

@@ -107,7 +107,7 @@ fn strictest_on(patterns: Patterns, day: Int) -> Restrictions {
 // Lists each day from the first arrival to the last checkout.
 pub fn strictest(patterns: Patterns) -> Calendar {
   claim is_within(result, patterns.first, patterns.first + patterns.rows.size + patterns.lengths)
-  claim keeps_every_yes(result, patterns)
+  claim keeps_every_yes(result, patterns) and result.seasons.is_empty()
   claim every other: Calendar, arrival: Int, nights: Int {
     if keeps_every_yes(other, patterns)
         and covers(patterns, arrival, nights)

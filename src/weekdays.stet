@@ -1,4 +1,5 @@
 // Reads and writes the cell that holds a rule's days of the week, such as "Wed Fri-Mon".
+import time
 
 // Monday is 0.
 pub type Weekday = Int where 0 <= it <= 6
@@ -13,7 +14,17 @@ const names: [Str; 7] = ["Mon", "Tue", "Wed", "Thu", "Fri", "Sat", "Sun"]
 pub data NotADay { word: Text }
 
 // Day 0, which is 1970-01-01, was a Thursday.
-pub fn weekday(day: Int) -> Weekday { (day.floor_mod(7) + 3) % 7 }
+pub spec fn falls_on(day: Int) -> Int { (day + 3).floor_mod(7) }
+
+pub fn weekday(day: Int) -> Weekday {
+  claim result == falls_on(day)
+
+  (day.floor_mod(7) + 3) % 7
+}
+
+pub proof fn agrees_with_dates(date: time.Date) {
+  claim falls_on(date.day_number()) + 1 == date.weekday()
+}
 
 fn weekday_named(word: Str) -> Weekday? {
   names.find_where(name => name.equals_no_case_ascii(word))
