@@ -251,6 +251,7 @@ fn cite(lines: [Int]) -> Text {
 
 fn describe(reason: DatedCode, rules: [rules.Rule]) -> Text {
   claim names(result, reason)
+  claim result.ends_with(cite(lines_giving(rules, reason)) + "\n")
 
   meaning: Text = match reason.code {
     :closed => "no stay may include this night"
@@ -274,6 +275,9 @@ fn reasons_in_calendar(
 ) -> List<Text> {
   claim result.is_empty() == permits(calendar, arrival, nights)
   claim name_each(result, refusals(calendar, arrival, nights))
+  claim every at, reason in refusals(calendar, arrival, nights) {
+    result[at].ends_with(cite(lines_giving(rules, reason)) + "\n")
+  }
 
   refusals(calendar, arrival, nights).map(reason => describe(reason, rules))
 }

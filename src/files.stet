@@ -8,7 +8,7 @@ import ./rows {
   BadFile, Row, are_by_date, are_patterns, by_date, calendar_in, date_of, day_text, describes,
   patterns_in, spell_out,
 }
-import ./rules { Dates, Rule, RuleRow, calendar_of, rules_in }
+import ./rules { Dates, Rule, RuleRow, are_read_as, calendar_of, is_a_rule, rules_in }
 import ./weekdays { read_days, write_days }
 
 fn bad_csv(error: csv.ParseError) -> BadFile {
@@ -124,6 +124,10 @@ pub fn read_patterns(text: Str) -> Patterns {
 }
 
 fn read_rules(text: Str) -> List<Rule> {
+  claim if split_rules(text) returns rows {
+    succeeds == (every row in rows { is_a_rule(row) }) and if succeeds { are_read_as(rows, result) }
+  }
+
   rules_in(split_rules(text) catch csv.ParseError(e) { fail bad_csv(e) })
 }
 

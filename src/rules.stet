@@ -5,7 +5,7 @@ import ./calendar { Calendar, Restrictions, is_open_outside, listed, repeated }
 import ./cells { has_only_codes, says, stands_for }
 import ./codes { Code, DatedCode, carries, codes_of, imposes, stricter }
 import ./refusals { has_its_codes }
-import ./rows { BadFile, date_of, read_restrictions }
+import ./rows { BadFile, Row, date_of, describes, read_restrictions }
 import ./weekdays { Weekdays, weekday, falls_on }
 
 // Each date from `from` to `to`, both included, that falls on one of `days`.
@@ -230,4 +230,80 @@ pub fn calendar_of(rules: [Rule]) -> Calendar {
   }
 
   calendar
+}
+
+// Whether the code is written in some row that takes this day.
+pub spec fn is_written(rows: [RuleRow], day: Int, code: Code) -> Bool {
+  any row in rows { takes(row.dates, day) and says(row.cell, code) }
+}
+
+// Each date imposes every code that's written for it, and has none that isn't.
+pub spec fn mean(rows: [RuleRow], calendar: Calendar) -> Bool {
+  every day: Int, code: Code {
+    (not is_written(rows, day, code) or imposes(listed(calendar, day), code))
+      and (not carries(listed(calendar, day), code) or is_written(rows, day, code))
+  }
+}
+
+pub proof fn calendar_is_as_written(rows: [RuleRow], rules: [Rule], calendar: Calendar) {
+  require are_read_as(rows, rules)
+  require every day: Int { combines(listed(calendar, day), rules, day) }
+
+  claim mean(rows, calendar)
+
+  prove every day: Int, code: Code {
+    every at in 0..rows.size {
+      if takes(rows[at].dates, day) and says(rows[at].cell, code) {
+        imposes(listed(calendar, day), code)
+      }
+    }
+  } by {
+    has_its_codes(rules[at].codes)
+  }
+}
+
+// The rows that are cited for a date's code are just those in which it's written for that date.
+pub proof fn cites_what_is_written(
+  row: RuleRow,
+  rule: Rule,
+  date: Restrictions,
+  rules: [Rule],
+  dated: DatedCode,
+) {
+  require is_read_as(row, rule), rules.has(rule)
+  require combines(date, rules, dated.day), carries(date, dated.code)
+
+  claim gives(rule, dated.day, dated.code)
+    == (takes(row.dates, dated.day) and says(row.cell, dated.code))
+
+  has_its_codes(rule.codes)
+}
+
+// Rules can't mean two different calendars.
+pub proof fn have_one_meaning(rows: [RuleRow], a: Calendar, b: Calendar, day: Int) {
+  require mean(rows, a), mean(rows, b)
+
+  claim listed(a, day) == listed(b, day)
+
+  has_its_codes(listed(a, day))
+  has_its_codes(listed(b, day))
+}
+
+// Rules restrict each date just as the calendar that lists their dates one by one does.
+pub proof fn are_like_their_dates(
+  rows: [RuleRow],
+  ruled: Calendar,
+  dated_rows: [Row],
+  dated: Calendar,
+  day: Int,
+) {
+  require mean(rows, ruled), describes(dated_rows, dated)
+  require every each: Int, code: Code {
+    is_written(rows, each, code)
+      == any row in dated_rows { row.day == each and says(row.cell, code) }
+  }
+
+  claim listed(ruled, day) == listed(dated, day)
+
+  have_one_meaning(rows, ruled, dated, day)
 }
