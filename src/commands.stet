@@ -3,13 +3,13 @@ import cli
 import time { Date }
 import ./calendar { Calendar, Nights, Restrictions, is_open_outside, listed, permits }
 import ./codes { DatedCode, spells }
-import ./condense { condense }
-import ./files { calendar_text, patterns_text }
+import ./condense { are_rules_for, condense }
+import ./files { calendar_text, patterns_text, rules_text }
 import ./patterns { Patterns, covers, earliest_no_before, has_a_no, letters, reproduces, says_yes }
 import ./recovery { Recovery, Stay, recover }
 import ./refusals { refusals }
 import ./rows { Row, are_written, date_of, day_text, describes, is_a_date, rows_for }
-import ./rules { calendar_of, lines_giving }
+import ./rules { RuleRow, calendar_of, lines_giving }
 import ./stranded { is_in_a_stay, is_sold }
 import ./strictest { keeps_every_yes }
 
@@ -197,7 +197,19 @@ spec fn shows(text: [u8], calendar: Calendar, patterns: Patterns) -> Bool {
   }
 }
 
+// Whether the text is a file of rules with just these codes, over the dates that would have rows.
+spec fn shows_rules(text: [u8], calendar: Calendar, patterns: Patterns) -> Bool {
+  any rows: List<RuleRow>, last: Int {
+    text == rules_text(rows)
+      and are_rules_for(rows, calendar, patterns.first, last)
+      and last >= patterns.first + patterns.rows.size - 1
+      and (covers(patterns, last, 1) or listed(calendar, last) != Restrictions {})
+  }
+}
+
 fn codes_from(patterns: Patterns, form: Form) -> Report {
+  proved require patterns.rows.size > 0
+
   spec recovery = recover(patterns)
   claim fails == any day: Int {
     not is_a_date(day)
@@ -205,7 +217,11 @@ fn codes_from(patterns: Patterns, form: Form) -> Report {
   }
 
   claim if succeeds {
-    (form.rules or shows(result.output, recovery.calendar, patterns))
+    (if form.rules {
+      shows_rules(result.output, recovery.calendar, patterns)
+    } else {
+      shows(result.output, recovery.calendar, patterns)
+    })
       and lists(result.remarks, recovery.differences)
       and result.has_problem == not reproduces(recovery.calendar, patterns)
   }
@@ -216,7 +232,12 @@ fn codes_from(patterns: Patterns, form: Form) -> Report {
   rows = rows_for(calendar, patterns.first, patterns.rows.size, patterns.end() + patterns.lengths)
     else fail BadRequest { message: "the patterns need a code on a date after 9999-12-31" }
   output = if form.rules {
-    files.write_rules(condense(calendar, rows[0].day, rows[rows.size - 1].day))
+    (first, last) = (rows[0].day, rows[rows.size - 1].day)
+    condensed = condense(calendar, first, last)
+    prove rows[patterns.rows.size - 1].day <= last
+    prove first == patterns.first and last >= patterns.first + patterns.rows.size - 1
+    prove covers(patterns, last, 1) or listed(calendar, last) != Restrictions {}
+    files.write_rules(condensed)
   } else {
     files.write_calendar(rows)
   }

@@ -9,7 +9,7 @@ import ./rows {
   patterns_in, spell_out,
 }
 import ./rules { Dates, Rule, RuleRow, are_read_as, calendar_of, is_a_rule, rules_in }
-import ./weekdays { read_days, write_days }
+import ./weekdays { days_text, read_days, write_days }
 
 fn bad_csv(error: csv.ParseError) -> BadFile {
   BadFile { line: error.line, message: "{error.kind.message()}" }
@@ -116,6 +116,7 @@ pub fn read_calendar(text: Str) -> Calendar {
 }
 
 pub fn read_patterns(text: Str) -> Patterns {
+  claim if succeeds { result.rows.size > 0 }
   claim if read_rows(text, "arrival", "pattern") returns rows {
     succeeds == are_patterns(rows) and if succeeds { spell_out(rows, result) }
   }
@@ -174,7 +175,22 @@ pub fn write_calendar(rows: [Row]) -> Text {
   text
 }
 
+pub spec fn rules_text(rows: [RuleRow]) -> [u8] {
+  "from,to,days,codes\n" + rows.flat_map(row => {
+    day_text(row.dates.from)
+      + ","
+      + day_text(row.dates.to)
+      + ","
+      + days_text(row.dates.days)
+      + ","
+      + row.cell
+      + "\n"
+  })
+}
+
 pub fn write_rules(rows: [RuleRow]) -> Text {
+  claim result == rules_text(rows)
+
   var text = "from,to,days,codes\n"
   for row in rows {
     Dates { from, to, days } = row.dates

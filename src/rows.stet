@@ -125,6 +125,12 @@ pub fn rows_for(calendar: Calendar, first: Int, count: Size, end: Int) -> List<R
     describes(rows, calendar) and are_written(rows, first, count)
   }
 
+  claim if result is some(rows) {
+    every row in rows {
+      row.day < first + count or listed(calendar, row.day) != Restrictions {}
+    }
+  }
+
   claim (result is none) == any day in first..end {
     not is_a_date(day) and (day < first + count or listed(calendar, day) != Restrictions {})
   }

@@ -44,11 +44,21 @@ pub fn read_days(cell: Str) -> Weekdays {
   days
 }
 
+pub spec fn days_text(days: Weekdays) -> [u8] {
+  opaque
+  if days == every_day { return "" }
+  range_list(0, 7).filter(at => days[at]).map(at => names[at].bytes).join(" ")
+}
+
 pub fn write_days(days: Weekdays) -> Text {
+  claim result == days_text(days)
+
   if days == every_day { return "" }
 
   var words = List<Str>()
   for at, name in names {
+    invariant words == range_list(0, at).filter(done => days[done]).map(done => names[done])
+
     if days[at] { words.push(name) }
   }
 
