@@ -235,8 +235,6 @@ fn codes_from(patterns: Patterns, form: Form) -> Report {
     (first, last) = (rows[0].day, rows[rows.size - 1].day)
     condensed = condense(calendar, first, last)
     prove rows[patterns.rows.size - 1].day <= last
-    prove first == patterns.first and last >= patterns.first + patterns.rows.size - 1
-    prove covers(patterns, last, 1) or listed(calendar, last) != Restrictions {}
     files.write_rules(condensed)
   } else {
     files.write_calendar(rows)

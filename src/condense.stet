@@ -178,7 +178,6 @@ pub fn condense(calendar: Calendar, first: DayNumber, last: DayNumber) -> List<R
     }
   } by {
     prove has_code(calendar, DatedCode { day, code })
-    prove any rule in found { takes(rule.key, day) and imposes(rule.value, code) }
     prove every rule in found {
       if takes(rule.key, day) and imposes(rule.value, code) { carries(rule.value, code) }
     } by {

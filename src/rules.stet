@@ -182,7 +182,6 @@ fn combine_on(days: [Int], rules: [Rule]) -> Map<Int, Restrictions> {
 
   var dates = List.filled(days.size, Restrictions {})
   for done, rule in rules {
-    invariant dates.size == days.size
     invariant every at in 0..days.size { combines(dates[at], rules[..done], days[at]) }
 
     apply(edit dates, days, rule)
@@ -204,9 +203,6 @@ proof fn weeks_are_alike(seasons: [Int], rules: [Rule], day: Int) {
   claim (any start in seasons { start <= alike < start + 7 })
     or (every rule in rules { day < rule.dates.from })
     or every rule in rules { day > rule.dates.to }
-
-  prove falls_on(alike) == falls_on(day)
-  prove every start in seasons { (start <= alike) == (start <= day) }
 }
 
 pub fn calendar_of(rules: [Rule]) -> Calendar {
