@@ -8,7 +8,7 @@ Build it with `stet release -o out/los`. The examples assume that out/ is on you
 
 ## The files
 
-Both kinds are CSV in UTF-8, with dates in any order. Other columns are ignored, and `-` is standard
+All are CSV in UTF-8, with dates in any order. Other columns are ignored, and `-` is standard
 input.
 
 A **calendar** has the header `date,codes`, with spaces between a date's codes. A date that isn't
@@ -22,6 +22,19 @@ listed has no restrictions.
 | `CTD` | No departures on this date. |
 | `THRU3` | Any stay that includes this night is at least 3 nights. |
 | `CLOSED` | No stay includes this night. |
+
+A calendar can instead be **rules**, with the header `from,to,days,codes`:
+
+    $ cat examples/summer.csv
+    from,to,days,codes
+    2027-04-01,2027-10-31,Fri Sat,MIN2
+    2027-07-01,2027-08-31,,MIN3
+
+A row gives its codes to each date from `from` to `to`, both included, that falls on one of its
+`days`, and there has to be such a date. The days are Mon to Sun, with spaces between. `Fri-Mon` is
+Friday through Monday, and blank is every day. Rows may overlap, and all apply, so the stricter of
+two codes of one kind counts. The calendar runs from the earliest `from` to the latest `to`. A row
+may run to 9999-12-31, but then give `patterns` and `nights` a `--to`, or they go that far too.
 
 **Patterns** have the header `arrival,pattern`. The first letter is for 1 night, the second for 2,
 and so on, so NNYYYNY permits 3, 4, 5 or 7 nights. No date may be skipped, and all the patterns in
@@ -72,6 +85,19 @@ that you started from.
     2027-03-08,CTA
     2027-03-09,CLOSED
 
+With `--rules`, it prints the same codes as rules. The first row only says which dates are covered.
+
+    $ los patterns examples/summer.csv | los codes - --rules
+    from,to,days,codes
+    2027-04-01,2027-10-31,,
+    2027-04-02,2027-06-26,Fri Sat,MIN2
+    2027-07-01,2027-08-31,,MIN3
+    2027-09-03,2027-10-30,Fri Sat,MIN2
+
+Each code is taken by itself. A rule starts on the earliest date left that has it, and takes as many
+of the dates left as one row can, ending as late as it can on a tie. Codes with the same dates share
+a row.
+
 The letters can't tell a closure from a long minimum, so a long run of all-N patterns comes back as
 closed nights. Such codes may refuse longer stays that the sender permits: at 7 letters, two weeks
 of MIN10 come back as 6 days of CTA and 8 of CLOSED. A run at the very start of a file comes back as
@@ -87,7 +113,7 @@ and length that differs on standard error.
     No codes reproduce these patterns exactly. The closest permit 1 stay marked N:
       2027-03-01 for 3 nights
 
-`explain` takes an arrival and a number of nights. It and `nights` read either kind of file.
+`explain` takes an arrival and a number of nights. It and `nights` read any of these files.
 
     $ los explain examples/march.csv 2027-03-05 2
     Refused: 2 nights from 2027-03-05, checking out on 2027-03-07
@@ -98,6 +124,12 @@ and length that differs on standard error.
     2027-03-09
     1 night is in no permitted stay of up to 7 nights.
 
+For rules, each reason ends with the lines of all the rows that give that date that very code.
+
+    $ los explain examples/summer.csv 2027-07-10 1
+    Refused: 1 night from 2027-07-10, checking out on 2027-07-11
+      2027-07-10 MIN3: a stay that arrives on this date must be at least 3 nights (line 3)
+
 The exit code is 1 if the codes differ from the patterns, the stay is refused or a night is listed.
 It's 2 for bad input, 3 if standard output or standard error couldn't be written, and otherwise 0.
 Closing the output's pipe early, as `| head` does, ends the program with the usual 141.
@@ -105,17 +137,22 @@ Closing the output's pipe early, as `| head` does, ends the program with the usu
 `--lengths` can be up to 3652424. `nights` needs little memory for any length, but `patterns` holds
 all of its output in memory. The time of `codes`, and of `explain` for an N, grows with the number
 of arrivals times the square of a pattern's length. Two years of arrivals take under 0.1 s at 99
-letters, about 2 s at 365 and about 20 s at 999.
+letters, about 2 s at 365 and about 20 s at 999. Five hundred rules are read in about 0.01 s,
+however long they run.
 
 ## What's proved, and what's only tested
 
-The proofs start from a file's rows, each a date and a cell, and end at the text that's printed.
-They cover every run that finishes, and say nothing of time or memory.
+The proofs start from a file's rows, each a cell with its date, or with a rule's dates and weekdays.
+They end at the text that's printed. They cover every run that finishes, and say nothing of time or
+memory.
 
 **Reading**
 
-- A calendar refuses a stay exactly when some code that's written in it does. Its rows are rejected
-  just when a date is there twice or a word isn't a code.
+- A calendar of dates refuses a stay exactly when some code that's written in it does. Its rows are
+  rejected just when a date is there twice or a word isn't a code.
+- Rules restrict every date just as the calendar that lists their dates one by one does, and run
+  from the earliest `from` to the latest `to`. So what's proved below of a calendar holds for both.
+  Their rows are rejected just when one takes no date or a word isn't a code.
 - Each letter of a pattern is read as the answer for its own arrival and length. The rows are
   rejected just when there are none, a date is repeated or skipped, or the cells aren't patterns of
   one length, from 1 to 3652424.
@@ -133,6 +170,8 @@ They cover every run that finishes, and say nothing of time or memory.
 - Its rows are in order, with one for each arrival, and hold every recovered code and no other. Each
   cell reads back as the same restrictions. It gives up only if it recovers a code for a date after
   9999-12-31.
+- With `--rules`, the rows give every date exactly its recovered codes, and no other date any. Each
+  is a valid rule, and the first is bare and runs from the first arrival to the last arrival or code.
 - The stays that it lists are exactly those on which the codes and the patterns disagree. They're in
   order, none is there twice, and the count is right.
 - If any calendar of these six codes reproduces the patterns, the recovered one does.
@@ -144,6 +183,8 @@ They cover every run that finishes, and say nothing of time or memory.
 - A stay has reasons against it exactly when it's refused.
 - They name each code that refuses it once, in order of date, and no other. Of two codes of one kind
   on one date, the stricter is named. For patterns, they're the recovered codes.
+- For rules, the lines that it finds for a reason are those of all the rows that give that date that
+  very code, and no others, in the rows' order. Numbering and printing the lines is only tested.
 - If it names no code for an N, then none could refuse that stay without refusing a Y.
 
 **`nights`**
@@ -161,12 +202,14 @@ exit code is 3. It's 3 only if a write failed.
 
 - Reading the command line and the file, telling its kind, and splitting its CSV into rows. So is
   that the printed CSV splits back into the same rows.
+- Reading a rule's days, and that printed days read back the same, which is tried for every choice.
 - The few lines that pass a file to each command, and its answer on to be printed.
 - The rest of the messages' wording, the dates in the first line of `explain`, the remark on a
   minimum that's too long, and the exit code for bad input.
 - Which codes are preferred when several would do.
+- Which rules `--rules` chooses, when their days are blank, which share a row, and their order.
 - Large files, and the largest `--lengths` for `patterns` and `nights`, which test/large.sh runs
   through the built program.
 
-The model has up to 21 dates and 10 letters, across the ends of months and years. Indexes and
-arithmetic that aren't proved safe are checked at run time.
+The model has up to 21 dates, or 41 for rules, and 10 letters, across the ends of months and years.
+Indexes and arithmetic that aren't proved safe are checked at run time.
