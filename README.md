@@ -156,14 +156,16 @@ memory.
 - Each letter of a pattern is read as the answer for its own arrival and length. The rows are
   rejected just when there are none, a date is repeated or skipped, or the cells aren't patterns of
   one length, from 1 to 3652424.
-- A night's restrictions apply to every stay that includes it. On the checkout date, only CTD counts.
+- A night's restrictions apply to every stay that includes it. On the checkout date, only CTD
+  counts.
 
 **`patterns`**
 
 - It prints one row for each date that was asked for, in order, with Y for exactly the stays that
   the codes permit.
 - It remarks on earlier arrivals exactly when `--from` isn't given and an arrival before its first
-  row, from 0000-01-01 on, would have an N. The date that it names has an N, and no earlier one does.
+  row, from 0000-01-01 on, would have an N. The date that it names has an N, and no earlier one
+  does.
 
 **`codes`**
 
@@ -171,7 +173,8 @@ memory.
   cell reads back as the same restrictions. It gives up only if it recovers a code for a date after
   9999-12-31.
 - With `--rules`, the rows give every date exactly its recovered codes, and no other date any. Each
-  is a valid rule, and the first is bare and runs from the first arrival to the last arrival or code.
+  is a valid rule, and the first is bare and runs from the first arrival to the last arrival or
+  code.
 - The stays that it lists are exactly those on which the codes and the patterns disagree. They're in
   order, none is there twice, and the count is right.
 - If any calendar of these six codes reproduces the patterns, the recovered one does.

@@ -164,6 +164,7 @@ pub fn condense(calendar: Calendar, first: DayNumber, last: DayNumber) -> List<R
 
   claim are_rules_for(result, calendar, first, last) and mean(result, calendar)
 
+  // The sort is stable, so rules with the same ends stay in order of their first code.
   found = codes_by_dates(calendar, first, last)
     .entry_list()
     .sorted_by(rule => (rule.key.from, rule.key.to))

@@ -80,7 +80,8 @@ rules() {
     split("Fri-Sat,MIN2 Sun,CTD Tue,MAX6 Mon-Mon,CTA Wed,THRU2", kinds)
     print "from,to,days,codes"
     for (at = 0; at < 500; at++)
-      printf "%d-%02d-%02d,%s,%s\n", 2027 + at / 100, 1 + at % 12, 1 + at % 23, to, kinds[1 + at % 5]
+      printf "%d-%02d-%02d,%s,%s\n",
+        2027 + at / 100, 1 + at % 12, 1 + at % 23, to, kinds[1 + at % 5]
   }'
 }
 
