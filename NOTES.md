@@ -2,7 +2,11 @@
 
 ## Open questions about the spec
 
-None.
+1. Should `codes --to` exit with 1 when it leaves out a code that an arrival in the range needs? A
+   CLOSED, THRU or CTD after `--to` can be all that refuses such a stay, and the printed rows then
+   permit a stay that's marked N. The spec has every differing stay listed, and the ticket only
+   excuses those that arrive outside the range. For now they're listed on standard error, under a
+   heading of their own, and don't change the exit code, since the cut was asked for.
 
 ## Rules that must always hold
 
@@ -10,12 +14,14 @@ None.
 2. A restriction on a night applies to every stay that includes that night, and the checkout date is
    never a night stayed.
 3. Recovered codes reproduce the patterns exactly, or else every arrival and length that differs is
-   listed, and no other.
+   listed, and no other. With `--from` or `--to`, that goes for the printed codes and the arrivals
+   in the range. A stay that arrives outside it isn't listed, and doesn't affect the exit code.
 4. If any codes could reproduce the patterns, the recovered ones do.
 5. Recovered codes never turn away a stay that the patterns permit.
 6. A refused stay is explained by every code that refuses it, and a permitted stay by none.
 7. A night is listed exactly when no permitted stay includes it.
-8. A date's written codes restrict just what each of them says, and every recovered code is printed.
+8. A date's written codes restrict just what each of them says, and every recovered code is printed,
+   unless `--from` or `--to` rules out its date.
 9. Differences, reasons and nights are listed in order of date, each once, and counted rightly.
 10. No recovered code is spare.
 11. If any of an answer couldn't be written, even to standard error, the exit code says so.
@@ -26,9 +32,11 @@ None.
 14. A file of rules gets the same answers as the calendar that lists its dates one by one, apart
     from the line numbers.
 15. Read back, what `codes --rules` prints gives every date exactly the codes that `codes` prints
-    for it, and gives no other date any.
+    for it with the same range, and gives no other date any.
 16. For a file of rules, each reason names all the rows that give its date that very code, in order
     and each once, and no other row.
+17. `codes --from` and `--to` print just the rows in that range, each as it is without the options.
+    Recovery always works on the whole file, and rules 4 and 10 are about all that it recovers.
 
 ## Other rules that a user would notice
 
@@ -57,6 +65,8 @@ None.
 - Hundreds of overlapping rules take no noticeable time to read, even if they run to 9999-12-31.
 - `codes --rules` never gives a date the same code in two rows, even where that would save a row.
   Its first row stays bare, even if another has the same dates.
+- `codes` refuses a range that holds no arrival, even if it holds a code that's after the last one.
+- Patterns that need a code after 9999-12-31 are refused by `codes`, whatever the range.
 - `patterns` and `nights` say on standard error if a calendar has a minimum that's longer than
   `--lengths`, since it then looks like a closure.
 - Without `--from`, `patterns` starts at the calendar's first date, since earlier rows would
