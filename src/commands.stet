@@ -34,11 +34,11 @@ pub Scope is cli.Cli {
 }
 
 // The form in which recovered codes are printed.
-pub data Form {
+pub data Printout {
   rules: Bool = false,  // print them as rules, with the header from,to,days,codes
 }
 
-pub Form is cli.Cli
+pub Printout is cli.Cli
 
 const usual_lengths: Nights = 7
 
@@ -207,7 +207,7 @@ spec fn shows_rules(text: [u8], calendar: Calendar, patterns: Patterns) -> Bool 
   }
 }
 
-fn codes_from(patterns: Patterns, form: Form) -> Report {
+fn codes_from(patterns: Patterns, printout: Printout) -> Report {
   proved require patterns.rows.size > 0
 
   spec recovery = recover(patterns)
@@ -217,7 +217,7 @@ fn codes_from(patterns: Patterns, form: Form) -> Report {
   }
 
   claim if succeeds {
-    (if form.rules {
+    (if printout.rules {
       shows_rules(result.output, recovery.calendar, patterns)
     } else {
       shows(result.output, recovery.calendar, patterns)
@@ -231,7 +231,7 @@ fn codes_from(patterns: Patterns, form: Form) -> Report {
   // Every arrival has a row, so that converting back covers the same dates.
   rows = rows_for(calendar, patterns.first, patterns.rows.size, patterns.end() + patterns.lengths)
     else fail BadRequest { message: "the patterns need a code on a date after 9999-12-31" }
-  output = if form.rules {
+  output = if printout.rules {
     (first, last) = (rows[0].day, rows[rows.size - 1].day)
     condensed = condense(calendar, first, last)
     prove rows[patterns.rows.size - 1].day <= last
@@ -247,8 +247,8 @@ fn codes_from(patterns: Patterns, form: Form) -> Report {
   }
 }
 
-pub fn to_codes(text: Str, form: Form = Form {}) -> Report {
-  codes_from(files.read_patterns(text), form)
+pub fn to_codes(text: Str, printout: Printout = Printout {}) -> Report {
+  codes_from(files.read_patterns(text), printout)
 }
 
 // Whether the line begins with the reason's date and code.

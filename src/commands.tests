@@ -337,7 +337,7 @@ test "rules are explained as their dates one by one are, with their lines" (
 }
 
 fn check_rules_from(season: Season, file: Str) {
-  (dated, ruled) = (to_codes(file), to_codes(file, Form { rules: true }))
+  (dated, ruled) = (to_codes(file), to_codes(file, Printout { rules: true }))
   expect ruled == Report { ..dated, output: as_rules(season, dated.output) }
 
   (expected, read_back) = (files.read_calendar(dated.output), files.read_any_calendar(ruled.output))

@@ -4,7 +4,7 @@ import io
 import system
 import time { Date }
 import ./calendar { Nights }
-import ./commands { BadRequest, Form, Report, Scope }
+import ./commands { BadRequest, Printout, Report, Scope }
 import ./rows { BadFile }
 
 // Converts hotel stay restrictions to length-of-stay patterns, and back.
@@ -29,7 +29,7 @@ import ./rows { BadFile }
 // The commands are:
 type Command =
   | patterns(file: cli.FileOrDash, Scope)  // convert a calendar of codes to patterns
-  | codes(file: cli.FileOrDash, Form)  // recover a calendar of codes from patterns
+  | codes(file: cli.FileOrDash, Printout)  // recover a calendar of codes from patterns
   | explain(file: cli.FileOrDash, arrival: Date, nights: Nights)  // say why a stay is refused
   | nights(file: cli.FileOrDash, Scope)  // list the nights that no permitted stay includes
 
@@ -47,7 +47,7 @@ fn read_text(file: cli.FileOrDash) -> Text {
 fn run(command: Command) -> Report {
   match command {
     :patterns(file, scope) => commands.to_patterns(read_text(file), scope)
-    :codes(file, form) => commands.to_codes(read_text(file), form)
+    :codes(file, printout) => commands.to_codes(read_text(file), printout)
     :explain(file, arrival, nights) => commands.explain(read_text(file), arrival, nights)
     :nights(file, scope) => commands.list_nights(read_text(file), scope)
   }
