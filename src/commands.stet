@@ -2,13 +2,14 @@
 import cli
 import time { Date }
 import ./calendar { Calendar, Nights, Restrictions, is_open_outside, listed, permits }
+import ./cells { has_only_codes, needs_no_quotes, stands_for }
 import ./codes { DatedCode, spells }
 import ./condense { are_rules_for, condense }
 import ./files { calendar_text, patterns_text, rules_text }
-import ./patterns { Patterns, covers, earliest_no_before, has_a_no, letters, reproduces, says_yes }
+import ./patterns { Patterns, covers, earliest_no_before, has_a_no, letters, says_yes }
 import ./recovery { Recovery, Stay, recover }
 import ./refusals { refusals }
-import ./rows { Row, are_written, date_of, day_text, describes, is_a_date, rows_for }
+import ./rows { Row, are_by_date, date_of, day_text, is_a_date, rows_for }
 import ./rules { RuleRow, calendar_of, lines_giving }
 import ./stranded { is_in_a_stay, is_sold }
 import ./strictest { keeps_every_yes }
@@ -33,12 +34,14 @@ pub Scope is cli.Cli {
   from as "--from DATE", to as "--to DATE", lengths as "--lengths N"
 }
 
-// The form in which recovered codes are printed.
+// Which of the recovered codes are printed, and in what form.
 pub data Printout {
-  rules: Bool = false,  // print them as rules, with the header from,to,days,codes
+  from: Date? = none,   // print no date before this one
+  to: Date? = none,     // print no date after this one
+  rules: Bool = false,  // print the codes as rules, with the header from,to,days,codes
 }
 
-pub Printout is cli.Cli
+pub Printout is cli.Cli { from as "--from DATE", to as "--to DATE" }
 
 const usual_lengths: Nights = 7
 
@@ -188,22 +191,100 @@ fn describe_differences(differences: [Stay]) -> List<Text> {
     + differences.map(stay => "  {date_of(stay.arrival)} for {nights_text(stay.nights)}")
 }
 
-// Whether the text is a calendar file with a row for each arrival, which has just these codes.
-spec fn shows(text: [u8], calendar: Calendar, patterns: Patterns) -> Bool {
-  any rows: List<Row> {
-    text == calendar_text(rows)
-      and describes(rows, calendar)
-      and are_written(rows, patterns.first, patterns.rows.size)
+spec fn is_in_range(printout: Printout, day: Int) -> Bool {
+  (if printout.from is some(date) { date.day_number() <= day })
+    and if printout.to is some(date) { day <= date.day_number() }
+}
+
+spec fn holds_an_arrival(printout: Printout, patterns: Patterns) -> Bool {
+  any arrival: Int {
+    is_in_range(printout, arrival) and covers(patterns, arrival, 1)
   }
 }
 
-// Whether the text is a file of rules with just these codes, over the dates that would have rows.
-spec fn shows_rules(text: [u8], calendar: Calendar, patterns: Patterns) -> Bool {
-  any rows: List<RuleRow>, last: Int {
-    text == rules_text(rows)
-      and are_rules_for(rows, calendar, patterns.first, last)
-      and last >= patterns.first + patterns.rows.size - 1
-      and (covers(patterns, last, 1) or listed(calendar, last) != Restrictions {})
+// Returns the first and the last day in the range, of those that the patterns' stays reach.
+fn Printout.days(self, patterns: Patterns) -> (Int, Int) {
+  proved require patterns.rows.size > 0
+
+  claim succeeds == holds_an_arrival(self, patterns)
+  claim if succeeds {
+    result.0 <= result.1 and covers(patterns, result.0, 1) and every day: Int {
+      (result.0 <= day <= result.1)
+        == (is_in_range(self, day)
+          and 0 <= day - patterns.first < patterns.rows.size + patterns.lengths)
+    }
+  }
+
+  if (@from, @to) is (some(from), some(to)) and from.day_number() > to.day_number() {
+    fail BadRequest { message: "there are no dates from {from} to {to}" }
+  }
+
+  var first = patterns.first, last = patterns.end() + patterns.lengths - 1
+  if @from is some(date) { first = max(first, date.day_number()) }
+  if @to is some(date) { last = min(last, date.day_number()) }
+  if first > last or first >= patterns.end() {
+    arrivals = "from {date_of(patterns.first)} to {date_of(patterns.end() - 1)}"
+    fail BadRequest { message: "the range holds none of the arrivals, which are {arrivals}" }
+  }
+
+  (first, last)
+}
+
+// Every arrival has a row, so that converting back covers the same dates.
+spec fn has_a_row(calendar: Calendar, patterns: Patterns, day: Int) -> Bool {
+  covers(patterns, day, 1) or listed(calendar, day) != Restrictions {}
+}
+
+// Whether the text is a calendar file with just the rows in the range, each with just its codes.
+spec fn shows(text: [u8], calendar: Calendar, patterns: Patterns, printout: Printout) -> Bool {
+  any rows: List<Row> {
+    text == calendar_text(rows) and are_rows_for(rows, calendar, patterns, printout)
+  }
+}
+
+spec fn are_rows_for(
+  rows: [Row],
+  calendar: Calendar,
+  patterns: Patterns,
+  printout: Printout,
+) -> Bool {
+  are_by_date(rows)
+    and (every row in rows {
+      is_in_range(printout, row.day)
+        and has_a_row(calendar, patterns, row.day)
+        and stands_for(row.cell, listed(calendar, row.day))
+        and has_only_codes(row.cell)
+        and needs_no_quotes(row.cell)
+    })
+    and every day: Int {
+      if is_in_range(printout, day) and has_a_row(calendar, patterns, day) {
+        any row in rows { row.day == day }
+      }
+    }
+}
+
+// Whether `printed` has the calendar's codes on each date in the range, and none on any other.
+spec fn is_excerpt(printed: Calendar, calendar: Calendar, printout: Printout) -> Bool {
+  every day: Int {
+    listed(printed, day)
+      == if is_in_range(printout, day) { listed(calendar, day) } else { Restrictions {} }
+  }
+}
+
+// Whether the text is a file of rules with just the codes in the range, over the dates that would
+// have rows.
+spec fn shows_rules(
+  text: [u8],
+  calendar: Calendar,
+  patterns: Patterns,
+  printout: Printout,
+) -> Bool {
+  any rules: List<RuleRow>, rows: List<Row>, printed: Calendar {
+    text == rules_text(rules)
+      and are_rows_for(rows, calendar, patterns, printout)
+      and rows.size > 0
+      and is_excerpt(printed, calendar, printout)
+      and are_rules_for(rules, printed, rows[0].day, rows[rows.size - 1].day)
   }
 }
 
@@ -211,39 +292,47 @@ fn codes_from(patterns: Patterns, printout: Printout) -> Report {
   proved require patterns.rows.size > 0
 
   spec recovery = recover(patterns)
-  claim fails == any day: Int {
-    not is_a_date(day)
-      and (covers(patterns, day, 1) or listed(recovery.calendar, day) != Restrictions {})
-  }
+  spec stays = recovery.differences.filter(stay => is_in_range(printout, stay.arrival))
+  claim fails
+    == (not holds_an_arrival(printout, patterns) or any day: Int {
+      not is_a_date(day) and has_a_row(recovery.calendar, patterns, day)
+    })
 
   claim if succeeds {
     (if printout.rules {
-      shows_rules(result.output, recovery.calendar, patterns)
+      shows_rules(result.output, recovery.calendar, patterns, printout)
     } else {
-      shows(result.output, recovery.calendar, patterns)
+      shows(result.output, recovery.calendar, patterns, printout)
     })
-      and lists(result.remarks, recovery.differences)
-      and result.has_problem == not reproduces(recovery.calendar, patterns)
+      and lists(result.remarks, stays)
+      and result.has_problem == any arrival: Int, nights: Int {
+        is_in_range(printout, arrival)
+          and covers(patterns, arrival, nights)
+          and permits(recovery.calendar, arrival, nights) != says_yes(patterns, arrival, nights)
+      }
   }
 
-  Recovery { calendar, differences } = recover(patterns)
+  (first, last) = printout.days(patterns)
 
-  // Every arrival has a row, so that converting back covers the same dates.
-  rows = rows_for(calendar, patterns.first, patterns.rows.size, patterns.end() + patterns.lengths)
+  // The codes come from the whole file, so that the range can't change them.
+  var recovered = recover(patterns)
+  end = patterns.end() + patterns.lengths
+  var rows = rows_for(recovered.calendar, patterns.first, patterns.rows.size, end)
     else fail BadRequest { message: "the patterns need a code on a date after 9999-12-31" }
+  rows.retain(row => first <= row.day <= last)
+  recovered.differences.retain(stay => first <= stay.arrival <= last)
+  recovered.calendar.keep_only(first, last)
+
   output = if printout.rules {
-    (first, last) = (rows[0].day, rows[rows.size - 1].day)
-    condensed = condense(calendar, first, last)
-    prove rows[patterns.rows.size - 1].day <= last
-    files.write_rules(condensed)
+    files.write_rules(condense(recovered.calendar, rows[0].day, rows[rows.size - 1].day))
   } else {
     files.write_calendar(rows)
   }
 
   Report {
     output,
-    remarks: describe_differences(differences),
-    has_problem: not differences.is_empty(),
+    remarks: describe_differences(recovered.differences),
+    has_problem: not recovered.differences.is_empty(),
   }
 }
 

@@ -24,7 +24,8 @@ import ./rows { BadFile }
 // rows overlap, they all apply. codes FILE --rules prints a calendar in this form.
 //
 // Patterns have the header arrival,pattern and rows such as 2027-03-05,NNYYYNY. The first letter is
-// for 1 night, the second for 2, and so on.
+// for 1 night, the second for 2, and so on. codes FILE --from DATE --to DATE prints just the codes
+// from the first date to the second, and either may be left out.
 //
 // The commands are:
 type Command =

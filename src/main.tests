@@ -443,15 +443,19 @@ test "explain counts blank lines, and names a row once however it spells the cod
   })
 }
 
-// Takes the patterns for the arrivals from 2027-03-01, a Monday, with spaces between them.
-fn rules_from(patterns: Str) -> CommandResult {
+// Takes the patterns for the arrivals from `first` on, with spaces between them.
+fn codes_for(first: Str, patterns: Str, options: Str) -> CommandResult {
+  start = Date.parse(first) else panic("it's a date")
   var input = "arrival,pattern\n"
   for at, pattern in patterns.words().list() {
-    input.add("2027-03-{(at + 1).zero_pad(2)},{pattern}\n")
+    input.add("{rows.date_of(start.day_number() + at)},{pattern}\n")
   }
 
-  run_command("codes - --rules", input)
+  run_command("codes - {options}", input)
 }
+
+// The first arrival is on a Monday.
+fn rules_from(patterns: Str) -> CommandResult { codes_for("2027-03-01", patterns, "--rules") }
 
 test "codes --rules finds weekends, odd dates and runs" with scenarios {
   patterns = """
@@ -509,5 +513,108 @@ test "the help shows the form of rules, and the option that prints it" with scen
   with_tool(() => {
     expect run_command("--help").stdout.contains("from,to,days,codes")
     expect run_command(each("--help", "codes --help")).stdout.contains("--rules")
+  })
+}
+
+fn dated_file(rows: [Str]) -> Text { "date,codes\n{rows.join("\n")}\n" }
+
+fn may_codes(options: Str) -> CommandResult {
+  codes_for("2027-05-03", "NYY YYY NYY YYY NNY YYY YYY", options)
+}
+
+test "codes prints just the rows in a range, which may reach beyond the file" with scenarios {
+  with_tool(() => {
+    expect may_codes("--from 2027-05-04 --to 2027-05-07") == CommandResult {
+      stdout: dated_file(["2027-05-04,", "2027-05-05,MIN2", "2027-05-06,", "2027-05-07,MIN3"]),
+    }
+
+    expect may_codes("--from 2027-01-01 --to 2027-05-03")
+      == CommandResult { stdout: dated_file(["2027-05-03,MIN2"]) }
+    expect may_codes("--from 2027-05-09") == CommandResult { stdout: dated_file(["2027-05-09,"]) }
+    expect may_codes("--from 0000-01-01 --to 9999-12-31") == may_codes("")
+  })
+}
+
+const closing = "NNYYYNY YYYYNYY YYYNYYN YNNYYNN NNYYNNN NYYNNNN YYNNNNN NNNNNNN NNNNNNN"
+
+// From the later patterns alone, the 5th would get MIN3.
+test "a range's codes are recovered from the whole file" with scenarios {
+  stdout = dated_file([
+    "2027-03-05,THRU3",
+    "2027-03-06,",
+    "2027-03-07,CTD",
+    "2027-03-08,CTA",
+    "2027-03-09,CLOSED",
+  ])
+  with_tool(() => {
+    expect codes_for("2027-03-01", closing, "--from 2027-03-05") == CommandResult { stdout }
+  })
+}
+
+test "codes --rules makes its rules from the rows in the range" with scenarios {
+  weekends = "YYY YYY YYY YYY NYY NYY YYY ".repeat(8)
+  stdout = rules_file(["2027-05-01,2027-05-31,,", "2027-05-01,2027-05-29,Fri Sat,MIN2"])
+  with_tool(() => {
+    expect codes_for("2027-04-19", weekends, "--rules --from 2027-05-01 --to 2027-05-31")
+      == CommandResult { stdout }
+  })
+}
+
+test "after the last arrival, a range still has rows only for codes" with scenarios {
+  with_tool(() => {
+    expect codes_for("2027-03-01", "NNYYYNY", "--to 2027-03-07").stdout
+      == dated_file(["2027-03-01,MIN3", "2027-03-07,CTD"])
+    expect codes_for("2027-03-01", "NNYYYNY", "--rules --from 2027-02-01 --to 2027-03-06").stdout
+      == rules_file(["2027-03-01,2027-03-01,,", "2027-03-01,2027-03-01,,MIN3"])
+  })
+}
+
+test "a stay that arrives outside the range isn't a difference" with scenarios {
+  patterns = "NYNY YYYY YYYY NYNY YYYY YYYY"
+  with_tool(() => {
+    expect codes_for("2027-03-01", patterns, "--from 2027-03-02 --to 2027-03-03")
+      == CommandResult { stdout: dated_file(["2027-03-02,", "2027-03-03,"]) }
+    expect codes_for("2027-03-01", patterns, "--to 2027-03-02") == CommandResult {
+      exit_code: 1,
+      stdout: dated_file(["2027-03-01,MIN2", "2027-03-02,"]),
+      stderr: "No codes reproduce these patterns exactly. The closest permit 1 stay marked N:\n"
+        + "  2027-03-01 for 3 nights\n",
+    }
+  })
+}
+
+test "codes refuses a range that's bad, backward or has no arrival" with scenarios {
+  no_arrival = "the range holds none of the arrivals, which are"
+  with_tool(() => {
+    expect may_codes("--from 2027-05-07 --to 2027-05-04")
+      == bad_input("there are no dates from 2027-05-07 to 2027-05-04")
+    for range in ["--from 2027-05-10", "--to 2027-05-02", "--rules --from 9999-12-31"] {
+      expect may_codes(range) == bad_input("{no_arrival} from 2027-05-03 to 2027-05-09")
+    }
+
+    // This range holds the CTD on the 7th.
+    expect codes_for("2027-03-01", "NNYYYNY", "--from 2027-03-02")
+      == bad_input("{no_arrival} from 2027-03-01 to 2027-03-01")
+
+    for option in ["--from", "--to"] {
+      result = may_codes("{option} 2027-02-30")
+      expect result.exit_code == 2 and result.stdout == "" and result.stderr.contains(option)
+    }
+  })
+}
+
+test "a file that's refused is refused with any range" with scenarios {
+  with_tool(() => {
+    expect codes_for("2027-03-01", "YYY YYY YXY", "--to 2027-03-01")
+      == bad_input(`line 4: "YXY" isn't a pattern like NNYYYNY`)
+    expect codes_for("9999-12-30", "YYN YNY", "--to 9999-12-30")
+      == bad_input("the patterns need a code on a date after 9999-12-31")
+  })
+}
+
+test "the help shows that codes takes a range" with scenarios {
+  with_tool(() => {
+    help = run_command(each("--help", "codes --help")).stdout
+    expect help.contains("--from DATE") and help.contains("--to DATE")
   })
 }

@@ -82,6 +82,8 @@ pub fn recover(patterns: Patterns) -> Recovery {
     patterns.first + patterns.rows.size + patterns.lengths,
   )
 
+  claim result.calendar.seasons.is_empty()
+
   var calendar = strictest(patterns)
   closest = patterns_for(calendar, patterns.first, patterns.end(), patterns.lengths)
   simplify(edit calendar, closest)
