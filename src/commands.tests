@@ -336,8 +336,8 @@ test "rules are explained as their dates one by one are, with their lines" (
   expect explain(plan.file(), arrival, nights) == Report { ..dated, output }
 }
 
-fn check_rules_from(season: Season, file: Str) {
-  (dated, ruled) = (to_codes(file), to_codes(file, Printout { rules: true }))
+fn check_rules_from(season: Season, file: Str, printout: Printout = Printout {}) {
+  (dated, ruled) = (to_codes(file, printout), to_codes(file, Printout { ..printout, rules: true }))
   expect ruled == Report { ..dated, output: as_rules(season, dated.output) }
 
   (expected, read_back) = (files.read_calendar(dated.output), files.read_any_calendar(ruled.output))
@@ -358,4 +358,61 @@ test "codes --rules matches the model and reads back, for patterns made from rul
 ) {
   scope = Scope { from: date_in(drawn.season, 0), to: date_in(drawn.season, 29), lengths }
   check_rules_from(drawn.season, to_patterns(drawn.valid().file(), scope).output)
+}
+
+data Range { from: AnyDay?, to: AnyDay? }
+
+fn Range.has(self, day: Int) -> Bool { (@from else day) <= day <= (@to else day) }
+
+fn Range.printout(self, season: Season) -> Printout {
+  Printout {
+    from: @from.map(day => date_in(season, day)),
+    to: @to.map(day => date_in(season, day)),
+  }
+}
+
+// The listing of the stays that arrive in the range, are marked N and are picked, if there are any.
+fn listing(feed: Feed, range: Range, start: Str, is_picked: fn(Int, Int) -> Bool) -> List<Text> {
+  var lines = List<Text>()
+  for arrival in 0..=feed.hotel.last {
+    for nights in 1..=feed.lengths {
+      if range.has(arrival) and not feed.is_yes(arrival, nights) and is_picked(arrival, nights) {
+        lines.push("  {feed.hotel.season.date(arrival)} for {in_nights(nights)}")
+      }
+    }
+  }
+
+  if lines.is_empty() { return [] }
+  ["{start} {lines.size} {if lines.size == 1 { "stay" } else { "stays" }} marked N:"] + lines
+}
+
+fn check_range(feed: Feed, range: Range) {
+  (season, file) = (feed.hotel.season, feed.file())
+  printout = range.printout(season)
+  if not List.filled_by(feed.hotel.last + 1, day => day).any(day => range.has(day)) {
+    expect to_codes(file, printout) fails BadRequest { .. }
+    expect to_codes(file, Printout { ..printout, rules: true }) fails BadRequest { .. }
+    return
+  }
+
+  whole = to_codes(file).output
+  dates = List.filled_by(40, day => day).filter(day => range.has(day)).map(day => season.date(day))
+  kept = whole.lines().filter(line => dates.any(date => line.starts_with(date)))
+  output = "date,codes\n{kept.join("\n")}\n"
+
+  recovered = rules_in(season, whole)
+  start = "No codes reproduce these patterns exactly. The closest permit"
+  differences = listing(feed, range, start, (arrival, n) => allows(recovered, arrival, n))
+
+  expect to_codes(file, printout)
+    == Report { output, remarks: differences, has_problem: not differences.is_empty() }
+  check_rules_from(season, file, printout)
+}
+
+test "a range of codes is what's left when the other rows are cut out" (feed: Feed, range: Range) {
+  check_range(feed, range)
+
+  // This one starts among the arrivals, however few they are, and is no longer than a pattern.
+  from = (range.from else 0).floor_mod(feed.hotel.last + 1)
+  check_range(feed, Range { from, to: from + (range.to else 0).floor_mod(feed.lengths) })
 }

@@ -248,7 +248,7 @@ fn days_cell(season: Season, dates: [Int]) -> Text {
     .join(" ")
 }
 
-// Rewrites a calendar that has a row for day 0, and at most one code of each kind on a date.
+// Rewrites a calendar that has some row, and at most one code of each kind on a date.
 pub fn as_rules(season: Season, file: Str) -> Text {
   all = rules_in(season, file)
   var kinds = all.map(rule => Rule { ..rule, day: 0 })
