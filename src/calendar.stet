@@ -66,17 +66,6 @@ pub fn Calendar.longest_minimum(self) -> Int {
   @days.map((_, date) => max(date.min_stay, date.min_through)).max() else 1
 }
 
-// Drops the restrictions on every day before `first` or after `last`.
-pub fn Calendar.keep_only(edit self, first: Int, last: Int) {
-  proved require @seasons.is_empty()
-
-  claim every day: Int {
-    listed(self, day) == if first <= day <= last { listed(old self, day) } else { Restrictions {} }
-  }
-
-  @days.retain((day, _) => first <= day <= last)
-}
-
 // The definition that the claims are stated in. The program never runs it.
 pub spec fn permits(calendar: Calendar, arrival: Int, nights: Int) -> Bool {
   may_arrive(listed(calendar, arrival), nights)

@@ -7,7 +7,7 @@ import ./codes { DatedCode, spells }
 import ./condense { are_rules_for, condense }
 import ./files { calendar_text, patterns_text, rules_text }
 import ./patterns { Patterns, covers, earliest_no_before, has_a_no, letters, says_yes }
-import ./recovery { Recovery, Stay, recover }
+import ./recovery { Recovery, Stay, are_in_order, cut_to, recover }
 import ./refusals { refusals }
 import ./rows { Row, are_by_date, date_of, day_text, is_a_date, rows_for }
 import ./rules { RuleRow, calendar_of, lines_giving }
@@ -166,13 +166,10 @@ pub fn to_patterns(text: Str, scope: Scope) -> Report {
 fn nights_text(count: Int) -> Text { count.with_noun("night", "nights") }
 
 // Whether there's a heading that counts the stays, and then a line for each.
-spec fn lists(lines: [Text], stays: [Stay]) -> Bool {
+spec fn lists(lines: [Text], opening: [u8], stays: [Stay]) -> Bool {
   if stays.size == 0 { return lines.size == 0 }
   lines.size == stays.size + 1
-    and lines[0]
-      == "No codes reproduce these patterns exactly. The closest permit "
-        + counted(stays.size, "stay")
-        + " marked N:"
+    and lines[0] == opening + " " + counted(stays.size, "stay") + " marked N:"
     and every at, stay in stays {
       lines[at + 1] == "  " + day_text(stay.arrival) + " for " + counted(stay.nights, "night")
     }
@@ -182,14 +179,16 @@ spec fn counted(count: Int, noun: [u8]) -> [u8] {
   decimal_with_commas(count) + " " + if count == 1 { noun } else { noun + "s" }
 }
 
-fn describe_differences(differences: [Stay]) -> List<Text> {
-  claim lists(result, differences)
+fn list_stays(opening: Str, stays: [Stay]) -> List<Text> {
+  claim lists(result, opening, stays)
 
-  if differences.is_empty() { return [] }
-  stays = differences.size.with_noun("stay", "stays")
-  ["No codes reproduce these patterns exactly. The closest permit {stays} marked N:"]
-    + differences.map(stay => "  {date_of(stay.arrival)} for {nights_text(stay.nights)}")
+  if stays.is_empty() { return [] }
+  ["{opening} {stays.size.with_noun("stay", "stays")} marked N:"]
+    + stays.map(stay => "  {date_of(stay.arrival)} for {nights_text(stay.nights)}")
 }
+
+const inexact = "No codes reproduce these patterns exactly. The closest permit"
+const cut_short = "Leaving out the codes after --to permits"
 
 spec fn is_in_range(printout: Printout, day: Int) -> Bool {
   (if printout.from is some(date) { date.day_number() <= day })
@@ -288,11 +287,36 @@ spec fn shows_rules(
   }
 }
 
+// Whether the lines list each stay that arrives in the range, if the printed codes and its letter
+// disagree. Those that the whole calendar permits too come first.
+spec fn lists_differences(
+  lines: [Text],
+  calendar: Calendar,
+  patterns: Patterns,
+  printout: Printout,
+) -> Bool {
+  any printed: Calendar, split: Int, differences: List<Stay>, let_in: List<Stay> {
+    is_excerpt(printed, calendar, printout)
+      and 0 <= split <= lines.size
+      and lists(lines[..split], inexact, differences)
+      and lists(lines[split..], cut_short, let_in)
+      and are_in_order(differences)
+      and are_in_order(let_in)
+      and every stay: Stay {
+        Stay { arrival, nights } = stay
+        differs = is_in_range(printout, arrival)
+          and covers(patterns, arrival, nights)
+          and permits(printed, arrival, nights) != says_yes(patterns, arrival, nights)
+        differences.has(stay) == (differs and permits(calendar, arrival, nights))
+          and let_in.has(stay) == (differs and not permits(calendar, arrival, nights))
+      }
+  }
+}
+
 fn codes_from(patterns: Patterns, printout: Printout) -> Report {
   proved require patterns.rows.size > 0
 
   spec recovery = recover(patterns)
-  spec stays = recovery.differences.filter(stay => is_in_range(printout, stay.arrival))
   claim fails
     == (not holds_an_arrival(printout, patterns) or any day: Int {
       not is_a_date(day) and has_a_row(recovery.calendar, patterns, day)
@@ -304,7 +328,7 @@ fn codes_from(patterns: Patterns, printout: Printout) -> Report {
     } else {
       shows(result.output, recovery.calendar, patterns, printout)
     })
-      and lists(result.remarks, stays)
+      and lists_differences(result.remarks, recovery.calendar, patterns, printout)
       and result.has_problem == any arrival: Int, nights: Int {
         is_in_range(printout, arrival)
           and covers(patterns, arrival, nights)
@@ -321,7 +345,7 @@ fn codes_from(patterns: Patterns, printout: Printout) -> Report {
     else fail BadRequest { message: "the patterns need a code on a date after 9999-12-31" }
   rows.retain(row => first <= row.day <= last)
   recovered.differences.retain(stay => first <= stay.arrival <= last)
-  recovered.calendar.keep_only(first, last)
+  let_in = cut_to(edit recovered.calendar, patterns, first, last)
 
   output = if printout.rules {
     files.write_rules(condense(recovered.calendar, rows[0].day, rows[rows.size - 1].day))
@@ -331,7 +355,7 @@ fn codes_from(patterns: Patterns, printout: Printout) -> Report {
 
   Report {
     output,
-    remarks: describe_differences(recovered.differences),
+    remarks: list_stays(inexact, recovered.differences) + list_stays(cut_short, let_in),
     has_problem: not recovered.differences.is_empty(),
   }
 }

@@ -404,8 +404,13 @@ fn check_range(feed: Feed, range: Range) {
   start = "No codes reproduce these patterns exactly. The closest permit"
   differences = listing(feed, range, start, (arrival, n) => allows(recovered, arrival, n))
 
+  printed = rules_in(season, output)
+  let_in = listing(feed, range, "Leaving out the codes after --to permits", (arrival, n) => {
+    allows(printed, arrival, n) and not allows(recovered, arrival, n)
+  })
+
   expect to_codes(file, printout)
-    == Report { output, remarks: differences, has_problem: not differences.is_empty() }
+    == Report { output, remarks: differences + let_in, has_problem: not differences.is_empty() }
   check_rules_from(season, file, printout)
 }
 

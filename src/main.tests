@@ -583,6 +583,22 @@ test "a stay that arrives outside the range isn't a difference" with scenarios {
   })
 }
 
+test "a stay that only a code after --to refuses is listed" with scenarios {
+  with_tool(() => {
+    expect codes_for("2027-03-01", closing, "--from 2027-03-02 --to 2027-03-03") == CommandResult {
+      stdout: dated_file(["2027-03-02,", "2027-03-03,"]),
+      stderr: "Leaving out the codes after --to permits 3 stays marked N:\n"
+        + "  2027-03-02 for 5 nights\n  2027-03-03 for 4 nights\n  2027-03-03 for 7 nights\n",
+    }
+
+    // The CTD on the 5th is the last code that could refuse a stay from the 1st.
+    expect codes_for("2027-03-01", "YYYN YYNY", "--to 2027-03-05").stderr == ""
+    expect codes_for("2027-03-01", "YYYN YYNY", "--to 2027-03-04").stderr
+      == "Leaving out the codes after --to permits 2 stays marked N:\n"
+        + "  2027-03-01 for 4 nights\n  2027-03-02 for 3 nights\n"
+  })
+}
+
 test "codes refuses a range that's bad, backward or has no arrival" with scenarios {
   no_arrival = "the range holds none of the arrivals, which are"
   with_tool(() => {

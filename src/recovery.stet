@@ -1,5 +1,5 @@
 // Works backward from patterns to codes.
-import ./calendar { Calendar, Nights, is_within, permits }
+import ./calendar { Calendar, Nights, Restrictions, is_within, listed, permits }
 import ./codes { DatedCode }
 import ./patterns { Patterns, covers, patterns_for, reproduces, says_yes }
 import ./simplify { has_code, is_needed, simplify }
@@ -88,4 +88,30 @@ pub fn recover(patterns: Patterns) -> Recovery {
   closest = patterns_for(calendar, patterns.first, patterns.end(), patterns.lengths)
   simplify(edit calendar, closest)
   Recovery { calendar, differences: differences_between(patterns, closest) }
+}
+
+// Drops the codes that aren't on the days from `first` to `last`. Returns the stays that arrive on
+// those days, and that only the dropped codes refused.
+pub fn cut_to(edit calendar: Calendar, patterns: Patterns, first: Int, last: Int) -> List<Stay> {
+  proved require calendar.seasons.is_empty() and first <= last and covers(patterns, first, 1)
+
+  claim every day: Int {
+    listed(calendar, day)
+      == if first <= day <= last { listed(old calendar, day) } else { Restrictions {} }
+  }
+
+  claim are_in_order(result) and every stay: Stay {
+    result.has(stay)
+      == (first <= stay.arrival <= last
+        and covers(patterns, stay.arrival, stay.nights)
+        and permits(calendar, stay.arrival, stay.nights)
+        and not permits(old calendar, stay.arrival, stay.nights))
+  }
+
+  // No code refuses a later arrival, so only the stays that check out after `last` can change.
+  end = min(last + 1, patterns.end())
+  start = min(max(first, last + 1 - patterns.lengths), end)
+  before = patterns_for(calendar, start, end, patterns.lengths)
+  calendar.days.retain((day, _) => first <= day <= last)
+  differences_between(before, patterns_for(calendar, start, end, patterns.lengths))
 }
