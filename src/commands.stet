@@ -226,6 +226,7 @@ fn Printout.days(self, patterns: Patterns) -> (Int, Int) {
     fail BadRequest { message: "the range holds none of the arrivals, which are {arrivals}" }
   }
 
+  prove is_in_range(self, first) and covers(patterns, first, 1)
   (first, last)
 }
 
@@ -322,18 +323,24 @@ fn codes_from(patterns: Patterns, printout: Printout) -> Report {
       not is_a_date(day) and has_a_row(recovery.calendar, patterns, day)
     })
 
+  claim if succeeds and printout.rules {
+    shows_rules(result.output, recovery.calendar, patterns, printout)
+  }
+
+  claim if succeeds and not printout.rules {
+    shows(result.output, recovery.calendar, patterns, printout)
+  }
+
   claim if succeeds {
-    (if printout.rules {
-      shows_rules(result.output, recovery.calendar, patterns, printout)
-    } else {
-      shows(result.output, recovery.calendar, patterns, printout)
-    })
-      and lists_differences(result.remarks, recovery.calendar, patterns, printout)
-      and result.has_problem == any arrival: Int, nights: Int {
-        is_in_range(printout, arrival)
-          and covers(patterns, arrival, nights)
-          and permits(recovery.calendar, arrival, nights) != says_yes(patterns, arrival, nights)
-      }
+    lists_differences(result.remarks, recovery.calendar, patterns, printout)
+  }
+
+  claim if succeeds {
+    result.has_problem == any arrival: Int, nights: Int {
+      is_in_range(printout, arrival)
+        and covers(patterns, arrival, nights)
+        and permits(recovery.calendar, arrival, nights) != says_yes(patterns, arrival, nights)
+    }
   }
 
   (first, last) = printout.days(patterns)
@@ -343,9 +350,20 @@ fn codes_from(patterns: Patterns, printout: Printout) -> Report {
   end = patterns.end() + patterns.lengths
   var rows = rows_for(recovered.calendar, patterns.first, patterns.rows.size, end)
     else fail BadRequest { message: "the patterns need a code on a date after 9999-12-31" }
+  prove every day: Int {
+    if has_a_row(recovery.calendar, patterns, day) {
+      any row in rows { row.day == day }
+    }
+  } by {
+    prove if covers(patterns, day, 1) { rows[day - patterns.first].day == day }
+  }
+
   rows.retain(row => first <= row.day <= last)
+  prove are_rows_for(rows, recovery.calendar, patterns, printout) and rows.size > 0
   recovered.differences.retain(stay => first <= stay.arrival <= last)
+  prove are_in_order(recovered.differences)
   let_in = cut_to(edit recovered.calendar, patterns, first, last)
+  prove is_excerpt(recovered.calendar, recovery.calendar, printout)
 
   output = if printout.rules {
     files.write_rules(condense(recovered.calendar, rows[0].day, rows[rows.size - 1].day))
@@ -353,11 +371,29 @@ fn codes_from(patterns: Patterns, printout: Printout) -> Report {
     files.write_calendar(rows)
   }
 
-  Report {
-    output,
-    remarks: list_stays(inexact, recovered.differences) + list_stays(cut_short, let_in),
-    has_problem: not recovered.differences.is_empty(),
+  prove if recovered.differences.size > 0 { recovered.differences.has(recovered.differences[0]) }
+  prove every arrival: Int, nights: Nights {
+    if is_in_range(printout, arrival)
+        and covers(patterns, arrival, nights)
+        and permits(recovery.calendar, arrival, nights) != says_yes(patterns, arrival, nights) {
+      recovered.differences.has(Stay { arrival, nights })
+    }
   }
+
+  remarks = list_stays(inexact, recovered.differences) + list_stays(cut_short, let_in)
+  spec split = list_stays(inexact, recovered.differences).size
+  prove lists(remarks[..split], inexact, recovered.differences)
+  prove lists(remarks[split..], cut_short, let_in)
+  prove every stay: Stay {
+    Stay { arrival, nights } = stay
+    differs = is_in_range(printout, arrival)
+      and covers(patterns, arrival, nights)
+      and permits(recovered.calendar, arrival, nights) != says_yes(patterns, arrival, nights)
+    recovered.differences.has(stay) == (differs and permits(recovery.calendar, arrival, nights))
+      and let_in.has(stay) == (differs and not permits(recovery.calendar, arrival, nights))
+  }
+
+  Report { output, remarks, has_problem: not recovered.differences.is_empty() }
 }
 
 pub fn to_codes(text: Str, printout: Printout = Printout {}) -> Report {
