@@ -1,7 +1,7 @@
 // What each command prints, given the text of its file. Nothing here uses a port.
 import cli
 import time { Date }
-import ./calendar { Calendar, Nights, Restrictions, is_open_outside, listed, permits }
+import ./calendar { Calendar, Nights, Restrictions, is_open_outside, is_within, listed, permits }
 import ./cells { has_only_codes, needs_no_quotes, stands_for }
 import ./codes { DatedCode, spells }
 import ./condense { are_rules_for, condense }
@@ -190,6 +190,20 @@ fn list_stays(opening: Str, stays: [Stay]) -> List<Text> {
 const inexact = "No codes reproduce these patterns exactly. The closest permit"
 const cut_short = "Leaving out the codes after --to permits"
 
+spec fn lists_both(lines: [Text], differences: [Stay], let_in: [Stay]) -> Bool {
+  any first: List<Text>, second: List<Text> {
+    lines == first + second
+      and lists(first, inexact, differences)
+      and lists(second, cut_short, let_in)
+  }
+}
+
+fn describe_differences(differences: [Stay], let_in: [Stay]) -> List<Text> {
+  claim lists_both(result, differences, let_in)
+
+  list_stays(inexact, differences) + list_stays(cut_short, let_in)
+}
+
 spec fn is_in_range(printout: Printout, day: Int) -> Bool {
   (if printout.from is some(date) { date.day_number() <= day })
     and if printout.to is some(date) { day <= date.day_number() }
@@ -242,6 +256,14 @@ spec fn shows(text: [u8], calendar: Calendar, patterns: Patterns, printout: Prin
   }
 }
 
+// Whether the row's date should have one, and its cell reads back as that date's codes.
+spec fn is_row_of(row: Row, calendar: Calendar, patterns: Patterns) -> Bool {
+  has_a_row(calendar, patterns, row.day)
+    and stands_for(row.cell, listed(calendar, row.day))
+    and has_only_codes(row.cell)
+    and needs_no_quotes(row.cell)
+}
+
 spec fn are_rows_for(
   rows: [Row],
   calendar: Calendar,
@@ -250,11 +272,7 @@ spec fn are_rows_for(
 ) -> Bool {
   are_by_date(rows)
     and (every row in rows {
-      is_in_range(printout, row.day)
-        and has_a_row(calendar, patterns, row.day)
-        and stands_for(row.cell, listed(calendar, row.day))
-        and has_only_codes(row.cell)
-        and needs_no_quotes(row.cell)
+      is_in_range(printout, row.day) and is_row_of(row, calendar, patterns)
     })
     and every day: Int {
       if is_in_range(printout, day) and has_a_row(calendar, patterns, day) {
@@ -296,11 +314,9 @@ spec fn lists_differences(
   patterns: Patterns,
   printout: Printout,
 ) -> Bool {
-  any printed: Calendar, split: Int, differences: List<Stay>, let_in: List<Stay> {
+  any printed: Calendar, differences: List<Stay>, let_in: List<Stay> {
     is_excerpt(printed, calendar, printout)
-      and 0 <= split <= lines.size
-      and lists(lines[..split], inexact, differences)
-      and lists(lines[split..], cut_short, let_in)
+      and lists_both(lines, differences, let_in)
       and are_in_order(differences)
       and are_in_order(let_in)
       and every stay: Stay {
@@ -312,6 +328,44 @@ spec fn lists_differences(
           and let_in.has(stay) == (differs and not permits(calendar, arrival, nights))
       }
   }
+}
+
+// Returns the rows that the whole calendar has from `first` to `last`.
+fn rows_between(calendar: Calendar, patterns: Patterns, first: Int, last: Int) -> List<Row> {
+  proved require patterns.rows.size > 0
+  proved require is_within(
+    calendar,
+    patterns.first,
+    patterns.first + patterns.rows.size + patterns.lengths,
+  )
+
+  claim fails == any day: Int { not is_a_date(day) and has_a_row(calendar, patterns, day) }
+  claim if succeeds { are_by_date(result) }
+  claim if succeeds {
+    every row in result {
+      first <= row.day <= last and is_row_of(row, calendar, patterns)
+    }
+  }
+
+  claim every day in first..=last {
+    if succeeds and has_a_row(calendar, patterns, day) {
+      any row in result { row.day == day }
+    }
+  }
+
+  end = patterns.end() + patterns.lengths
+  var rows = rows_for(calendar, patterns.first, patterns.rows.size, end)
+    else fail BadRequest { message: "the patterns need a code on a date after 9999-12-31" }
+  prove every day: Int {
+    if has_a_row(calendar, patterns, day) {
+      any row in rows { row.day == day }
+    }
+  } by {
+    prove if covers(patterns, day, 1) { rows[day - patterns.first].day == day }
+  }
+
+  rows.retain(row => first <= row.day <= last)
+  rows
 }
 
 fn codes_from(patterns: Patterns, printout: Printout) -> Report {
@@ -347,53 +401,31 @@ fn codes_from(patterns: Patterns, printout: Printout) -> Report {
 
   // The codes come from the whole file, so that the range can't change them.
   var recovered = recover(patterns)
-  end = patterns.end() + patterns.lengths
-  var rows = rows_for(recovered.calendar, patterns.first, patterns.rows.size, end)
-    else fail BadRequest { message: "the patterns need a code on a date after 9999-12-31" }
-  prove every day: Int {
-    if has_a_row(recovery.calendar, patterns, day) {
-      any row in rows { row.day == day }
-    }
-  } by {
-    prove if covers(patterns, day, 1) { rows[day - patterns.first].day == day }
-  }
-
-  rows.retain(row => first <= row.day <= last)
+  rows = rows_between(recovered.calendar, patterns, first, last)
   prove are_rows_for(rows, recovery.calendar, patterns, printout) and rows.size > 0
-  recovered.differences.retain(stay => first <= stay.arrival <= last)
-  prove are_in_order(recovered.differences)
   let_in = cut_to(edit recovered.calendar, patterns, first, last)
   prove is_excerpt(recovered.calendar, recovery.calendar, printout)
-
   output = if printout.rules {
     files.write_rules(condense(recovered.calendar, rows[0].day, rows[rows.size - 1].day))
   } else {
     files.write_calendar(rows)
   }
 
-  prove if recovered.differences.size > 0 { recovered.differences.has(recovered.differences[0]) }
+  differences = recovered.differences.filter(stay => first <= stay.arrival <= last)
+  prove are_in_order(differences)
+  prove differences.is_empty() or differences.has(differences[0])
   prove every arrival: Int, nights: Nights {
-    if is_in_range(printout, arrival)
+    differences.has(Stay { arrival, nights })
+      == (is_in_range(printout, arrival)
         and covers(patterns, arrival, nights)
-        and permits(recovery.calendar, arrival, nights) != says_yes(patterns, arrival, nights) {
-      recovered.differences.has(Stay { arrival, nights })
-    }
+        and permits(recovery.calendar, arrival, nights) != says_yes(patterns, arrival, nights))
   }
 
-  remarks = list_stays(inexact, recovered.differences) + list_stays(cut_short, let_in)
-  spec split = list_stays(inexact, recovered.differences).size
-  prove lists(remarks[..split], inexact, recovered.differences)
-  prove lists(remarks[split..], cut_short, let_in)
-  prove every stay: Stay {
-    Stay { arrival, nights } = stay
-    differs = is_in_range(printout, arrival)
-      and covers(patterns, arrival, nights)
-      and permits(recovered.calendar, arrival, nights) != says_yes(patterns, arrival, nights)
-    recovered.differences.has(stay) == (differs and permits(recovery.calendar, arrival, nights))
-      and let_in.has(stay) == (differs and not permits(recovery.calendar, arrival, nights))
+  Report {
+    output,
+    remarks: describe_differences(differences, let_in),
+    has_problem: not differences.is_empty(),
   }
-
-  Report { output, remarks, has_problem: not recovered.differences.is_empty() }
 }
 
 pub fn to_codes(text: Str, printout: Printout = Printout {}) -> Report {
