@@ -31,6 +31,11 @@ try_size() {
   "$PROGRAM" codes patterns.csv --rules > rules.csv
   "$PROGRAM" patterns rules.csv --lengths "$2" | cmp - patterns.csv
 
+  # A range has the same rows as the whole. This one stops just short of a closed night.
+  "$PROGRAM" codes patterns.csv --from 2000-02-01 --to 2001-06-19 > range.csv 2> err
+  sed -n '1p; /^2000-02-01/,/^2001-06-19/p' recovered.csv | cmp - range.csv
+  grep -q '^  2001-06-19 for 2 nights$' err
+
   # Each month loses its two closed nights, and the one between them.
   grep -E -- '-2[012],' calendar.csv | cut -d, -f1 > stranded
   expect_exit 1 nights calendar.csv --lengths "$2"
@@ -96,7 +101,13 @@ expect_exit 1 explain endless.csv 9999-12-25 1
 
 # Every date that there is, to patterns and back to the same two rules.
 printf 'from,to,days,codes\n0000-01-01,9999-12-31,,\n0000-01-01,9999-12-31,Fri Sat,MIN2\n' > all.csv
-"$PROGRAM" patterns all.csv --lengths 2 | "$PROGRAM" codes - --rules | cmp - all.csv
+"$PROGRAM" patterns all.csv --lengths 2 > patterns.csv
+"$PROGRAM" codes patterns.csv --rules | cmp - all.csv
+
+# All of those dates but the first and the last.
+expect_exit 0 codes patterns.csv --rules --from 0000-01-02 --to 9999-12-30
+printf '%s\n' from,to,days,codes 0000-01-02,9999-12-30,, '0000-01-07,9999-12-25,Fri Sat,MIN2' |
+  cmp - out
 
 if [ -w /dev/full ]; then
   code=0
