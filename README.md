@@ -113,6 +113,28 @@ and length that differs on standard error.
     No codes reproduce these patterns exactly. The closest permit 1 stay marked N:
       2027-03-01 for 3 nights
 
+`--from DATE` and `--to DATE`, alone or together, print just the rows in that range, with both dates
+included. The whole file is still read, and each date has the codes that it has without them. With
+`--rules`, the rules are made from those rows. The range may reach beyond the file, but has to hold
+one of its arrivals. A stay that arrives outside it isn't listed, and doesn't affect the exit code.
+
+    $ los patterns examples/summer.csv | los codes - --rules --from 2027-05-01 --to 2027-05-31
+    from,to,days,codes
+    2027-05-01,2027-05-31,,
+    2027-05-01,2027-05-29,Fri Sat,MIN2
+
+A CLOSED, THRU or CTD after `--to` may be all that refuses a stay that arrives in the range. The
+printed rows then permit that stay, so it's listed on standard error, after any other differences.
+That doesn't change the exit code.
+
+    $ los patterns examples/march.csv --from 2027-03-01 | los codes - --to 2027-03-02
+    date,codes
+    2027-03-01,MIN3
+    2027-03-02,
+    Leaving out the codes after --to permits 2 stays marked N:
+      2027-03-01 for 6 nights
+      2027-03-02 for 5 nights
+
 `explain` takes an arrival and a number of nights. It and `nights` read any of these files.
 
     $ los explain examples/march.csv 2027-03-05 2
@@ -130,9 +152,10 @@ For rules, each reason ends with the lines of all the rows that give that date t
     Refused: 1 night from 2027-07-10, checking out on 2027-07-11
       2027-07-10 MIN3: a stay that arrives on this date must be at least 3 nights (line 3)
 
-The exit code is 1 if the codes differ from the patterns, the stay is refused or a night is listed.
-It's 2 for bad input, 3 if standard output or standard error couldn't be written, and otherwise 0.
-Closing the output's pipe early, as `| head` does, ends the program with the usual 141.
+The exit code is 1 if the codes differ from the patterns even with none left out, the stay is
+refused or a night is listed. It's 2 for bad input, 3 if standard output or standard error couldn't
+be written, and otherwise 0. Closing the output's pipe early, as `| head` does, ends the program
+with the usual 141.
 
 `--lengths` can be up to 3652424. `nights` needs little memory for any length, but `patterns` holds
 all of its output in memory. The time of `codes`, and of `explain` for an N, grows with the number
@@ -169,17 +192,21 @@ memory.
 
 **`codes`**
 
-- Its rows are in order, with one for each arrival, and hold every recovered code and no other. Each
-  cell reads back as the same restrictions. It gives up only if it recovers a code for a date after
-  9999-12-31.
-- With `--rules`, the rows give every date exactly its recovered codes, and no other date any. Each
-  is a valid rule, and the first is bare and runs from the first arrival to the last arrival or
-  code.
-- The stays that it lists are exactly those on which the codes and the patterns disagree. They're in
-  order, none is there twice, and the count is right.
-- If any calendar of these six codes reproduces the patterns, the recovered one does.
-- The codes refuse no Y, and no calendar could refuse a listed stay without refusing a Y.
-- No code is spare: each refuses some N that no other does.
+- Its rows are in order, with one for each date in the range that has an arrival or a recovered
+  code, and no other. Each cell reads back as just that date's recovered codes, which don't depend
+  on the range. It gives up just when the range holds no arrival, or it recovers a code for a date
+  after 9999-12-31.
+- With `--rules`, the rows give every date in the range exactly its recovered codes, and no other
+  date any. Each is a valid rule, and the first is bare and runs from the first date that would have
+  a row to the last.
+- The stays that it lists are exactly those that arrive in the range, and on which the printed codes
+  and the patterns disagree. Those that only a left-out code refuses have their own list. Each list
+  is in order, no stay is there twice, and the counts are right.
+- It exits with 1 just when a stay that arrives in the range differs even with no code left out.
+- If any calendar of these six codes reproduces the patterns, the recovered one does, taken whole.
+- The recovered codes refuse no Y, and no calendar could refuse an N that they permit without
+  refusing a Y.
+- No code is spare: each refuses some N in the file that no other does.
 
 **`explain`**
 
