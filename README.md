@@ -165,20 +165,20 @@ however long they run.
 
 ## What's proved, and what's only tested
 
-The proofs start from a file's rows, each a cell with its date, or with a rule's dates and weekdays.
+The proofs start once a file has been split into rows, and its dates and weekdays have been read.
 They end at the text that's printed. They cover every run that finishes, and say nothing of time or
 memory.
 
 **Reading**
 
 - A calendar of dates refuses a stay exactly when some code that's written in it does. Its rows are
-  rejected just when a date is there twice or a word isn't a code.
-- Rules restrict every date just as the calendar that lists their dates one by one does, and run
-  from the earliest `from` to the latest `to`. So what's proved below of a calendar holds for both.
-  Their rows are rejected just when one takes no date or a word isn't a code.
+  rejected exactly when a date is repeated or a word isn't a code.
+- Rules mean the same as the calendar that lists their dates one by one, from the earliest `from` to
+  the latest `to`. So what's proved below of a calendar holds for both. A rule is rejected exactly
+  when it covers no date or has a word that isn't a code.
 - Each letter of a pattern is read as the answer for its own arrival and length. The rows are
-  rejected just when there are none, a date is repeated or skipped, or the cells aren't patterns of
-  one length, from 1 to 3652424.
+  rejected exactly when there are none, a date is repeated or skipped, or they don't all hold a
+  pattern of the same length, from 1 to 3652424.
 - A night's restrictions apply to every stay that includes it. On the checkout date, only CTD
   counts.
 
@@ -192,47 +192,57 @@ memory.
 
 **`codes`**
 
-- Its rows are in order, with one for each date in the range that has an arrival or a recovered
-  code, and no other. Each cell reads back as just that date's recovered codes, which don't depend
-  on the range. It gives up just when the range holds no arrival, or it recovers a code for a date
-  after 9999-12-31.
-- With `--rules`, the rows give every date in the range exactly its recovered codes, and no other
-  date any. Each is a valid rule, and the first is bare and runs from the first date that would have
-  a row to the last.
-- The stays that it lists are exactly those that arrive in the range, and on which the printed codes
-  and the patterns disagree. Those that only a left-out code refuses have their own list. Each list
-  is in order, no stay is there twice, and the counts are right.
-- It exits with 1 just when a stay that arrives in the range differs even with no code left out.
-- If any calendar of these six codes reproduces the patterns, the recovered one does, taken whole.
-- The recovered codes refuse no Y, and no calendar could refuse an N that they permit without
+Codes are recovered from the whole file, whatever `--from` and `--to` say. Only the stays that have
+a letter count here, so nothing is proved about longer stays or other arrivals.
+
+- If any calendar of these six codes reproduces the patterns, the recovered one does.
+- The recovered codes refuse no Y. They permit an N only if no calendar could refuse it without
   refusing a Y.
 - No code is spare: each refuses some N in the file that no other does.
+
+Then it prints the part that's in the range. That part may permit more Ns than the whole does.
+
+- Each date in the range that has an arrival or a recovered code gets one row, in order, with
+  exactly its recovered codes. No other date gets a row.
+- With `--rules`, the rows are valid rules that give those dates the same codes, and no other date
+  any. The first row has no codes, and runs from the first of those dates to the last.
+- It lists exactly the stays that arrive in the range and on which the printed codes and the
+  patterns disagree. Those that only a left-out code refuses have their own list. Each list is in
+  order, no stay is there twice, and the counts are right.
+- It exits with 1 exactly when a stay that arrives in the range differs even with no code left out.
+  So with `--to`, exit code 0 doesn't mean that the printed rows reproduce the patterns.
+- It gives no answer exactly when the range holds no arrival, or it has chosen a code for a date
+  after 9999-12-31.
 
 **`explain`**
 
 - A stay has reasons against it exactly when it's refused.
 - They name each code that refuses it once, in order of date, and no other. Of two codes of one kind
   on one date, the stricter is named. For patterns, they're the recovered codes.
-- For rules, the lines that it finds for a reason are those of all the rows that give that date that
-  very code, and no others, in the rows' order. Numbering and printing the lines is only tested.
+- For rules, each reason cites exactly the rows that give its date that very code, in the file's
+  order. Their line numbers, and how they're printed, are only tested.
 - If it names no code for an N, then none could refuse that stay without refusing a Y.
 
 **`nights`**
 
-- It lists a night exactly when no permitted stay, up to the patterns' length, includes it. They're
-  in order, none is there twice, and the count is right.
-- For a calendar, that covers every date that `--from` and `--to` don't rule out, even those outside
-  the file. If it refuses the range as empty, there was no night to list.
-- For patterns, it covers the night of each arrival, and counts only the stays that they mark Y.
+- For a calendar, it lists a night exactly when no permitted stay of up to `--lengths` nights (7 by
+  default) includes it. That covers every date that `--from` and `--to` don't rule out, even those
+  outside the file. If it refuses the range as empty, there was no night to list.
+- For patterns, it lists the night of an arrival exactly when no stay marked Y includes it.
+- The nights are in order, none is there twice, and the count is right.
 
-A command's answer is printed whole, with its differences and counts on standard error, or else the
-exit code is 3. It's 3 only if a write failed.
+**Every command**
+
+- Its answer is printed whole, with its differences and counts on standard error, or else the exit
+  code is 3. It's 3 only if a write failed. This doesn't cover the help, or a message about bad
+  input.
 
 **Only tested,** by examples, on generated files or against a slow model:
 
-- Reading the command line and the file, telling its kind, and splitting its CSV into rows. So is
-  that the printed CSV splits back into the same rows.
-- Reading a rule's days, and that printed days read back the same, which is tried for every choice.
+- Reading the command line and the file, telling its kind, splitting its CSV into rows, and reading
+  their dates.
+- That the printed CSV splits back into the same rows.
+- Reading a rule's days. Every choice of days is tested to read back as it was printed.
 - The few lines that pass a file to each command, and its answer on to be printed.
 - The rest of the messages' wording, the dates in the first line of `explain`, the remark on a
   minimum that's too long, and the exit code for bad input.
