@@ -45,3 +45,53 @@ README.md or NOTES.md allows each of these, but each could hurt a user.
 5. **Two hotels' rules in one file are merged.** A `hotel` column is ignored and rules may overlap,
    so one hotel's CLOSED closes the other. In the other two kinds of file, the repeated date is
    refused.
+
+## 2027-01-07, a second look, of 29bbe78
+
+No wrong answer or panic was found. The one new bug is slowness, on a request that few would make.
+The code hasn't changed since the review above, so its findings stand and aren't repeated.
+
+### What was tried
+
+- The command line: repeated and misplaced options, odd numbers and dates, and odd file names.
+- Stray quotes, no-break spaces, control bytes, and short and long rows. 20,000 runs on files that
+  were mostly damaged at random, some at the first and last dates, all ended with 0, 1 or 2. Each 2
+  had a message and no output. A repeated date cites the right lines in 50,000 shuffled rows.
+- Slow and non-blocking pipes on all three streams, a FIFO, and a limit on the output's size.
+- 6,000 random calendars, through `codes`, for what NOTES.md says of the choice of codes: each MIN
+  and MAX is a stay that's really permitted, an opening run is CTA, a later closure stays CLOSED,
+  and no code is after the last arrival unless the source had one there. All held.
+- Eleven shapes of pattern at 99 and 365 letters, and four at 999. The slowest took 0.17 s, 2.2 s
+  and 20 s, which is close to README.md. Also `nights` on open-ended rules at long lengths.
+
+### Bugs
+
+1. **`nights` can take minutes over one month of one rule, with a large `--lengths`.** Such a length
+   is the only way to ask about stays of any length.
+   - Input: the rule `2000-01-01,9999-12-31,Sun-Fri,CTD`, with
+     `los nights rules.csv --from 2027-07-01 --to 2027-07-31 --lengths 999999`
+   - Right answer: "Every night is in some permitted stay…", within seconds. It has the `--to`
+     that README.md asks for, and takes under 0.5 s with `--lengths 3652424`, or if the rule ends
+     in 2099.
+   - It did: gave that answer after 273 s, in the release build. `--lengths 99999` took 28 s, 9999
+     took 3 s, and 999 took 0.2 s.
+
+### For the owner to decide
+
+README.md or NOTES.md allows each of these, but each could hurt a user.
+
+1. **A round trip makes up patterns for arrivals that were never sent.** Take CTD on Sundays, and
+   MIN3 throughout April 2027. The patterns for 2027-03-29 to 31 give `2027-04-04,CTD`, and the
+   first row of `--rules` says that April 1 to 4 are covered. `patterns` on that prints those four
+   arrivals, such as `2027-04-04,YYYYYYY` where the hotel has `NNYYYYN`. Loaded after April's own
+   file, they would lift its MIN3, and nothing warns of it. `patterns --to` avoids it.
+2. **A maximum of 7 nights or more is lost with no remark.** `2027-03-01,MAX7` gives `YYYYYYY`, and
+   `codes` then gives no code and exits with 0, so 14 nights are permitted. `patterns` remarks on a
+   minimum that `--lengths` hides, but not on a maximum.
+3. **A stay-through holiday looks like a closure, with no remark.** With CTA and CTD from 2027-12-23
+   to 31, 10 nights from 2027-12-22 are permitted. But `nights` lists all ten, as in no stay "of up
+   to 7 nights", and patterns from 2027-12-15 come back as CLOSED on all ten. Neither `patterns` nor
+   `nights` suggests a longer `--lengths`, as they do for MIN10.
+4. **A code after a comma can be dropped.** Under the header `date,codes,note`, the row
+   `2027-03-01,MIN3,CLOSED` has CLOSED as its note, and `explain` permits 3 nights. The same goes
+   for a third column with no name, as a spreadsheet saves when a code is typed in the next cell.
