@@ -599,6 +599,19 @@ test "a stay that only a code after --to refuses is listed" with scenarios {
   })
 }
 
+test "codes --to exits with 1 when its rows would sell a closed night" with scenarios {
+  stderr = "Leaving out the codes after --to permits 3 stays marked N:\n"
+    + "  2027-05-30 for 3 nights\n  2027-05-31 for 2 nights\n  2027-05-31 for 3 nights\n"
+  (option, stdout) = each(
+    ("", dated_file(["2027-05-30,", "2027-05-31,"])),
+    ("--rules", rules_file(["2027-05-30,2027-05-31,,"])),
+  )
+  with_tool(() => {
+    expect codes_for("2027-05-30", "YYN YNN NNN", "--to 2027-05-31 {option}")
+      == CommandResult { exit_code: 1, stdout, stderr }
+  })
+}
+
 test "codes refuses a range that's bad, backward or has no arrival" with scenarios {
   no_arrival = "the range holds none of the arrivals, which are"
   with_tool(() => {
