@@ -330,6 +330,14 @@ spec fn lists_differences(
   }
 }
 
+spec fn reproduces_range(printed: Calendar, patterns: Patterns, printout: Printout) -> Bool {
+  every arrival: Int, nights: Int {
+    if is_in_range(printout, arrival) and covers(patterns, arrival, nights) {
+      permits(printed, arrival, nights) == says_yes(patterns, arrival, nights)
+    }
+  }
+}
+
 // Returns the rows that the whole calendar has from `first` to `last`.
 fn rows_between(calendar: Calendar, patterns: Patterns, first: Int, last: Int) -> List<Row> {
   proved require patterns.rows.size > 0
@@ -389,11 +397,11 @@ fn codes_from(patterns: Patterns, printout: Printout) -> Report {
     lists_differences(result.remarks, recovery.calendar, patterns, printout)
   }
 
+  // The exit code is about the codes that are printed, since those are what a script would load.
   claim if succeeds {
-    result.has_problem == any arrival: Int, nights: Int {
-      is_in_range(printout, arrival)
-        and covers(patterns, arrival, nights)
-        and permits(recovery.calendar, arrival, nights) != says_yes(patterns, arrival, nights)
+    any printed: Calendar {
+      is_excerpt(printed, recovery.calendar, printout)
+        and result.has_problem == not reproduces_range(printed, patterns, printout)
     }
   }
 

@@ -409,8 +409,9 @@ fn check_range(feed: Feed, range: Range) {
     allows(printed, arrival, n) and not allows(recovered, arrival, n)
   })
 
+  oversold = listing(feed, range, "", (arrival, n) => allows(printed, arrival, n))
   expect to_codes(file, printout)
-    == Report { output, remarks: differences + let_in, has_problem: not differences.is_empty() }
+    == Report { output, remarks: differences + let_in, has_problem: not oversold.is_empty() }
   check_rules_from(season, file, printout)
 }
 
