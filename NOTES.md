@@ -2,11 +2,7 @@
 
 ## Open questions about the spec
 
-1. Should `codes --to` exit with 1 when it leaves out a code that an arrival in the range needs? A
-   CLOSED, THRU or CTD after `--to` can be all that refuses such a stay, and the printed rows then
-   permit a stay that's marked N. The spec has every differing stay listed, and the ticket only
-   excuses those that arrive outside the range. For now they're listed on standard error, under a
-   heading of their own, and don't change the exit code, since the cut was asked for.
+None.
 
 ## Rules that must always hold
 
@@ -37,6 +33,7 @@
     and each once, and no other row.
 17. `codes --from` and `--to` print just the rows in that range, each as it is without the options.
     Recovery always works on the whole file, and rules 4 and 10 are about all that it recovers.
+18. `codes` exits with 0 only if the codes that it prints reproduce every pattern in the range.
 
 ## Other rules that a user would notice
 

@@ -124,8 +124,8 @@ one of its arrivals. A stay that arrives outside it isn't listed, and doesn't af
     2027-05-01,2027-05-29,Fri Sat,MIN2
 
 A CLOSED, THRU or CTD after `--to` may be all that refuses a stay that arrives in the range. The
-printed rows then permit that stay, so it's listed on standard error, after any other differences.
-That doesn't change the exit code.
+printed rows then permit that stay, so it's listed on standard error, after any other differences,
+and the exit code is 1.
 
     $ los patterns examples/march.csv --from 2027-03-01 | los codes - --to 2027-03-02
     date,codes
@@ -152,10 +152,10 @@ For rules, each reason ends with the lines of all the rows that give that date t
     Refused: 1 night from 2027-07-10, checking out on 2027-07-11
       2027-07-10 MIN3: a stay that arrives on this date must be at least 3 nights (line 3)
 
-The exit code is 1 if the codes differ from the patterns even with none left out, the stay is
-refused or a night is listed. It's 2 for bad input, 3 if standard output or standard error couldn't
-be written, and otherwise 0. Closing the output's pipe early, as `| head` does, ends the program
-with the usual 141.
+The exit code is 1 if the printed codes differ from a pattern in the range, the stay is refused or a
+night is listed. It's 2 for bad input, 3 if standard output or standard error couldn't be written,
+and otherwise 0. Closing the output's pipe early, as `| head` does, ends the program with the usual
+141.
 
 `--lengths` can be up to 3652424. `nights` needs little memory for any length, but `patterns` holds
 all of its output in memory. The time of `codes`, and of `explain` for an N, grows with the number
@@ -209,8 +209,8 @@ Then it prints the part that's in the range. That part may permit more Ns than t
 - It lists exactly the stays that arrive in the range and on which the printed codes and the
   patterns disagree. Those that only a left-out code refuses have their own list. Each list is in
   order, no stay is there twice, and the counts are right.
-- It exits with 1 exactly when a stay that arrives in the range differs even with no code left out.
-  So with `--to`, exit code 0 doesn't mean that the printed rows reproduce the patterns.
+- It exits with 0 only if the printed codes reproduce every pattern in the range, and with 1 only if
+  they don't.
 - It gives no answer exactly when the range holds no arrival, or it has chosen a code for a date
   after 9999-12-31.
 

@@ -422,6 +422,7 @@ fn codes_from(patterns: Patterns, printout: Printout) -> Report {
   differences = recovered.differences.filter(stay => first <= stay.arrival <= last)
   prove are_in_order(differences)
   prove differences.is_empty() or differences.has(differences[0])
+  prove let_in.is_empty() or let_in.has(let_in[0])
   prove every arrival: Int, nights: Nights {
     differences.has(Stay { arrival, nights })
       == (is_in_range(printout, arrival)
@@ -429,10 +430,20 @@ fn codes_from(patterns: Patterns, printout: Printout) -> Report {
         and permits(recovery.calendar, arrival, nights) != says_yes(patterns, arrival, nights))
   }
 
+  prove every arrival: Int, nights: Nights {
+    (differences.has(Stay { arrival, nights }) or let_in.has(Stay { arrival, nights }))
+      == (is_in_range(printout, arrival)
+        and covers(patterns, arrival, nights)
+        and permits(recovered.calendar, arrival, nights) != says_yes(patterns, arrival, nights))
+  }
+
+  prove reproduces_range(recovered.calendar, patterns, printout)
+    == (differences.is_empty() and let_in.is_empty())
+
   Report {
     output,
     remarks: describe_differences(differences, let_in),
-    has_problem: not differences.is_empty(),
+    has_problem: not (differences.is_empty() and let_in.is_empty()),
   }
 }
 

@@ -586,6 +586,7 @@ test "a stay that arrives outside the range isn't a difference" with scenarios {
 test "a stay that only a code after --to refuses is listed" with scenarios {
   with_tool(() => {
     expect codes_for("2027-03-01", closing, "--from 2027-03-02 --to 2027-03-03") == CommandResult {
+      exit_code: 1,
       stdout: dated_file(["2027-03-02,", "2027-03-03,"]),
       stderr: "Leaving out the codes after --to permits 3 stays marked N:\n"
         + "  2027-03-02 for 5 nights\n  2027-03-03 for 4 nights\n  2027-03-03 for 7 nights\n",

@@ -32,8 +32,8 @@ try_size() {
   "$PROGRAM" patterns rules.csv --lengths "$2" | cmp - patterns.csv
 
   # A range has the same rows as the whole. This one stops just short of a closed night.
-  "$PROGRAM" codes patterns.csv --from 2000-02-01 --to 2001-06-19 > range.csv 2> err
-  sed -n '1p; /^2000-02-01/,/^2001-06-19/p' recovered.csv | cmp - range.csv
+  expect_exit 1 codes patterns.csv --from 2000-02-01 --to 2001-06-19
+  sed -n '1p; /^2000-02-01/,/^2001-06-19/p' recovered.csv | cmp - out
   grep -q '^  2001-06-19 for 2 nights$' err
 
   # Each month loses its two closed nights, and the one between them.
