@@ -648,3 +648,32 @@ test "the help shows that codes takes a range" with scenarios {
     expect help.contains("--from DATE") and help.contains("--to DATE")
   })
 }
+
+fn stray_codes(line: Int, cell: Str) -> CommandResult {
+  advice = "codes share one cell, with spaces between"
+  bad_input("line {line}: \"{cell}\" is in a column that's ignored: {advice}")
+}
+
+test "a code in the ignored cell after the codes is bad input" with scenarios {
+  dated = "date,codes,{each("note", "")}\n2027-02-28,MIN2,trade fair\n2027-03-01,MIN3,CLOSED\n"
+  ruled =
+    "from,to,days,codes,\n2027-03-01,2027-03-07,Sat,, min2 cta\n2027-03-01,2027-03-07,Sun,CTD,\n"
+  command = each("explain - 2027-03-01 3", "patterns -", "nights -")
+  with_tool(() => {
+    expect run_command(command, input: dated) == stray_codes(3, "CLOSED")
+    expect run_command(command, input: ruled) == stray_codes(2, "min2 cta")
+  })
+}
+
+test "a note that isn't only codes is ignored, and so is every other column" with scenarios {
+  input = """
+    was,date,codes,note,next year
+    CTA,2027-03-01,MIN2,,CLOSED
+    ,2027-03-02,,Closed for works last year,
+    ,2027-03-03,,MIN3 agreed,MIN3
+    """
+  with_tool(() => {
+    expect run_command("patterns - --lengths 2 --from 2027-03-01", input)
+      == prints("2027-03-01,NY\n2027-03-02,YY\n2027-03-03,YY")
+  })
+}
