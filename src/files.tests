@@ -182,6 +182,71 @@ fn file_of(columns: [(Text, Text)]) -> Text {
   "{columns.map(column => column.0).join(",")}\n{columns.map(column => column.1).join(",")}\n"
 }
 
+table Jotting   | text: Str            | is_only_codes: Bool {
+  nothing       | ""                   | false
+  spaces        | "  "                 | false
+  one_code      | "CLOSED"             | true
+  lower_case    | "ctd"                | true
+  several_codes | " Max5  THRU2\tcta " | true
+  idle_code     | "MIN1"               | true
+  quoted_code   | `"MIN3"`             | true
+  code_first    | "Closed for works"   | false
+  code_last     | "was MIN3"           | false
+  near_code     | "MIN0"               | false
+}
+
+// Neither form reads these, and none of them can change which form a header has.
+type IgnoredName = note | unnamed | pattern
+
+data IgnoredColumn { name: IgnoredName, cells: [Jotting; 3], position: u8 }
+
+// A column of three rows. `first_stray` is the first of them to have only codes, if it's ignored.
+data Column { name: Text, cells: List<Text>, first_stray: Int? = none }
+
+test "a calendar is refused just when the ignored cell after its codes holds only codes" (
+  is_rules: Bool,
+  order: [u8; 4],
+  others: List<IgnoredColumn>,
+) {
+  dates: List<Text> = ["2027-03-01", "2027-03-02", "2027-03-03"]
+  var own: List<Column> = [Column { name: "codes", cells: ["MIN2", "", "CTA CTD"] }]
+  if is_rules {
+    own.push(Column { name: "from", cells: dates })
+    own.push(Column { name: "to", cells: dates })
+    own.push(Column { name: "days", cells: ["Mon", "", "Wed"] })
+  } else {
+    own.push(Column { name: "date", cells: dates })
+  }
+
+  var columns = List<Column>()
+  for at, column in own { columns.insert(Int(order[at]) % (at + 1), column) }
+
+  plain = sheet_of(columns)
+  for other in others {
+    columns.insert(Int(other.position) % (columns.size + 1), Column {
+      name: if other.name is :unnamed { "" } else { other.name.name },
+      cells: other.cells.map(cell => "{cell.text}"),
+      first_stray: other.cells.find_where(cell => cell.is_only_codes),
+    })
+  }
+
+  file = sheet_of(columns)
+  codes_at = columns.find_where(column => column.name == "codes") else panic("it was put there")
+  if columns.get(codes_at + 1) is some(next) and next.first_stray is some(row) {
+    expect rules_problem(file).starts_with("{row + 2}: ")
+    expect rules_problem(file).ends_with("codes share one cell, with spaces between")
+    expect read_either(file) fails BadFile { .. }
+  } else {
+    expect read_any_calendar(file) == read_any_calendar(plain)
+    expect read_either(file) == read_either(plain)
+  }
+}
+
+fn sheet_of(columns: [Column]) -> Text {
+  lines = List.filled_by(3, row => columns.map(column => column.cells[row]).join(","))
+  "{columns.map(column => column.name).join(",")}\n{lines.join("\n")}\n"
+}
+
 test "a calendar that's written reads back, on any dates" (
   first: time.DayNumber,
   dates: List<Restrictions>,
