@@ -34,6 +34,7 @@ None.
 17. `codes --from` and `--to` print just the rows in that range, each as it is without the options.
     Recovery always works on the whole file, and rules 4 and 10 are about all that it recovers.
 18. `codes` exits with 0 only if the codes that it prints reproduce every pattern in the range.
+19. No calendar is accepted while the ignored cell just after `codes` holds only codes.
 
 ## Other rules that a user would notice
 

@@ -36,6 +36,11 @@ Friday through Monday, and blank is every day. Rows may overlap, and all apply, 
 two codes of one kind counts. The calendar runs from the earliest `from` to the latest `to`. A row
 may run to 9999-12-31, but then give `patterns` and `nights` a `--to`, or they go that far too.
 
+In either form, a code that's typed after a comma lands in the next cell. So a row is bad input if
+the cell just after its `codes` is in an ignored column, and holds one or more codes and nothing
+else, in upper or lower case. Only that is caught: a note such as `Closed for works` or
+`MIN3 agreed` is ignored, and so is a code in any other column.
+
 **Patterns** have the header `arrival,pattern`. The first letter is for 1 night, the second for 2,
 and so on, so NNYYYNY permits 3, 4, 5 or 7 nights. No date may be skipped, and all the patterns in
 a file have the same length.
@@ -241,6 +246,7 @@ Then it prints the part that's in the range. That part may permit more Ns than t
 
 - Reading the command line and the file, telling its kind, splitting its CSV into rows, and reading
   their dates.
+- Refusing a row for codes in the ignored cell after its `codes`.
 - That the printed CSV splits back into the same rows.
 - Reading a rule's days. Every choice of days is tested to read back as it was printed.
 - The few lines that pass a file to each command, and its answer on to be printed.

@@ -46,6 +46,14 @@ pub fn read_codes(cell: Str) -> Restrictions {
   date
 }
 
+// Whether the cell holds one or more codes, and nothing else.
+pub fn is_all_codes(cell: Str) -> Bool {
+  claim result == (has_only_codes(cell) and any code: Code { says(cell, code) })
+
+  words = cell.words().list()
+  not words.is_empty() and words.all(word => Code.parse(word) is not none)
+}
+
 // Whether the cell can go in a CSV file with no quotes.
 pub spec fn needs_no_quotes(cell: [u8]) -> Bool {
   every letter in cell {

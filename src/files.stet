@@ -2,7 +2,7 @@
 import csv
 import time { Date, DayNumber }
 import ./calendar { Calendar, Nights, permits }
-import ./cells { has_only_codes }
+import ./cells { has_only_codes, is_all_codes }
 import ./patterns { Patterns, letters, pattern_for }
 import ./rows {
   BadFile, Row, are_by_date, are_patterns, by_date, calendar_in, date_of, day_text, describes,
@@ -59,15 +59,33 @@ fn read_day(cell: Str, line: Int) -> DayNumber {
   date.day_number()
 }
 
+// Returns the column just after `codes`, if that one is ignored and `codes` isn't.
+fn ignored_after_codes(names: [Text], wanted: [Str]) -> Int? {
+  if not wanted.has("codes") { return none }
+  next = (try names.find("codes")) + 1
+  if wanted.has(try names.get(next)) { none } else { next }
+}
+
+// A code that's typed after a comma lands in the next cell, where it would be lost.
+fn refuse_stray_codes(cell: Str, line: Int) {
+  if not is_all_codes(cell) { return }
+  advice = "codes share one cell, with spaces between"
+  fail BadFile { line, message: "\"{cell.trim()}\" is in a column that's ignored: {advice}" }
+}
+
 fn split_rows(text: Str, date_column: Str, cell_column: Str) -> List<Row> {
   var reader = csv.reader(text, ',')
   names = read_header(edit reader)
-  at = find_columns(names, [date_column, cell_column], reader.line)
+  wanted = [date_column, cell_column]
+  at = find_columns(names, wanted, reader.line)
+  after_codes = ignored_after_codes(names, wanted)
 
   var rows = List<Row>()
   while next_whole_row(edit reader, names.size) {
     line = reader.line
-    rows.push(Row { line, day: read_day(reader.row[at[0]], line), cell: reader.row[at[1]] })
+    day = read_day(reader.row[at[0]], line)
+    if after_codes is some(column) { refuse_stray_codes(reader.row[column], line) }
+    rows.push(Row { line, day, cell: reader.row[at[1]] })
   }
 
   rows
@@ -79,6 +97,7 @@ fn split_rules(text: Str) -> List<RuleRow> {
   var reader = csv.reader(text, ',')
   names = read_header(edit reader)
   at = find_columns(names, rule_columns, reader.line)
+  after_codes = ignored_after_codes(names, rule_columns)
 
   var rows = List<RuleRow>()
   while next_whole_row(edit reader, names.size) {
@@ -90,6 +109,7 @@ fn split_rules(text: Str) -> List<RuleRow> {
       fail BadFile { line, message }
     }
 
+    if after_codes is some(column) { refuse_stray_codes(reader.row[column], line) }
     rows.push(RuleRow { line, dates: Dates { from, to, days }, cell: reader.row[at[3]] })
   }
 

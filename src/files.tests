@@ -95,6 +95,10 @@ test "another column may have a name from the other kind of file" {
   expect read_either("arrival,pattern,codes\n1970-01-01,NY,BAR\n") is :patterns(_)
 }
 
+test "patterns may have a code in any other column" {
+  expect read_either("arrival,pattern,codes,note\n1970-01-01,NY,MIN2,CTA\n") is :patterns(_)
+}
+
 test "a pattern that's longer than any stay is refused" {
   expect patterns_problem("2027-03-01,{"Y".repeat(3_652_425)}\n")
     == "2: the pattern is longer than any stay can be"
@@ -128,7 +132,7 @@ test "every row is found, however a spreadsheet saved it" (
     needs_quotes = export.has_quotes or kind is :comma | :quote
     written: Text = if needs_quotes { "\"{cell.replace("\"", "\"\"")}\"" } else { cell }
     date = date_of(day)
-    lines.push(if export.is_swapped { "{written},CLOSED,{date}" } else { "{date},,{written}" })
+    lines.push(if export.is_swapped { "{written},CLOSED?,{date}" } else { "{date},,{written}" })
     expected.push(Row { line: lines.size, day, cell })
     lines.append(gap.lines())
   }
@@ -143,7 +147,7 @@ test "every row is found, however a spreadsheet saved it" (
 type OtherName = note | unnamed | space | other_date | other_cell
 data OtherColumn { name: OtherName, is_upper: Bool, position: u8 }
 
-test "other columns change nothing, unless they complete the other kind's header" (
+test "other columns change nothing, short of a stray code or the other kind's header" (
   is_calendar: Bool,
   others: List<OtherColumn>,
 ) {
@@ -166,6 +170,12 @@ test "other columns change nothing, unless they complete the other kind's header
   }
 
   (file, plain) = (file_of(columns), read_either(file_of(own)))
+  if is_calendar and file.contains("CTA,CLOSED") {
+    expect read_calendar(file) fails BadFile { line: 2, .. }
+    expect read_either(file) fails BadFile { .. }
+    return
+  }
+
   expect plain
     == if is_calendar { :calendar(read_calendar(file)) } else { :patterns(read_patterns(file)) }
 
