@@ -415,6 +415,17 @@ test "a file with date and codes isn't rules, whatever else it has" with scenari
   })
 }
 
+const either_form =
+  "the file could be either form of calendar, since it has both date and from,to,days"
+
+test "rules with a date column are bad input" with scenarios {
+  input = "from,to,days,codes,date\n2027-03-01,2027-03-10,,CLOSED,2027-01-07\n"
+  command = each("explain - 2027-03-05 1", "patterns -", "nights -")
+  with_tool(() => {
+    expect run_command(command, input) == bad_input("line 1: {either_form}")
+  })
+}
+
 test "explain names the rows that give each reason's very code" with scenarios {
   input = rules_file([
     "2027-07-01,2027-08-31,,MIN3",
