@@ -317,6 +317,47 @@ test "the columns for rules don't change how another whole header is read" {
   expect read_either("arrival,pattern,from,to,days\n1970-01-01,NY,a,b,c\n") is :patterns(_)
 }
 
+// The cells make a row that closes 1970-01-01 if it's read by its date, and two later nights if
+// it's read as a rule.
+table Heading | cell: Str {
+  date        | "1970-01-01"
+  from        | "1970-01-05"
+  to          | "1970-01-06"
+  days        | ""
+  codes       | "CLOSED"
+  note        | "works"
+}
+
+test "a header is read as one form of calendar only if it can't be the other" (
+  order: [u8; 6],
+  is_upper: [Bool; 6],
+) {
+  left_out = each(0..64)
+  var columns = List<(Text, Text)>(), kept = List<Heading>()
+  for at, heading in Heading.all {
+    if ((left_out >> at) & 1) == 1 { continue }
+    name: Text = if is_upper[at] { " {heading.name.upper_ascii()}" } else { heading.name }
+    columns.insert(Int(order[at]) % (columns.size + 1), (name, heading.cell))
+    kept.push(heading)
+  }
+
+  file = "\n{file_of(columns)}"
+  is_dated = kept.has(:date) and kept.has(:codes)
+  is_rules = kept.has(:from) and kept.has(:to) and kept.has(:days) and kept.has(:codes)
+  if is_dated == is_rules {
+    problem = rules_problem(file)
+    expect problem != "none"
+    expect problem.starts_with("2: the file could be either form") == is_dated
+    expect read_either(file) fails BadFile { .. }
+  } else {
+    calendar = read_any_calendar(file)
+    closed: List<Int> = if is_dated { [0] } else { [4, 5] }
+    expect List.filled_by(9, day => day).filter(day => calendar.on(day).is_closed) == closed
+    expect read_either(file)
+      == if is_dated { :calendar(calendar) } else { :rules(read_rules(file)) }
+  }
+}
+
 test "a header for both rules and patterns is refused only where either would do" {
   header = "from,to,days,codes,arrival,pattern"
   expect read_either(header) fails BadFile { line: 1, .. }
