@@ -55,8 +55,8 @@ None.
 - A row whose cells are all blank is skipped. Any other row needs its date, or both of a rule's.
 - A header is refused if it repeats one of the columns that are read. `explain` and `nights` also
   refuse one that has all the columns of patterns and of either form of calendar.
-- A header with `date` and `codes` is a calendar of dates, whatever else it has. One that has
-  `from`, `to` or `days` and no `date` is told of the header for rules, if it's refused.
+- A header that has `from`, `to` or `days` and no `date` is told of the header for rules, if it's
+  refused.
 - A rule is refused, by its line, if a date is missing or bad, `to` is before `from`, a day or code
   is unknown, or none of its dates falls on its days. That goes for a rule with no codes too.
 - A rule's days may mix ranges and single days, and may repeat. A range has no spaces in it.

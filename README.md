@@ -36,6 +36,10 @@ Friday through Monday, and blank is every day. Rows may overlap, and all apply, 
 two codes of one kind counts. The calendar runs from the earliest `from` to the latest `to`. A row
 may run to 9999-12-31, but then give `patterns` and `nights` a `--to`, or they go that far too.
 
+A header that has all five of `date`, `from`, `to`, `days` and `codes` is bad input wherever a
+calendar is read, since the file could be either form. One with `date` and `codes` that lacks any of
+the other three is read by its dates.
+
 In either form, a code that's typed after a comma lands in the next cell. So a row is bad input if
 the cell just after its `codes` is in an ignored column, and holds one or more codes and nothing
 else, in upper or lower case. Only that is caught: a note such as `Closed for works` or

@@ -153,7 +153,12 @@ fn read_rules(text: Str) -> List<Rule> {
 }
 
 // A header that has only some of the columns for rules counts, so that it's told what it lacks.
-fn is_for_rules(names: [Text]) -> Bool {
+fn is_for_rules(names: [Text], line: Int) -> Bool {
+  if names.has("date") and rule_columns.all(column => names.has(column)) {
+    message = "the file could be either form of calendar, since it has both date and from,to,days"
+    fail BadFile { line, message }
+  }
+
   not names.has("date") and names.any(name => name is "from" | "to" | "days")
 }
 
@@ -161,7 +166,7 @@ fn is_for_rules(names: [Text]) -> Bool {
 pub fn read_any_calendar(text: Str) -> Calendar {
   var reader = csv.reader(text, ',')
   names = read_header(edit reader) catch csv.ParseError(e) { fail bad_csv(e) }
-  if is_for_rules(names) { calendar_of(read_rules(text)) } else { read_calendar(text) }
+  if is_for_rules(names, reader.line) { calendar_of(read_rules(text)) } else { read_calendar(text) }
 }
 
 pub type Contents = calendar(Calendar) | rules(List<Rule>) | patterns(Patterns)
@@ -170,9 +175,10 @@ pub type Contents = calendar(Calendar) | rules(List<Rule>) | patterns(Patterns)
 pub fn read_either(text: Str) -> Contents {
   var reader = csv.reader(text, ',')
   names = read_header(edit reader) catch csv.ParseError(e) { fail bad_csv(e) }
-  columns: List<Str> = if is_for_rules(names) { copy rule_columns[..] } else { ["date", "codes"] }
+  is_rules = is_for_rules(names, reader.line)
+  columns: List<Str> = if is_rules { copy rule_columns[..] } else { ["date", "codes"] }
   match (columns.all(column => names.has(column)), names.has("arrival") and names.has("pattern")) {
-    (true, false) if is_for_rules(names) => :rules(read_rules(text))
+    (true, false) if is_rules => :rules(read_rules(text))
     (true, false) => :calendar(read_calendar(text))
     (false, true) => :patterns(read_patterns(text))
     else => fail BadFile {

@@ -312,8 +312,13 @@ test "rules need each of their four columns, once" {
     == "1: two columns have the same name"
 }
 
-test "the columns for rules don't change how another whole header is read" {
-  expect read_either("date,from,to,days,days,codes\n1970-01-01,a,b,c,d,CTA\n") is :calendar(_)
+test "columns for rules change how another whole header is read only if all four are there" {
+  expect read_either("date,from,to,days,days,codes\n1970-01-01,a,b,c,d,CTA\n") fails BadFile {
+    line: 1,
+    ..,
+  }
+
+  expect read_either("date,from,days,days,codes\n1970-01-01,a,c,d,CTA\n") is :calendar(_)
   expect read_either("arrival,pattern,from,to,days\n1970-01-01,NY,a,b,c\n") is :patterns(_)
 }
 

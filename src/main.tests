@@ -408,10 +408,13 @@ test "a rule that has no dates is bad input" with scenarios {
   })
 }
 
-test "a file with date and codes isn't rules, whatever else it has" with scenarios {
-  input = "date,from,to,days,codes\n2027-03-01,2027-03-01,2027-03-03,Tue,MIN2\n2027-03-02,,,,\n"
+test "a file with date and codes is read by its dates, unless it could be rules" with scenarios {
+  rows = "2027-03-01,2027-03-01,2027-03-03,Tue,MIN2\n2027-03-02,,,,\n"
   with_tool(() => {
-    expect run_command("patterns - --lengths 2", input) == prints("2027-03-01,NY\n2027-03-02,YY")
+    expect run_command("patterns - --lengths 2", input: "date,from,to,day,codes\n{rows}")
+      == prints("2027-03-01,NY\n2027-03-02,YY")
+    expect run_command("patterns - --lengths 2", input: "date,from,to,days,codes\n{rows}")
+      == bad_input("line 1: {either_form}")
   })
 }
 
