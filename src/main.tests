@@ -114,6 +114,50 @@ test "the remark on earlier arrivals follows the one on a minimum" with scenario
   })
 }
 
+fn maximum_remark(nights: Str, lengths: Int) -> Text {
+  "The calendar has a maximum of {nights}, which only shows with --lengths {lengths}.\n"
+}
+
+test "patterns names the largest maximum that its letters hide" with scenarios {
+  input = rules_file([
+    "2027-03-01,2027-03-03,,MAX14",
+    "2027-03-02,2027-03-02,,MAX28",
+    "2027-03-03,2027-03-03,,MAX7",
+    "2027-03-04,2027-03-04,,MAX5",
+  ])
+  stderr = maximum_remark("14 nights", 15)
+  with_tool(() => {
+    expect run_command("patterns -", input) == prints(
+      "2027-03-01,YYYYYYY\n2027-03-02,YYYYYYY\n2027-03-03,YYYYYYY\n2027-03-04,YYYYYNN",
+      stderr,
+    )
+    expect run_command("patterns - --from 2027-03-04", input)
+      == prints("2027-03-04,YYYYYNN", stderr)
+    expect run_command("nights -", input)
+      == CommandResult { stderr: "Every night is in some permitted stay of up to 7 nights.\n" }
+  })
+}
+
+test "a maximum is hidden from the patterns' length on, unless it refuses nothing" with scenarios {
+  with_tool(() => {
+    expect patterns_of("2027-03-01,MAX6").stderr == ""
+    expect patterns_of("2027-03-01,MAX7").stderr == maximum_remark("7 nights", 8)
+    expect patterns_of("2027-03-01,MAX1", "--lengths 1").stderr == maximum_remark("1 night", 2)
+    expect patterns_of("2027-03-01,MAX3652423").stderr == maximum_remark("3652423 nights", 3652424)
+    expect patterns_of("2027-03-01,MAX3652424").stderr == ""
+    expect patterns_of("2027-03-01,MAX3652424\n2027-03-02,MAX9").stderr
+      == maximum_remark("9 nights", 10)
+  })
+}
+
+test "the remark on a maximum comes between the other two" with scenarios {
+  minimum = "The calendar has a minimum of 10 nights, which only shows with --lengths 10.\n"
+  with_tool(() => {
+    expect patterns_of("2027-12-24,THRU10 MAX12").stderr
+      == minimum + maximum_remark("12 nights", 13) + earlier_remark("2027-12-24", "2027-12-18")
+  })
+}
+
 test "no arrival is earlier than 0000-01-01" with scenarios {
   with_tool(() => {
     expect patterns_of("0000-01-03,CLOSED")
