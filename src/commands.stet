@@ -86,6 +86,32 @@ fn remarks_on_lengths(calendar: Calendar, lengths: Nights) -> List<Text> {
   ["The calendar has a minimum of {minimum} nights, which only shows with --lengths {minimum}."]
 }
 
+// Whether some date has this maximum, and it refuses only stays that are too long to have a letter.
+spec fn hides_maximum(calendar: Calendar, lengths: Int, most: Int) -> Bool {
+  lengths <= most < 3_652_424 and any day: Int {
+    listed(calendar, day).max_stay is some(nights) and nights == most
+  }
+}
+
+// Whether there's one line that names the largest hidden maximum, if any is, and otherwise no line.
+spec fn warns_of_maximum(lines: [Text], calendar: Calendar, lengths: Int) -> Bool {
+  if lines.size == 0 {
+    return not any most: Int { hides_maximum(calendar, lengths, most) }
+  }
+
+  lines.size == 1 and any most: Int {
+    hides_maximum(calendar, lengths, most)
+      and (every other: Int { other <= most or not hides_maximum(calendar, lengths, other) })
+      and lines[0]
+        == "The calendar has a maximum of "
+          + decimal(most)
+          + (if most == 1 { " night" } else { " nights" })
+          + ", which only shows with --lengths "
+          + decimal(most + 1)
+          + "."
+  }
+}
+
 // Whether there's one line that names the earliest arrival with an N, if that's before `first`, and
 // otherwise no line.
 spec fn warns_of_earlier(lines: [Text], calendar: Calendar, first: Int, lengths: Int) -> Bool {
@@ -136,12 +162,13 @@ fn patterns_from(calendar: Calendar, scope: Scope) -> Report {
     }
   }
 
-  // After any remark on a minimum, an N before the first row is pointed out, unless --from is
-  // given.
+  // After any remark on a minimum, a hidden maximum is pointed out. So is an N before the first
+  // row, unless --from is given.
   claim every first: Int, last: Int {
     if succeeds and spans(scope, calendar, first, last) {
-      any lines: List<Text> {
-        result.remarks == remarks_on_lengths(calendar, scope.lengths else 7) + lines
+      any maximum: List<Text>, lines: List<Text> {
+        result.remarks == remarks_on_lengths(calendar, scope.lengths else 7) + maximum + lines
+          and warns_of_maximum(maximum, calendar, scope.lengths else 7)
           and if scope.from is none {
             warns_of_earlier(lines, calendar, first, scope.lengths else 7)
           } else {

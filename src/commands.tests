@@ -33,6 +33,17 @@ fn warnings(rules: [Rule], lengths: Int) -> List<Text> {
   ["The calendar has a minimum of {longest} nights, which only shows with --lengths {longest}."]
 }
 
+// A MAX counts only if no other on its date refuses a stay of that length.
+fn maximum_warnings(rules: [Rule], lengths: Int) -> List<Text> {
+  maximums = rules.filter(rule => rule.kind is :max)
+  hidden = maximums.filter(rule => {
+    rule.nights >= lengths and allows(maximums, rule.day, rule.nights)
+  })
+
+  most = hidden.map(rule => rule.nights).max() else return []
+  ["The calendar has a maximum of {in_nights(most)}, which only shows with --lengths {most + 1}."]
+}
+
 // Tries every stay, from well before any code could reach.
 fn earlier_warnings(season: Season, rules: [Rule], first: Int, lengths: Int) -> List<Text> {
   for arrival in -30..first {
@@ -64,7 +75,7 @@ test "patterns matches the model" (hotel: Hotel, options: Options) {
 
   expect to_patterns(hotel.file(), scope) == Report {
     output: patterns_file(hotel.season, first, last, lengths, (day, n) => allows(rules, day, n)),
-    remarks: warnings(rules, lengths) + earlier,
+    remarks: warnings(rules, lengths) + maximum_warnings(rules, lengths) + earlier,
   }
 }
 
