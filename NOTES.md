@@ -35,6 +35,8 @@ None.
     Recovery always works on the whole file, and rules 4 and 10 are about all that it recovers.
 18. `codes` exits with 0 only if the codes that it prints reproduce every pattern in the range.
 19. No calendar is accepted while the ignored cell just after `codes` holds only codes.
+20. `patterns` remarks on a maximum exactly when some date's is at least `--lengths`, and under
+    3652424.
 
 ## Other rules that a user would notice
 
@@ -66,11 +68,13 @@ None.
 - `codes` refuses a range that holds no arrival, even if it holds a code that's after the last one.
 - Patterns that need a code after 9999-12-31 are refused by `codes`, whatever the range.
 - `patterns` and `nights` say on standard error if a calendar has a minimum that's longer than
-  `--lengths`, since it then looks like a closure.
+  `--lengths`, since it then looks like a closure. That remark and the one on a maximum write their
+  numbers without commas.
 - Without `--from`, `patterns` starts at the calendar's first date, since earlier rows would
   overwrite what an earlier file said. If an earlier arrival would have an N at the `--lengths` in
-  use, it names the earliest on standard error, after any remark on a minimum. The code behind that
-  N may be on any date, even one after `--to`. No arrival is earlier than 0000-01-01.
+  use, it names the earliest on standard error, after any remarks on a minimum and a maximum, in
+  that order. The code behind that N may be on any date, even one after `--to`. No arrival is
+  earlier than 0000-01-01.
 - Recovery knows only the stays that the patterns cover. So MIN10 comes back from 7 letters as CTA
   or CLOSED, a pattern that ends in Y gets no MAX, and nothing is promised about other arrivals or
   longer stays.

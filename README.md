@@ -79,6 +79,15 @@ That last line is on standard error. A CLOSED, THRU or CTD can refuse stays that
 calendar's first date, and those arrivals get no row. So unless `--from` is given, `patterns` names
 the earliest that would have an N.
 
+A maximum that's at least `--lengths` leaves no mark on the letters, so `patterns` names the largest
+on standard error, even if its date is outside `--from` and `--to`. Of two on one date, only the
+stricter counts. MAX3652424 doesn't count, since it refuses nothing.
+
+    $ printf 'date,codes\n2027-03-01,MAX14\n' | los patterns -
+    arrival,pattern
+    2027-03-01,YYYYYYY
+    The calendar has a maximum of 14 nights, which only shows with --lengths 15.
+
 `codes` works backward. Different calendars can give the same patterns, so this may not be the one
 that you started from.
 
@@ -195,6 +204,8 @@ memory.
 
 - It prints one row for each date that was asked for, in order, with Y for exactly the stays that
   the codes permit.
+- It remarks on a maximum exactly when some date's is at least `--lengths` and under 3652424, and
+  names the largest of those.
 - It remarks on earlier arrivals exactly when `--from` isn't given and an arrival before its first
   row, from 0000-01-01 on, would have an N. The date that it names has an N, and no earlier one
   does.

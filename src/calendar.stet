@@ -66,6 +66,21 @@ pub fn Calendar.longest_minimum(self) -> Int {
   @days.map((_, date) => max(date.min_stay, date.min_through)).max() else 1
 }
 
+// The longest of the dates' maximums, leaving out any that's too long to refuse a stay.
+pub fn Calendar.longest_maximum(self) -> Nights? {
+  claim if result is some(most) {
+    most < most_nights and any day: Int { listed(self, day).max_stay == most }
+  }
+
+  claim every day: Int {
+    if listed(self, day).max_stay is some(nights) and nights < most_nights {
+      result is some(most) and nights <= most
+    }
+  }
+
+  @days.filter_map((_, date) => date.max_stay).filter(nights => nights < most_nights).max()
+}
+
 // The definition that the claims are stated in. The program never runs it.
 pub spec fn permits(calendar: Calendar, arrival: Int, nights: Int) -> Bool {
   may_arrive(listed(calendar, arrival), nights)

@@ -112,6 +112,18 @@ spec fn warns_of_maximum(lines: [Text], calendar: Calendar, lengths: Int) -> Boo
   }
 }
 
+// A maximum that's as long as the patterns looks just like no maximum, so the user is told.
+fn remarks_on_maximum(calendar: Calendar, lengths: Nights) -> List<Text> {
+  claim warns_of_maximum(result, calendar, lengths)
+
+  most = calendar.longest_maximum() else return []
+  if most < lengths { return [] }
+
+  // As in the remark on a minimum, the number has no commas.
+  noun = if most == 1 { "night" } else { "nights" }
+  ["The calendar has a maximum of {most} {noun}, which only shows with --lengths {most + 1}."]
+}
+
 // Whether there's one line that names the earliest arrival with an N, if that's before `first`, and
 // otherwise no line.
 spec fn warns_of_earlier(lines: [Text], calendar: Calendar, first: Int, lengths: Int) -> Bool {
@@ -182,7 +194,9 @@ fn patterns_from(calendar: Calendar, scope: Scope) -> Report {
   lengths = scope.lengths else usual_lengths
   Report {
     output: files.write_patterns(calendar, first, last + 1, lengths),
-    remarks: remarks_on_lengths(calendar, lengths) + remarks_on_start(calendar, scope, lengths),
+    remarks: remarks_on_lengths(calendar, lengths)
+      + remarks_on_maximum(calendar, lengths)
+      + remarks_on_start(calendar, scope, lengths),
   }
 }
 

@@ -95,6 +95,8 @@ rules 2032-01-31 > five.csv
 rules 9999-12-31 > endless.csv
 "$PROGRAM" patterns five.csv --to 2031-12-31 > patterns.csv 2> err
 "$PROGRAM" patterns endless.csv --to 2031-12-31 2> err | cmp - patterns.csv
+expect_exit 0 patterns endless.csv --to 2027-01-01 --lengths 6
+grep -q '^The calendar has a maximum of 6 nights, which only shows with --lengths 7\.$' err
 expect_exit 0 nights endless.csv
 expect_exit 1 explain endless.csv 9999-12-25 1
 [ "$(grep -c -E '(MIN2|CTD): .* [(]lines [0-9]+(, [0-9]+){99}[)]$' out)" = 2 ]
