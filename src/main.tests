@@ -700,6 +700,24 @@ test "a file that's refused is refused with any range" with scenarios {
   })
 }
 
+test "codes reproduces patterns that run past 9999-12-31 with codes up to it" with scenarios {
+  with_tool(() => {
+    expect codes_for("9999-12-30", "YNY", "")
+      == CommandResult { stdout: dated_file(["9999-12-30,", "9999-12-31,THRU3"]) }
+  })
+}
+
+test "codes lists the stays that only a code after 9999-12-31 could refuse" with scenarios {
+  with_tool(() => {
+    expect codes_for("9999-12-31", "NYNY", "") == CommandResult {
+      exit_code: 1,
+      stdout: dated_file(["9999-12-31,MIN2"]),
+      stderr: "No codes reproduce these patterns exactly. The closest permit 1 stay marked N:\n"
+        + "  9999-12-31 for 3 nights\n",
+    }
+  })
+}
+
 test "the help shows that codes takes a range" with scenarios {
   with_tool(() => {
     help = run_command(each("--help", "codes --help")).stdout
