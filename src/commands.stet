@@ -9,7 +9,7 @@ import ./files { calendar_text, patterns_text, rules_text }
 import ./patterns { Patterns, covers, earliest_no_before, has_a_no, letters, says_yes }
 import ./recovery { Recovery, Stay, are_in_order, cut_to, recover }
 import ./refusals { refusals }
-import ./rows { Row, are_by_date, date_of, day_text, is_a_date, rows_for }
+import ./rows { Row, are_by_date, date_of, day_text, has_dated_arrivals, is_a_date, rows_for }
 import ./rules { RuleRow, calendar_of, lines_giving }
 import ./stranded { is_in_a_stay, is_sold }
 import ./strictest { keeps_every_yes }
@@ -418,13 +418,10 @@ fn rows_between(calendar: Calendar, patterns: Patterns, first: Int, last: Int) -
 }
 
 fn codes_from(patterns: Patterns, printout: Printout) -> Report {
-  proved require patterns.rows.size > 0
+  proved require has_dated_arrivals(patterns)
 
   spec recovery = recover(patterns)
-  claim fails
-    == (not holds_an_arrival(printout, patterns) or any day: Int {
-      not is_a_date(day) and has_a_row(recovery.calendar, patterns, day)
-    })
+  claim succeeds == holds_an_arrival(printout, patterns)
 
   claim if succeeds and printout.rules {
     shows_rules(result.output, recovery.calendar, patterns, printout)

@@ -237,9 +237,10 @@ fn refuses_a_yes(rule: Rule, feed: Feed) -> Bool {
 }
 
 // Tries every code that could refuse the stay. A limit that only just refuses it is the mildest of
-// its kind, so no other needs trying.
-fn is_refusable(feed: Feed, arrival: Int, nights: Int) -> Bool {
+// its kind, so no other needs trying. No code may be after `last_day`, if that's given.
+fn is_refusable(feed: Feed, arrival: Int, nights: Int, last_day: Int? = none) -> Bool {
   for day in arrival..=arrival + nights {
+    if last_day is some(last) and day > last { break }
     for kind in Kind.all {
       rule = Rule { day, kind, nights: if kind is :max { nights - 1 } else { nights + 1 } }
       if rule.nights > 0 and rule.forbids(arrival, nights) and not refuses_a_yes(rule, feed) {
@@ -432,4 +433,33 @@ test "a range of codes is what's left when the other rows are cut out" (feed: Fe
   // This one starts among the arrivals, however few they are, and is no longer than a pattern.
   from = (range.from else 0).floor_mod(feed.hotel.last + 1)
   check_range(feed, Range { from, to: from + (range.to else 0).floor_mod(feed.lengths) })
+}
+
+// The model's season of the new year is moved to 9999, where day 11 is the last date that there is.
+test "in the last days of 9999, codes refuses just the Ns that a code up to then can" (
+  drawn: Feed,
+) {
+  feed = Feed { ..drawn, hotel: Hotel { ..drawn.hotel, season: :new_year, last: each(9, 10, 11) } }
+  file = feed.file().replace("2027-", "9999-")
+  report = to_codes(file)
+  printed = rules_in(:new_year, report.output.replace("9999-", "2027-"))
+  for arrival in 0..=feed.hotel.last {
+    for nights in 1..=feed.lengths {
+      expect allows(printed, arrival, nights)
+        == (feed.is_yes(arrival, nights) or not is_refusable(feed, arrival, nights, last_day: 11))
+    }
+  }
+
+  start = "No codes reproduce these patterns exactly. The closest permit"
+  differences = listing(feed, Range { from: none, to: none }, start, (arrival, nights) => {
+    allows(printed, arrival, nights)
+  })
+
+  expect report.remarks == differences.map(line => line.replace("2027-", "9999-"))
+  expect report.has_problem == not differences.is_empty()
+
+  ruled = to_codes(file, Printout { rules: true })
+  expect ruled == Report { ..report, output: ruled.output }
+  scope = Scope { lengths: feed.lengths }
+  expect to_patterns(ruled.output, scope) == to_patterns(report.output, scope)
 }

@@ -6,7 +6,7 @@ import ./cells { has_only_codes, is_all_codes }
 import ./patterns { Patterns, letters, pattern_for }
 import ./rows {
   BadFile, Row, are_by_date, are_patterns, by_date, calendar_in, date_of, day_text, describes,
-  patterns_in, spell_out,
+  has_dated_arrivals, patterns_in, spell_out,
 }
 import ./rules { Dates, Rule, RuleRow, are_read_as, calendar_of, is_a_rule, rules_in }
 import ./weekdays { days_text, read_days, write_days }
@@ -136,7 +136,7 @@ pub fn read_calendar(text: Str) -> Calendar {
 }
 
 pub fn read_patterns(text: Str) -> Patterns {
-  claim if succeeds { result.rows.size > 0 }
+  claim if succeeds { has_dated_arrivals(result) }
   claim if read_rows(text, "arrival", "pattern") returns rows {
     succeeds == are_patterns(rows) and if succeeds { spell_out(rows, result) }
   }

@@ -199,6 +199,13 @@ pub spec fn spell_out(rows: [Row], patterns: Patterns) -> Bool {
   }
 }
 
+// Whether there's an arrival, and each is from 0000-01-01 to 9999-12-31. A checkout may be later.
+pub spec fn has_dated_arrivals(patterns: Patterns) -> Bool {
+  patterns.rows.size > 0
+    and is_a_date(patterns.first)
+    and is_a_date(patterns.first + patterns.rows.size - 1)
+}
+
 // A missing date or letter is refused, because taking it for either Y or N would be a guess.
 pub fn patterns_in(rows: [Row]) -> Patterns {
   claim succeeds == are_patterns(rows)
