@@ -12,7 +12,7 @@ None.
 3. Recovered codes reproduce the patterns exactly, or else every arrival and length that differs is
    listed, and no other. With `--from` or `--to`, that goes for the printed codes and the arrivals
    in the range. A stay that arrives outside it isn't listed, and doesn't affect the exit code.
-4. If any codes could reproduce the patterns, the recovered ones do.
+4. If any codes could reproduce the patterns, the recovered ones do. No code is after 9999-12-31.
 5. Recovered codes never turn away a stay that the patterns permit.
 6. A refused stay is explained by every code that refuses it, and a permitted stay by none.
 7. A night is listed exactly when no permitted stay includes it.
@@ -33,7 +33,8 @@ None.
     and each once, and no other row.
 17. `codes --from` and `--to` print just the rows in that range, each as it is without the options.
     Recovery always works on the whole file, and rules 4 and 10 are about all that it recovers.
-18. `codes` exits with 0 only if the codes that it prints reproduce every pattern in the range.
+18. `codes` exits with 0 only if the codes that it prints reproduce every pattern in the range, and
+    it refuses no valid patterns whose range holds an arrival.
 19. No calendar is accepted while the ignored cell just after `codes` holds only codes.
 20. `patterns` remarks on a maximum exactly when some date's is at least `--lengths`, and under
     3652424.
@@ -66,7 +67,6 @@ None.
 - `codes --rules` never gives a date the same code in two rows, even where that would save a row.
   Its first row stays bare, even if another has the same dates.
 - `codes` refuses a range that holds no arrival, even if it holds a code that's after the last one.
-- Patterns that need a code after 9999-12-31 are refused by `codes`, whatever the range.
 - `patterns` and `nights` say on standard error if a calendar has a minimum that's longer than
   `--lengths`, since it then looks like a closure. That remark and the one on a maximum write their
   numbers without commas.

@@ -122,7 +122,8 @@ of MIN10 come back as 6 days of CTA and 8 of CLOSED. A run at the very start of 
 CTA.
 
 If no codes reproduce the patterns, it prints the closest that keep every Y, and lists each arrival
-and length that differs on standard error.
+and length that differs on standard error. No code can be written after 9999-12-31, so that includes
+an N that only a later code could refuse.
 
     $ printf 'arrival,pattern\n2027-03-01,NYNY\n2027-03-02,YYYY\n' | los codes -
     date,codes
@@ -213,7 +214,8 @@ memory.
 **`codes`**
 
 Codes are recovered from the whole file, whatever `--from` and `--to` say. Only the stays that have
-a letter count here, so nothing is proved about longer stays or other arrivals.
+a letter count here, so nothing is proved about longer stays or other arrivals. No calendar,
+recovered or not, has a code after 9999-12-31.
 
 - If any calendar of these six codes reproduces the patterns, the recovered one does.
 - The recovered codes refuse no Y. They permit an N only if no calendar could refuse it without
@@ -231,8 +233,7 @@ Then it prints the part that's in the range. That part may permit more Ns than t
   order, no stay is there twice, and the counts are right.
 - It exits with 0 only if the printed codes reproduce every pattern in the range, and with 1 only if
   they don't.
-- It gives no answer exactly when the range holds no arrival, or it has chosen a code for a date
-  after 9999-12-31.
+- For valid patterns, it gives no answer exactly when the range holds no arrival.
 
 **`explain`**
 

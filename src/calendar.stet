@@ -6,6 +6,9 @@
 // No stay arrives before 0000-01-01.
 pub const earliest_day = -719_528
 
+// No code can be written after 9999-12-31, though a pattern may have letters for stays that run on.
+pub const latest_day = 2_932_896
+
 // No stay can be longer than the span from 0000-01-01 to 9999-12-31.
 pub const most_nights = 3_652_424
 pub type Nights = Int where 1 <= it <= most_nights
@@ -124,6 +127,13 @@ pub spec fn may_include(date: Restrictions, nights: Int) -> Bool {
 pub spec fn is_within(calendar: Calendar, first: Int, end: Int) -> Bool {
   every day: Int {
     first <= day < end or listed(calendar, day) == Restrictions {}
+  }
+}
+
+// Whether it has no restrictions after 9999-12-31, where no file could give any.
+pub spec fn can_be_written(calendar: Calendar) -> Bool {
+  every day: Int {
+    day <= latest_day or listed(calendar, day) == Restrictions {}
   }
 }
 

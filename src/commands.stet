@@ -1,7 +1,10 @@
 // What each command prints, given the text of its file. Nothing here uses a port.
 import cli
 import time { Date }
-import ./calendar { Calendar, Nights, Restrictions, is_open_outside, is_within, listed, permits }
+import ./calendar {
+  Calendar, Nights, Restrictions, can_be_written, is_open_outside, is_within, latest_day, listed,
+  permits,
+}
 import ./cells { has_only_codes, needs_no_quotes, stands_for }
 import ./codes { DatedCode, spells }
 import ./condense { are_rules_for, condense }
@@ -381,30 +384,26 @@ spec fn reproduces_range(printed: Calendar, patterns: Patterns, printout: Printo
 
 // Returns the rows that the whole calendar has from `first` to `last`.
 fn rows_between(calendar: Calendar, patterns: Patterns, first: Int, last: Int) -> List<Row> {
-  proved require patterns.rows.size > 0
+  proved require has_dated_arrivals(patterns) and can_be_written(calendar)
   proved require is_within(
     calendar,
     patterns.first,
     patterns.first + patterns.rows.size + patterns.lengths,
   )
 
-  claim fails == any day: Int { not is_a_date(day) and has_a_row(calendar, patterns, day) }
-  claim if succeeds { are_by_date(result) }
-  claim if succeeds {
-    every row in result {
-      first <= row.day <= last and is_row_of(row, calendar, patterns)
-    }
+  claim are_by_date(result)
+  claim every row in result {
+    first <= row.day <= last and is_row_of(row, calendar, patterns)
   }
 
   claim every day in first..=last {
-    if succeeds and has_a_row(calendar, patterns, day) {
+    if has_a_row(calendar, patterns, day) {
       any row in result { row.day == day }
     }
   }
 
-  end = patterns.end() + patterns.lengths
+  end = min(patterns.end() + patterns.lengths, latest_day + 1)
   var rows = rows_for(calendar, patterns.first, patterns.rows.size, end)
-    else fail BadRequest { message: "the patterns need a code on a date after 9999-12-31" }
   prove every day: Int {
     if has_a_row(calendar, patterns, day) {
       any row in rows { row.day == day }
@@ -550,7 +549,10 @@ fn reasons_in_patterns(patterns: Patterns, arrival: Int, nights: Nights) -> List
 
   // If none is named, it's true that no code could refuse the stay and spare every Y.
   claim every other: Calendar {
-    if succeeds and result.size == 1 and keeps_every_yes(other, patterns) {
+    if succeeds
+        and result.size == 1
+        and can_be_written(other)
+        and keeps_every_yes(other, patterns) {
       permits(other, arrival, nights)
     }
   }

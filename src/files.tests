@@ -266,7 +266,7 @@ test "a calendar that's written reads back, on any dates" (
     days: Map.of_pairs(List.filled_by(end - first, at => (first + at, dates[at]))),
   }
 
-  written = rows_for(calendar, first, end - first, end) else panic("every day has a date")
+  written = rows_for(calendar, first, end - first, end)
   expect read_calendar(write_calendar(written)) == calendar
 }
 

@@ -291,8 +291,12 @@ test "codes goes past the last arrival where it has to" with scenarios {
       == CommandResult { stdout: "date,codes\n2027-03-01,MIN3\n2027-03-07,CTD\n" }
     expect run_command("codes -", input: "arrival,pattern\n9999-12-31,NYY\n")
       == CommandResult { stdout: "date,codes\n9999-12-31,MIN2\n" }
-    expect run_command("codes -", input: "arrival,pattern\n9999-12-31,YNY\n")
-      == bad_input("the patterns need a code on a date after 9999-12-31")
+    expect run_command("codes -", input: "arrival,pattern\n9999-12-31,YNY\n") == CommandResult {
+      exit_code: 1,
+      stdout: "date,codes\n9999-12-31,\n",
+      stderr: "No codes reproduce these patterns exactly. The closest permit 1 stay marked N:\n"
+        + "  9999-12-31 for 2 nights\n",
+    }
   })
 }
 
@@ -562,8 +566,10 @@ test "the first row of codes --rules is bare, and reaches the last code" with sc
       == rules_file(["2027-03-01,2027-03-02,,", "2027-03-01,2027-03-02,,MIN2"])
     expect rules_from("YNY").stdout
       == rules_file(["2027-03-01,2027-03-03,,", "2027-03-03,2027-03-03,,CTD"])
-    expect run_command("codes - --rules", input: "arrival,pattern\n9999-12-31,YNY\n")
-      == bad_input("the patterns need a code on a date after 9999-12-31")
+    expect codes_for("9999-12-31", "YNY", "--rules") == CommandResult {
+      ..codes_for("9999-12-31", "YNY", ""),
+      stdout: rules_file(["9999-12-31,9999-12-31,,"]),
+    }
   })
 }
 
@@ -695,8 +701,6 @@ test "a file that's refused is refused with any range" with scenarios {
   with_tool(() => {
     expect codes_for("2027-03-01", "YYY YYY YXY", "--to 2027-03-01")
       == bad_input(`line 4: "YXY" isn't a pattern like NNYYYNY`)
-    expect codes_for("9999-12-30", "YYN YNY", "--to 9999-12-30")
-      == bad_input("the patterns need a code on a date after 9999-12-31")
   })
 }
 
@@ -715,6 +719,10 @@ test "codes lists the stays that only a code after 9999-12-31 could refuse" with
       stderr: "No codes reproduce these patterns exactly. The closest permit 1 stay marked N:\n"
         + "  9999-12-31 for 3 nights\n",
     }
+
+    // Here, the one such stay arrives outside the range.
+    expect codes_for("9999-12-30", "YYN YNY", "--to 9999-12-30")
+      == CommandResult { stdout: dated_file(["9999-12-30,MAX2"]) }
   })
 }
 

@@ -1,5 +1,5 @@
 // Works backward from patterns to codes.
-import ./calendar { Calendar, Nights, Restrictions, is_within, listed, permits }
+import ./calendar { Calendar, Nights, Restrictions, can_be_written, is_within, listed, permits }
 import ./codes { DatedCode }
 import ./patterns { Patterns, covers, patterns_for, reproduces, says_yes }
 import ./simplify { has_code, is_needed, simplify }
@@ -58,14 +58,14 @@ pub fn recover(patterns: Patterns) -> Recovery {
 
   // No other codes could refuse a listed stay, without turning such a guest away.
   claim every other: Calendar, stay: Stay {
-    if keeps_every_yes(other, patterns) and result.differences.has(stay) {
+    if can_be_written(other) and keeps_every_yes(other, patterns) and result.differences.has(stay) {
       permits(other, stay.arrival, stay.nights)
     }
   }
 
   // If any codes reproduce the patterns, these do.
   claim every other: Calendar {
-    if reproduces(other, patterns) {
+    if can_be_written(other) and reproduces(other, patterns) {
       reproduces(result.calendar, patterns) and result.differences.is_empty()
     }
   }
@@ -82,7 +82,7 @@ pub fn recover(patterns: Patterns) -> Recovery {
     patterns.first + patterns.rows.size + patterns.lengths,
   )
 
-  claim result.calendar.seasons.is_empty()
+  claim can_be_written(result.calendar) and result.calendar.seasons.is_empty()
 
   var calendar = strictest(patterns)
   closest = patterns_for(calendar, patterns.first, patterns.end(), patterns.lengths)

@@ -116,23 +116,14 @@ pub spec fn are_written(rows: [Row], first: Int, count: Int) -> Bool {
     and every at in 0..count { rows[at].day == first + at }
 }
 
-// Gives a row to each of `count` days from `first`, and to each later day that has codes. Returns
-// none if one of those has no date.
-pub fn rows_for(calendar: Calendar, first: Int, count: Size, end: Int) -> List<Row>? {
+// Gives a row to each of `count` days from `first`, and to each later day that has codes.
+pub fn rows_for(calendar: Calendar, first: Int, count: Size, end: Int) -> List<Row> {
   proved require first + count <= end and is_within(calendar, first, end)
+  proved require is_a_date(first) and is_a_date(end - 1)
 
-  claim if result is some(rows) {
-    describes(rows, calendar) and are_written(rows, first, count)
-  }
-
-  claim if result is some(rows) {
-    every row in rows {
-      row.day < first + count or listed(calendar, row.day) != Restrictions {}
-    }
-  }
-
-  claim (result is none) == any day in first..end {
-    not is_a_date(day) and (day < first + count or listed(calendar, day) != Restrictions {})
+  claim describes(result, calendar) and are_written(result, first, count)
+  claim every row in result {
+    row.day < first + count or listed(calendar, row.day) != Restrictions {}
   }
 
   var rows = List<Row>()
@@ -151,7 +142,7 @@ pub fn rows_for(calendar: Calendar, first: Int, count: Size, end: Int) -> List<R
 
     cell = write_codes(calendar.on(day))
     if cell.is_empty() and day >= first + count { continue }
-    rows.push(Row { line: rows.size + 2, day: try DayNumber.of(day), cell })
+    rows.push(Row { line: rows.size + 2, day, cell })
   }
 
   rows

@@ -3,7 +3,8 @@
 // A code only ever refuses stays, so patterns can be reproduced just when each N is refused by some
 // code that refuses no Y. Taking all such codes therefore succeeds whenever anything could.
 import ./calendar {
-  Calendar, Nights, Restrictions, is_within, listed, may_arrive, may_include, permits,
+  Calendar, Nights, Restrictions, can_be_written, is_within, latest_day, listed, may_arrive,
+  may_include, permits,
 }
 import ./patterns { Patterns, covers, says_yes }
 
@@ -104,12 +105,13 @@ fn strictest_on(patterns: Patterns, day: Int) -> Restrictions {
   date
 }
 
-// Lists each day from the first arrival to the last checkout.
+// Lists each day from the first arrival to the last checkout, or to 9999-12-31 if that comes first.
 pub fn strictest(patterns: Patterns) -> Calendar {
   claim is_within(result, patterns.first, patterns.first + patterns.rows.size + patterns.lengths)
-  claim keeps_every_yes(result, patterns) and result.seasons.is_empty()
+  claim keeps_every_yes(result, patterns) and can_be_written(result) and result.seasons.is_empty()
   claim every other: Calendar, arrival: Int, nights: Int {
-    if keeps_every_yes(other, patterns)
+    if can_be_written(other)
+        and keeps_every_yes(other, patterns)
         and covers(patterns, arrival, nights)
         and permits(result, arrival, nights) {
       permits(other, arrival, nights)
@@ -117,7 +119,7 @@ pub fn strictest(patterns: Patterns) -> Calendar {
   }
 
   var calendar = Calendar {}
-  for day in patterns.first..patterns.end() + patterns.lengths {
+  for day in patterns.first..min(patterns.end() + patterns.lengths, latest_day + 1) {
     invariant every done in patterns.first..day {
       spares_every_yes(listed(calendar, done), done, patterns) and every other: Restrictions {
         if spares_every_yes(other, done, patterns) {

@@ -111,6 +111,15 @@ expect_exit 0 codes patterns.csv --rules --from 0000-01-02 --to 9999-12-30
 printf '%s\n' from,to,days,codes 0000-01-02,9999-12-30,, '0000-01-07,9999-12-25,Fri Sat,MIN2' |
   cmp - out
 
+# The longest pattern that there is, with stays that run far past the last date.
+awk 'BEGIN {
+  printf "arrival,pattern\n9999-12-30,YN"
+  for (nights = 3; nights <= 3652424; nights++) printf "Y"
+  print ""
+}' > last.csv
+expect_exit 0 codes last.csv
+printf '%s\n' date,codes 9999-12-30, 9999-12-31,THRU3 | cmp - out
+
 if [ -w /dev/full ]; then
   code=0
   "$PROGRAM" patterns calendar.csv > /dev/full 2> err || code=$?
