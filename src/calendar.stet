@@ -130,11 +130,10 @@ pub spec fn is_within(calendar: Calendar, first: Int, end: Int) -> Bool {
   }
 }
 
-// Whether it has no restrictions after 9999-12-31, where no file could give any.
+// Whether it has no restrictions after 9999-12-31, where no file could give any. This doesn't use
+// `latest_day`, so that a slip there would fail the proofs.
 pub spec fn can_be_written(calendar: Calendar) -> Bool {
-  every day: Int {
-    day <= latest_day or listed(calendar, day) == Restrictions {}
-  }
+  every day: Int { day <= 2_932_896 or listed(calendar, day) == Restrictions {} }
 }
 
 // Whether nothing is restricted before the calendar's first date, or after its last.
