@@ -95,3 +95,11 @@ README.md or NOTES.md allows each of these, but each could hurt a user.
 4. **A code after a comma can be dropped.** Under the header `date,codes,note`, the row
    `2027-03-01,MIN3,CLOSED` has CLOSED as its note, and `explain` permits 3 nights. The same goes
    for a third column with no name, as a spreadsheet saves when a code is typed in the next cell.
+
+## Fixed since these reviews
+
+- From the first: bug 1 (the last days of 9999), and the owner's items 1 (`codes --to`) and 4 (rules
+  with a `date` column).
+- From the second: the owner's items 2 (a long maximum) and 4 (a code after a comma).
+
+The other findings stand.
