@@ -2,70 +2,47 @@
 // each command, and then those of what the commands share.
 import server/scenarios { CommandResult, run_command }
 
-// ---- Files, and running the program ----
+// ---- Files, whether they're read or printed ----
 
-fn dated_file(rows: [Str]) -> Text { "date,codes\n{rows.join("\n")}\n" }
+fn csv_file(header: Str, rows: [Str]) -> Text { "{header}\n" + rows.map(row => "{row}\n").join("") }
 
-fn rules_file(rows: [Str]) -> Text { "from,to,days,codes\n{rows.join("\n")}\n" }
+fn dated_file(rows: [Str]) -> Text { csv_file("date,codes", rows) }
 
-const march = """
-  date,codes
-  2027-03-01,MIN3
-  2027-03-05,THRU2
-  2027-03-07,CTD
-  2027-03-08,CTA
+fn rules_file(rows: [Str]) -> Text { csv_file("from,to,days,codes", rows) }
 
-  """
+// Takes the patterns for the arrivals from `first` on, with spaces between them.
+fn patterns_file(first: Str, patterns: Str) -> Text {
+  words = patterns.words().list()
+  rows = List.filled_by(words.size, at => {
+    arrival = Date.parse(first)?.plus_days(at) else panic("it's a date")
+    "{arrival},{words[at]}"
+  })
 
-const march_patterns = """
-  arrival,pattern
-  2027-03-01,NNYYYNY
-  2027-03-02,YYYYNYY
-  2027-03-03,YYYNYYY
-  2027-03-04,YYNYYYY
-  2027-03-05,NNYYYYY
-  2027-03-06,NYYYYYY
-  2027-03-07,YYYYYYY
-  2027-03-08,NNNNNNN
+  csv_file("arrival,pattern", rows.map(row => row[..]))
+}
 
-  """
+const march =
+  dated_file(["2027-03-01,MIN3", "2027-03-05,THRU2", "2027-03-07,CTD", "2027-03-08,CTA"])
 
-const irregular = "arrival,pattern\n2027-03-01,NYNY\n2027-03-02,YYNY\n2027-03-03,YYYY\n"
+const march_patterns =
+  patterns_file("2027-03-01", "NNYYYNY YYYYNYY YYYNYYY YYNYYYY NNYYYYY NYYYYYY YYYYYYY NNNNNNN")
 
-const closing = "NNYYYNY YYYYNYY YYYNYYN YNNYYNN NNYYNNN NYYNNNN YYNNNNN NNNNNNN NNNNNNN"
+// These are the patterns of examples/march.csv, which ends with a closed night.
+const closing = patterns_file(
+  "2027-03-01",
+  "NNYYYNY YYYYNYY YYYNYYN YNNYYNN NNYYNNN NYYNNNN YYNNNNN NNNNNNN NNNNNNN",
+)
+
+// No codes reproduce these.
+const irregular = patterns_file("2027-03-01", "NYNY YYNY YYYY")
+
+const may = patterns_file("2027-05-03", "NYY YYY NYY YYY NNY YYY YYY")
 
 fn with_tool(scene: fn()) {
   scenarios.run(main, autostart: false, files: [("march.csv", march)], scene)
 }
 
-// Runs patterns on a calendar with these rows.
-fn patterns_of(calendar: Str, options: Str = "") -> CommandResult {
-  run_command("patterns - {options}", input: "date,codes\n{calendar}\n")
-}
-
-// Takes the patterns for the arrivals from `first` on, with spaces between them.
-fn codes_for(first: Str, patterns: Str, options: Str) -> CommandResult {
-  start = Date.parse(first) else panic("it's a date")
-  var input = "arrival,pattern\n"
-  for at, pattern in patterns.words().list() {
-    input.add("{rows.date_of(start.day_number() + at)},{pattern}\n")
-  }
-
-  run_command("codes - {options}", input)
-}
-
-// The first arrival is on a Monday.
-fn rules_from(patterns: Str) -> CommandResult { codes_for("2027-03-01", patterns, "--rules") }
-
-fn may_codes(options: Str) -> CommandResult {
-  codes_for("2027-05-03", "NYY YYY NYY YYY NNY YYY YYY", options)
-}
-
 // ---- What the program says ----
-
-fn prints(patterns: Str, stderr: Str = "") -> CommandResult {
-  CommandResult { stdout: "arrival,pattern\n{patterns}\n", stderr }
-}
 
 fn bad_input(message: Str) -> CommandResult {
   CommandResult { exit_code: 2, stderr: "los: {message}\n" }
@@ -79,12 +56,29 @@ fn stray_codes(line: Int, cell: Str) -> CommandResult {
   bad_input("line {line}: \"{cell}\" is in a column that's ignored: {advice}")
 }
 
+fn minimum_remark(nights: Int) -> Text {
+  "The calendar has a minimum of {nights} nights, which only shows with --lengths {nights}.\n"
+}
+
 fn maximum_remark(nights: Str, lengths: Int) -> Text {
   "The calendar has a maximum of {nights}, which only shows with --lengths {lengths}.\n"
 }
 
 fn earlier_remark(first: Str, from: Str) -> Text {
   "The calendar also refuses stays that arrive before {first}, which only show with --from {from}.\n"
+}
+
+fn listing(opening: Str, stays: [Str]) -> Text {
+  count = if stays.size == 1 { "1 stay" } else { "{stays.size} stays" }
+  "{opening} {count} marked N:\n" + stays.map(stay => "  {stay}\n").join("")
+}
+
+fn inexact_listing(stays: [Str]) -> Text {
+  listing("No codes reproduce these patterns exactly. The closest permit", stays)
+}
+
+fn cut_short_listing(stays: [Str]) -> Text {
+  listing("Leaving out the codes after --to permits", stays)
 }
 
 // ---- patterns ----
@@ -97,16 +91,16 @@ test "patterns covers every date from the calendar's first to its last" with sce
 
   with_tool(() => {
     expect run_command("patterns march.csv") == expected
-    expect run_command("patterns -", input: march) == expected
+    expect run_command("patterns -", march) == expected
   })
 }
 
 test "patterns takes other dates and lengths" with scenarios {
   with_tool(() => {
     expect run_command("patterns march.csv --from 2027-02-28 --to 2027-03-01 --lengths 3")
-      == CommandResult { stdout: "arrival,pattern\n2027-02-28,YYY\n2027-03-01,NNY\n" }
-    expect run_command("patterns - --from 2028-02-29 --to 2028-02-29", input: "date,codes\n")
-      == CommandResult { stdout: "arrival,pattern\n2028-02-29,YYYYYYY\n" }
+      == CommandResult { stdout: patterns_file("2027-02-28", "YYY NNY") }
+    expect run_command("patterns - --from 2028-02-29 --to 2028-02-29", dated_file([]))
+      == CommandResult { stdout: patterns_file("2028-02-29", "YYYYYYY") }
   })
 }
 
@@ -116,22 +110,8 @@ test "patterns reads rules" with scenarios {
     "2027-03-05,2027-03-06,,MIN3",
     "2027-02-27,2027-03-10,Tue,CTD",
   ])
-  stdout = """
-    arrival,pattern
-    2027-02-27,YYNY
-    2027-02-28,YNYY
-    2027-03-01,NYYY
-    2027-03-02,YYYY
-    2027-03-03,YYYY
-    2027-03-04,YYYY
-    2027-03-05,NNYN
-    2027-03-06,NNNY
-    2027-03-07,NNYY
-    2027-03-08,NYYY
-    2027-03-09,YYYY
-    2027-03-10,YYYY
-
-    """
+  stdout =
+    patterns_file("2027-02-27", "YYNY YNYY NYYY YYYY YYYY YYYY NNYN NNNY NNYY NYYY YYYY YYYY")
   with_tool(() => {
     expect run_command("patterns - --lengths 4", input)
       == CommandResult { stdout, stderr: earlier_remark("2027-02-27", "2027-02-26") }
@@ -140,10 +120,9 @@ test "patterns reads rules" with scenarios {
 
 test "a minimum that's longer than the patterns is pointed out" with scenarios {
   with_tool(() => {
-    expect run_command("patterns -", input: "date,codes\n2027-03-01,THRU8\n") == CommandResult {
-      stdout: "arrival,pattern\n2027-03-01,NNNNNNN\n",
-      stderr: "The calendar has a minimum of 8 nights, which only shows with --lengths 8.\n"
-        + earlier_remark("2027-03-01", "2027-02-23"),
+    expect run_command("patterns -", dated_file(["2027-03-01,THRU8"])) == CommandResult {
+      stdout: patterns_file("2027-03-01", "NNNNNNN"),
+      stderr: minimum_remark(8) + earlier_remark("2027-03-01", "2027-02-23"),
     }
   })
 }
@@ -157,155 +136,165 @@ test "patterns names the largest maximum that its letters hide" with scenarios {
   ])
   stderr = maximum_remark("14 nights", 15)
   with_tool(() => {
-    expect run_command("patterns -", input) == prints(
-      "2027-03-01,YYYYYYY\n2027-03-02,YYYYYYY\n2027-03-03,YYYYYYY\n2027-03-04,YYYYYNN",
+    expect run_command("patterns -", input) == CommandResult {
+      stdout: patterns_file("2027-03-01", "YYYYYYY YYYYYYY YYYYYYY YYYYYNN"),
       stderr,
-    )
+    }
+
     expect run_command("patterns - --from 2027-03-04", input)
-      == prints("2027-03-04,YYYYYNN", stderr)
+      == CommandResult { stdout: patterns_file("2027-03-04", "YYYYYNN"), stderr }
     expect run_command("nights -", input)
       == CommandResult { stderr: "Every night is in some permitted stay of up to 7 nights.\n" }
   })
 }
 
 test "a maximum is hidden from the patterns' length on, unless it refuses nothing" with scenarios {
+  two_dates = dated_file(["2027-03-01,MAX3652424", "2027-03-02,MAX9"])
   with_tool(() => {
-    expect patterns_of("2027-03-01,MAX6").stderr == ""
-    expect patterns_of("2027-03-01,MAX7").stderr == maximum_remark("7 nights", 8)
-    expect patterns_of("2027-03-01,MAX1", "--lengths 1").stderr == maximum_remark("1 night", 2)
-    expect patterns_of("2027-03-01,MAX3652423").stderr == maximum_remark("3652423 nights", 3652424)
-    expect patterns_of("2027-03-01,MAX3652424").stderr == ""
-    expect patterns_of("2027-03-01,MAX3652424\n2027-03-02,MAX9").stderr
-      == maximum_remark("9 nights", 10)
+    expect run_command("patterns -", dated_file(["2027-03-01,MAX6"])).stderr == ""
+    expect run_command("patterns -", dated_file(["2027-03-01,MAX7"])).stderr
+      == maximum_remark("7 nights", 8)
+    expect run_command("patterns - --lengths 1", dated_file(["2027-03-01,MAX1"])).stderr
+      == maximum_remark("1 night", 2)
+    expect run_command("patterns -", dated_file(["2027-03-01,MAX3652423"])).stderr
+      == maximum_remark("3652423 nights", 3652424)
+    expect run_command("patterns -", dated_file(["2027-03-01,MAX3652424"])).stderr == ""
+    expect run_command("patterns -", two_dates).stderr == maximum_remark("9 nights", 10)
   })
 }
 
 test "patterns names the earliest arrival that would have an N" with scenarios {
   with_tool(() => {
-    expect patterns_of("2027-12-24,CLOSED\n2027-12-25,CLOSED") == prints(
-      "2027-12-24,NNNNNNN\n2027-12-25,NNNNNNN",
-      "The calendar also refuses stays that arrive before 2027-12-24, "
-        + "which only show with --from 2027-12-18.\n",
-    )
-    expect patterns_of("2027-12-24,CTD")
-      == prints("2027-12-24,YYYYYYY", earlier_remark("2027-12-24", "2027-12-17"))
-    expect patterns_of("2027-03-09,THRU3")
-      == prints("2027-03-09,NNYYYYY", earlier_remark("2027-03-09", "2027-03-08"))
+    expect run_command("patterns -", dated_file(["2027-12-24,CLOSED", "2027-12-25,CLOSED"]))
+      == CommandResult {
+        stdout: patterns_file("2027-12-24", "NNNNNNN NNNNNNN"),
+        stderr: earlier_remark("2027-12-24", "2027-12-18"),
+      }
+
+    expect run_command("patterns -", dated_file(["2027-12-24,CTD"])) == CommandResult {
+      stdout: patterns_file("2027-12-24", "YYYYYYY"),
+      stderr: earlier_remark("2027-12-24", "2027-12-17"),
+    }
+
+    expect run_command("patterns -", dated_file(["2027-03-09,THRU3"])) == CommandResult {
+      stdout: patterns_file("2027-03-09", "NNYYYYY"),
+      stderr: earlier_remark("2027-03-09", "2027-03-08"),
+    }
   })
 }
 
 test "a code after --to can refuse an earlier arrival" with scenarios {
+  input = dated_file(["2027-03-01,", "2027-03-04,CLOSED"])
   with_tool(() => {
-    expect patterns_of("2027-03-01,\n2027-03-04,CLOSED", "--lengths 5 --to 2027-03-02")
-      == prints("2027-03-01,YYYNN\n2027-03-02,YYNNN", earlier_remark("2027-03-01", "2027-02-28"))
+    expect run_command("patterns - --lengths 5 --to 2027-03-02", input) == CommandResult {
+      stdout: patterns_file("2027-03-01", "YYYNN YYNNN"),
+      stderr: earlier_remark("2027-03-01", "2027-02-28"),
+    }
   })
 }
 
 test "nothing is said of earlier arrivals if none has an N, or --from is given" with scenarios {
+  two_dates = dated_file(["2027-03-01,MIN2 MAX2 THRU2", "2027-03-03,CLOSED"])
   with_tool(() => {
-    expect patterns_of("2027-03-01,MIN2 MAX2 THRU2\n2027-03-03,CLOSED", "--lengths 3")
-      == prints("2027-03-01,NYN\n2027-03-02,YNN\n2027-03-03,NNN")
-    expect patterns_of("2027-12-24,CLOSED", "--from 2027-12-23")
-      == prints("2027-12-23,YNNNNNN\n2027-12-24,NNNNNNN")
-    expect patterns_of("2027-12-24,CLOSED", "--from 2027-12-24") == prints("2027-12-24,NNNNNNN")
+    expect run_command("patterns - --lengths 3", two_dates)
+      == CommandResult { stdout: patterns_file("2027-03-01", "NYN YNN NNN") }
+    expect run_command("patterns - --from 2027-12-23", dated_file(["2027-12-24,CLOSED"]))
+      == CommandResult { stdout: patterns_file("2027-12-23", "YNNNNNN NNNNNNN") }
+    expect run_command("patterns - --from 2027-12-24", dated_file(["2027-12-24,CLOSED"]))
+      == CommandResult { stdout: patterns_file("2027-12-24", "NNNNNNN") }
   })
 }
 
 test "no arrival is earlier than 0000-01-01" with scenarios {
   with_tool(() => {
-    expect patterns_of("0000-01-03,CLOSED")
-      == prints("0000-01-03,NNNNNNN", earlier_remark("0000-01-03", "0000-01-01"))
-    expect patterns_of("0000-01-01,CLOSED CTD") == prints("0000-01-01,NNNNNNN")
+    expect run_command("patterns -", dated_file(["0000-01-03,CLOSED"])) == CommandResult {
+      stdout: patterns_file("0000-01-03", "NNNNNNN"),
+      stderr: earlier_remark("0000-01-03", "0000-01-01"),
+    }
+
+    expect run_command("patterns -", dated_file(["0000-01-01,CLOSED CTD"]))
+      == CommandResult { stdout: patterns_file("0000-01-01", "NNNNNNN") }
   })
 }
 
 test "the remark on earlier arrivals follows the one on a minimum" with scenarios {
-  minimum = "The calendar has a minimum of 10 nights, which only shows with --lengths 10.\n"
   with_tool(() => {
-    expect patterns_of("2027-12-24,THRU10")
-      == prints("2027-12-24,NNNNNNN", minimum + earlier_remark("2027-12-24", "2027-12-18"))
+    expect run_command("patterns -", dated_file(["2027-12-24,THRU10"])) == CommandResult {
+      stdout: patterns_file("2027-12-24", "NNNNNNN"),
+      stderr: minimum_remark(10) + earlier_remark("2027-12-24", "2027-12-18"),
+    }
   })
 }
 
 test "the remark on a maximum comes between the other two" with scenarios {
-  minimum = "The calendar has a minimum of 10 nights, which only shows with --lengths 10.\n"
   with_tool(() => {
-    expect patterns_of("2027-12-24,THRU10 MAX12").stderr
-      == minimum + maximum_remark("12 nights", 13) + earlier_remark("2027-12-24", "2027-12-18")
+    expect run_command("patterns -", dated_file(["2027-12-24,THRU10 MAX12"])).stderr
+      == minimum_remark(10)
+        + maximum_remark("12 nights", 13)
+        + earlier_remark("2027-12-24", "2027-12-18")
   })
 }
 
 // ---- codes ----
 
 test "codes recovers a calendar that gives the same patterns" with scenarios {
-  stdout = """
-    date,codes
-    2027-03-01,MIN3
-    2027-03-02,
-    2027-03-03,
-    2027-03-04,
-    2027-03-05,MIN3
-    2027-03-06,
-    2027-03-07,CTD
-    2027-03-08,CTA
-
-    """
+  stdout = dated_file([
+    "2027-03-01,MIN3", "2027-03-02,", "2027-03-03,", "2027-03-04,", "2027-03-05,MIN3",
+    "2027-03-06,", "2027-03-07,CTD", "2027-03-08,CTA",
+  ])
 
   // On the 5th, THRU2 refuses 1 night and the CTD refuses 2, which reads as a minimum of 3.
   with_tool(() => {
-    expect run_command("codes -", input: march_patterns) == CommandResult { stdout }
+    expect run_command("codes -", march_patterns) == CommandResult { stdout }
   })
 }
 
 test "codes goes past the last arrival where it has to" with scenarios {
   with_tool(() => {
-    expect run_command("codes -", input: "arrival,pattern\n2027-03-01,NNYYYNY\n")
-      == CommandResult { stdout: "date,codes\n2027-03-01,MIN3\n2027-03-07,CTD\n" }
-    expect run_command("codes -", input: "arrival,pattern\n9999-12-31,NYY\n")
-      == CommandResult { stdout: "date,codes\n9999-12-31,MIN2\n" }
-    expect run_command("codes -", input: "arrival,pattern\n9999-12-31,YNY\n") == CommandResult {
+    expect run_command("codes -", patterns_file("2027-03-01", "NNYYYNY"))
+      == CommandResult { stdout: dated_file(["2027-03-01,MIN3", "2027-03-07,CTD"]) }
+    expect run_command("codes -", patterns_file("9999-12-31", "NYY"))
+      == CommandResult { stdout: dated_file(["9999-12-31,MIN2"]) }
+    expect run_command("codes -", patterns_file("9999-12-31", "YNY")) == CommandResult {
       exit_code: 1,
-      stdout: "date,codes\n9999-12-31,\n",
-      stderr: "No codes reproduce these patterns exactly. The closest permit 1 stay marked N:\n"
-        + "  9999-12-31 for 2 nights\n",
+      stdout: dated_file(["9999-12-31,"]),
+      stderr: inexact_listing(["9999-12-31 for 2 nights"]),
     }
   })
 }
 
 test "codes lists every stay that differs" with scenarios {
   with_tool(() => {
-    expect run_command("codes -", input: irregular) == CommandResult {
+    expect run_command("codes -", irregular) == CommandResult {
       exit_code: 1,
-      stdout: "date,codes\n2027-03-01,MIN2\n2027-03-02,\n2027-03-03,\n",
-      stderr: "No codes reproduce these patterns exactly. The closest permit 2 stays marked N:\n"
-        + "  2027-03-01 for 3 nights\n  2027-03-02 for 3 nights\n",
+      stdout: dated_file(["2027-03-01,MIN2", "2027-03-02,", "2027-03-03,"]),
+      stderr: inexact_listing(["2027-03-01 for 3 nights", "2027-03-02 for 3 nights"]),
     }
   })
 }
 
 test "codes reproduces patterns that run past 9999-12-31 with codes up to it" with scenarios {
   with_tool(() => {
-    expect codes_for("9999-12-30", "YNY", "")
+    expect run_command("codes -", patterns_file("9999-12-30", "YNY"))
       == CommandResult { stdout: dated_file(["9999-12-30,", "9999-12-31,THRU3"]) }
   })
 }
 
 test "codes lists the stays that only a code after 9999-12-31 could refuse" with scenarios {
   with_tool(() => {
-    expect codes_for("9999-12-31", "NYNY", "") == CommandResult {
+    expect run_command("codes -", patterns_file("9999-12-31", "NYNY")) == CommandResult {
       exit_code: 1,
       stdout: dated_file(["9999-12-31,MIN2"]),
-      stderr: "No codes reproduce these patterns exactly. The closest permit 1 stay marked N:\n"
-        + "  9999-12-31 for 3 nights\n",
+      stderr: inexact_listing(["9999-12-31 for 3 nights"]),
     }
 
     // Here, the one such stay arrives outside the range.
-    expect codes_for("9999-12-30", "YYN YNY", "--to 9999-12-30")
+    expect run_command("codes - --to 9999-12-30", patterns_file("9999-12-30", "YYN YNY"))
       == CommandResult { stdout: dated_file(["9999-12-30,MAX2"]) }
   })
 }
 
-// ---- codes --rules ----
+// ---- codes --rules, where 2027-03-01 is a Monday ----
 
 test "codes --rules finds weekends, odd dates and runs" with scenarios {
   patterns = """
@@ -320,7 +309,10 @@ test "codes --rules finds weekends, odd dates and runs" with scenarios {
     "2027-03-10,2027-03-10,,MIN2",
     "2027-03-22,2027-03-24,,MIN3",
   ])
-  with_tool(() => { expect rules_from(patterns) == CommandResult { stdout } })
+  with_tool(() => {
+    expect run_command("codes - --rules", patterns_file("2027-03-01", patterns))
+      == CommandResult { stdout }
+  })
 }
 
 test "codes --rules breaks a tie by the latest end, and shares a row" with scenarios {
@@ -334,28 +326,31 @@ test "codes --rules breaks a tie by the latest end, and shares a row" with scena
     "2027-03-01,2027-03-15,Mon,MIN2 MAX3",
     "2027-03-02,2027-03-02,,MIN2",
   ])
-  with_tool(() => { expect rules_from(patterns) == CommandResult { stdout } })
+  with_tool(() => {
+    expect run_command("codes - --rules", patterns_file("2027-03-01", patterns))
+      == CommandResult { stdout }
+  })
 }
 
 test "codes --rules lists the stays that differ" with scenarios {
   with_tool(() => {
-    expect rules_from("NYNY NYYY YYYY") == CommandResult {
-      exit_code: 1,
-      stdout: rules_file(["2027-03-01,2027-03-03,,", "2027-03-01,2027-03-02,,MIN2"]),
-      stderr: "No codes reproduce these patterns exactly. The closest permit 1 stay marked N:\n"
-        + "  2027-03-01 for 3 nights\n",
-    }
+    expect run_command("codes - --rules", patterns_file("2027-03-01", "NYNY NYYY YYYY"))
+      == CommandResult {
+        exit_code: 1,
+        stdout: rules_file(["2027-03-01,2027-03-03,,", "2027-03-01,2027-03-02,,MIN2"]),
+        stderr: inexact_listing(["2027-03-01 for 3 nights"]),
+      }
   })
 }
 
 test "the first row of codes --rules is bare, and reaches the last code" with scenarios {
   with_tool(() => {
-    expect rules_from("NY NY").stdout
+    expect run_command("codes - --rules", patterns_file("2027-03-01", "NY NY")).stdout
       == rules_file(["2027-03-01,2027-03-02,,", "2027-03-01,2027-03-02,,MIN2"])
-    expect rules_from("YNY").stdout
+    expect run_command("codes - --rules", patterns_file("2027-03-01", "YNY")).stdout
       == rules_file(["2027-03-01,2027-03-03,,", "2027-03-03,2027-03-03,,CTD"])
-    expect codes_for("9999-12-31", "YNY", "--rules") == CommandResult {
-      ..codes_for("9999-12-31", "YNY", ""),
+    expect run_command("codes - --rules", patterns_file("9999-12-31", "YNY")) == CommandResult {
+      ..run_command("codes -", patterns_file("9999-12-31", "YNY")),
       stdout: rules_file(["9999-12-31,9999-12-31,,"]),
     }
   })
@@ -365,14 +360,16 @@ test "the first row of codes --rules is bare, and reaches the last code" with sc
 
 test "codes prints just the rows in a range, which may reach beyond the file" with scenarios {
   with_tool(() => {
-    expect may_codes("--from 2027-05-04 --to 2027-05-07") == CommandResult {
+    expect run_command("codes - --from 2027-05-04 --to 2027-05-07", may) == CommandResult {
       stdout: dated_file(["2027-05-04,", "2027-05-05,MIN2", "2027-05-06,", "2027-05-07,MIN3"]),
     }
 
-    expect may_codes("--from 2027-01-01 --to 2027-05-03")
+    expect run_command("codes - --from 2027-01-01 --to 2027-05-03", may)
       == CommandResult { stdout: dated_file(["2027-05-03,MIN2"]) }
-    expect may_codes("--from 2027-05-09") == CommandResult { stdout: dated_file(["2027-05-09,"]) }
-    expect may_codes("--from 0000-01-01 --to 9999-12-31") == may_codes("")
+    expect run_command("codes - --from 2027-05-09", may)
+      == CommandResult { stdout: dated_file(["2027-05-09,"]) }
+    expect run_command("codes - --from 0000-01-01 --to 9999-12-31", may)
+      == run_command("codes -", may)
   })
 }
 
@@ -386,7 +383,7 @@ test "a range's codes are recovered from the whole file" with scenarios {
     "2027-03-09,CLOSED",
   ])
   with_tool(() => {
-    expect codes_for("2027-03-01", closing, "--from 2027-03-05") == CommandResult { stdout }
+    expect run_command("codes - --from 2027-03-05", closing) == CommandResult { stdout }
   })
 }
 
@@ -394,79 +391,91 @@ test "codes --rules makes its rules from the rows in the range" with scenarios {
   weekends = "YYY YYY YYY YYY NYY NYY YYY ".repeat(8)
   stdout = rules_file(["2027-05-01,2027-05-31,,", "2027-05-01,2027-05-29,Fri Sat,MIN2"])
   with_tool(() => {
-    expect codes_for("2027-04-19", weekends, "--rules --from 2027-05-01 --to 2027-05-31")
-      == CommandResult { stdout }
+    expect run_command(
+      "codes - --rules --from 2027-05-01 --to 2027-05-31",
+      patterns_file("2027-04-19", weekends),
+    ) == CommandResult { stdout }
   })
 }
 
 test "after the last arrival, a range still has rows only for codes" with scenarios {
   with_tool(() => {
-    expect codes_for("2027-03-01", "NNYYYNY", "--to 2027-03-07").stdout
+    expect run_command("codes - --to 2027-03-07", patterns_file("2027-03-01", "NNYYYNY")).stdout
       == dated_file(["2027-03-01,MIN3", "2027-03-07,CTD"])
-    expect codes_for("2027-03-01", "NNYYYNY", "--rules --from 2027-02-01 --to 2027-03-06").stdout
-      == rules_file(["2027-03-01,2027-03-01,,", "2027-03-01,2027-03-01,,MIN3"])
+    expect run_command(
+      "codes - --rules --from 2027-02-01 --to 2027-03-06",
+      patterns_file("2027-03-01", "NNYYYNY"),
+    ).stdout == rules_file(["2027-03-01,2027-03-01,,", "2027-03-01,2027-03-01,,MIN3"])
   })
 }
 
 test "a stay that arrives outside the range isn't a difference" with scenarios {
-  patterns = "NYNY YYYY YYYY NYNY YYYY YYYY"
+  input = patterns_file("2027-03-01", "NYNY YYYY YYYY NYNY YYYY YYYY")
   with_tool(() => {
-    expect codes_for("2027-03-01", patterns, "--from 2027-03-02 --to 2027-03-03")
+    expect run_command("codes - --from 2027-03-02 --to 2027-03-03", input)
       == CommandResult { stdout: dated_file(["2027-03-02,", "2027-03-03,"]) }
-    expect codes_for("2027-03-01", patterns, "--to 2027-03-02") == CommandResult {
+    expect run_command("codes - --to 2027-03-02", input) == CommandResult {
       exit_code: 1,
       stdout: dated_file(["2027-03-01,MIN2", "2027-03-02,"]),
-      stderr: "No codes reproduce these patterns exactly. The closest permit 1 stay marked N:\n"
-        + "  2027-03-01 for 3 nights\n",
+      stderr: inexact_listing(["2027-03-01 for 3 nights"]),
     }
   })
 }
 
 test "a stay that only a code after --to refuses is listed" with scenarios {
   with_tool(() => {
-    expect codes_for("2027-03-01", closing, "--from 2027-03-02 --to 2027-03-03") == CommandResult {
+    expect run_command("codes - --from 2027-03-02 --to 2027-03-03", closing) == CommandResult {
       exit_code: 1,
       stdout: dated_file(["2027-03-02,", "2027-03-03,"]),
-      stderr: "Leaving out the codes after --to permits 3 stays marked N:\n"
-        + "  2027-03-02 for 5 nights\n  2027-03-03 for 4 nights\n  2027-03-03 for 7 nights\n",
+      stderr: cut_short_listing([
+        "2027-03-02 for 5 nights",
+        "2027-03-03 for 4 nights",
+        "2027-03-03 for 7 nights",
+      ]),
     }
 
     // The CTD on the 5th is the last code that could refuse a stay from the 1st.
-    expect codes_for("2027-03-01", "YYYN YYNY", "--to 2027-03-05").stderr == ""
-    expect codes_for("2027-03-01", "YYYN YYNY", "--to 2027-03-04").stderr
-      == "Leaving out the codes after --to permits 2 stays marked N:\n"
-        + "  2027-03-01 for 4 nights\n  2027-03-02 for 3 nights\n"
+    expect run_command("codes - --to 2027-03-05", patterns_file("2027-03-01", "YYYN YYNY")).stderr
+      == ""
+    expect run_command("codes - --to 2027-03-04", patterns_file("2027-03-01", "YYYN YYNY")).stderr
+      == cut_short_listing(["2027-03-01 for 4 nights", "2027-03-02 for 3 nights"])
   })
 }
 
 test "codes --to exits with 1 when its rows would sell a closed night" with scenarios {
-  stderr = "Leaving out the codes after --to permits 3 stays marked N:\n"
-    + "  2027-05-30 for 3 nights\n  2027-05-31 for 2 nights\n  2027-05-31 for 3 nights\n"
+  stderr = cut_short_listing([
+    "2027-05-30 for 3 nights",
+    "2027-05-31 for 2 nights",
+    "2027-05-31 for 3 nights",
+  ])
   (option, stdout) = each(
     ("", dated_file(["2027-05-30,", "2027-05-31,"])),
     ("--rules", rules_file(["2027-05-30,2027-05-31,,"])),
   )
   with_tool(() => {
-    expect codes_for("2027-05-30", "YYN YNN NNN", "--to 2027-05-31 {option}")
-      == CommandResult { exit_code: 1, stdout, stderr }
+    expect run_command(
+      "codes - --to 2027-05-31 {option}",
+      patterns_file("2027-05-30", "YYN YNN NNN"),
+    ) == CommandResult { exit_code: 1, stdout, stderr }
   })
 }
 
 test "codes refuses a range that's bad, backward or has no arrival" with scenarios {
   no_arrival = "the range holds none of the arrivals, which are"
   with_tool(() => {
-    expect may_codes("--from 2027-05-07 --to 2027-05-04")
+    expect run_command("codes - --from 2027-05-07 --to 2027-05-04", may)
       == bad_input("there are no dates from 2027-05-07 to 2027-05-04")
     for range in ["--from 2027-05-10", "--to 2027-05-02", "--rules --from 9999-12-31"] {
-      expect may_codes(range) == bad_input("{no_arrival} from 2027-05-03 to 2027-05-09")
+      expect run_command("codes - {range}", may)
+        == bad_input("{no_arrival} from 2027-05-03 to 2027-05-09")
     }
 
     // This range holds the CTD on the 7th.
-    expect codes_for("2027-03-01", "NNYYYNY", "--from 2027-03-02")
+    expect run_command("codes - --from 2027-03-02", patterns_file("2027-03-01", "NNYYYNY"))
       == bad_input("{no_arrival} from 2027-03-01 to 2027-03-01")
 
     for option in ["--from", "--to"] {
-      result = may_codes("{option} 2027-02-30")
+      result = run_command("codes - {option} 2027-02-30", may)
       expect result.exit_code == 2 and result.stdout == "" and result.stderr.contains(option)
     }
   })
@@ -474,7 +483,7 @@ test "codes refuses a range that's bad, backward or has no arrival" with scenari
 
 test "a file that's refused is refused with any range" with scenarios {
   with_tool(() => {
-    expect codes_for("2027-03-01", "YYY YYY YXY", "--to 2027-03-01")
+    expect run_command("codes - --to 2027-03-01", patterns_file("2027-03-01", "YYY YYY YXY"))
       == bad_input(`line 4: "YXY" isn't a pattern like NNYYYNY`)
   })
 }
@@ -482,7 +491,8 @@ test "a file that's refused is refused with any range" with scenarios {
 // ---- explain ----
 
 test "explain gives every reason for a refusal" with scenarios {
-  calendar = "date,codes\n2027-03-01,CTA MIN3 MAX1\n2027-03-02,CLOSED THRU4\n2027-03-03,CTD CLOSED"
+  calendar =
+    dated_file(["2027-03-01,CTA MIN3 MAX1", "2027-03-02,CLOSED THRU4", "2027-03-03,CTD CLOSED"])
   stdout = """
     Refused: 2 nights from 2027-03-01, checking out on 2027-03-03
       2027-03-01 CTA: no stay may arrive on this date
@@ -493,8 +503,10 @@ test "explain gives every reason for a refusal" with scenarios {
       2027-03-03 CTD: no stay may check out on this date
 
     """
+
+  // The file's last line has no end.
   with_tool(() => {
-    expect run_command("explain - 2027-03-01 2", input: calendar)
+    expect run_command("explain - 2027-03-01 2", calendar.trim_end())
       == CommandResult { exit_code: 1, stdout }
   })
 }
@@ -546,11 +558,11 @@ test "explain counts blank lines, and names a row once however it spells the cod
 
 test "explain answers from patterns, with the codes behind an N" with scenarios {
   with_tool(() => {
-    expect run_command("explain - 2027-03-01 2", input: irregular) == CommandResult {
+    expect run_command("explain - 2027-03-01 2", irregular) == CommandResult {
       stdout: "Permitted: 2 nights from 2027-03-01, checking out on 2027-03-03\n",
     }
 
-    expect run_command("explain - 2027-03-01 6", input: march_patterns) == CommandResult {
+    expect run_command("explain - 2027-03-01 6", march_patterns) == CommandResult {
       exit_code: 1,
       stdout: "Refused: 6 nights from 2027-03-01, checking out on 2027-03-07\n"
         + "  Letter 6 of NNYYYNY is N, which these recovered codes account for:\n"
@@ -561,7 +573,7 @@ test "explain answers from patterns, with the codes behind an N" with scenarios 
 
 test "explain refuses an N even when no code accounts for it" with scenarios {
   with_tool(() => {
-    expect run_command("explain - 2027-03-01 3", input: irregular) == CommandResult {
+    expect run_command("explain - 2027-03-01 3", irregular) == CommandResult {
       exit_code: 1,
       stdout: "Refused: 3 nights from 2027-03-01, checking out on 2027-03-04\n"
         + "  Letter 3 of NYNY is N. No code could refuse this stay without refusing one that's "
@@ -573,11 +585,11 @@ test "explain refuses an N even when no code accounts for it" with scenarios {
 test "explain doesn't guess beyond the patterns" with scenarios {
   with_tool(() => {
     for date in ["2027-02-28", "2027-03-04"] {
-      expect run_command("explain - {date} 1", input: irregular)
+      expect run_command("explain - {date} 1", irregular)
         == bad_input("there's no pattern for {date}")
     }
 
-    expect run_command("explain - 2027-03-01 5", input: irregular)
+    expect run_command("explain - 2027-03-01 5", irregular)
       == bad_input("the patterns stop at 4 nights")
   })
 }
@@ -592,23 +604,22 @@ test "nights says so when every night can be sold" with scenarios {
 }
 
 test "nights includes the eve of the calendar, unless it's told where to start" with scenarios {
-  calendar = "date,codes\n2027-03-01,CLOSED CTD\n"
+  calendar = dated_file(["2027-03-01,CLOSED CTD"])
   with_tool(() => {
-    expect run_command("nights -", input: calendar) == CommandResult {
+    expect run_command("nights -", calendar) == CommandResult {
       exit_code: 1,
       stdout: "2027-02-28\n2027-03-01\n",
       stderr: "2 nights are in no permitted stay of up to 7 nights.\n",
     }
 
-    expect run_command("nights - --from 2027-03-01", input: calendar).stdout == "2027-03-01\n"
-    expect run_command("nights -", input: "date,codes\n0000-01-01,CLOSED CTD\n").stdout
-      == "0000-01-01\n"
+    expect run_command("nights - --from 2027-03-01", calendar).stdout == "2027-03-01\n"
+    expect run_command("nights -", dated_file(["0000-01-01,CLOSED CTD"])).stdout == "0000-01-01\n"
   })
 }
 
 test "nights can be asked to stop at the eve of the calendar" with scenarios {
   with_tool(() => {
-    expect run_command("nights - --to 2027-02-28", input: "date,codes\n2027-03-01,CLOSED CTD\n")
+    expect run_command("nights - --to 2027-02-28", dated_file(["2027-03-01,CLOSED CTD"]))
       == CommandResult {
         exit_code: 1,
         stdout: "2027-02-28\n",
@@ -618,22 +629,21 @@ test "nights can be asked to stop at the eve of the calendar" with scenarios {
 }
 
 test "nights points out a minimum that only a longer stay could meet" with scenarios {
-  calendar = "date,codes\n2027-03-01,THRU10\n"
+  calendar = dated_file(["2027-03-01,THRU10"])
   with_tool(() => {
-    expect run_command("nights -", input: calendar) == CommandResult {
+    expect run_command("nights -", calendar) == CommandResult {
       exit_code: 1,
       stdout: "2027-03-01\n",
-      stderr: "1 night is in no permitted stay of up to 7 nights.\n"
-        + "The calendar has a minimum of 10 nights, which only shows with --lengths 10.\n",
+      stderr: "1 night is in no permitted stay of up to 7 nights.\n" + minimum_remark(10),
     }
 
-    expect run_command("nights - --lengths 10", input: calendar)
+    expect run_command("nights - --lengths 10", calendar)
       == CommandResult { stderr: "Every night is in some permitted stay of up to 10 nights.\n" }
   })
 }
 
 test "nights takes other dates and very long stays" with scenarios {
-  input = "date,codes\n2027-02-28,CLOSED\n2027-03-02,CLOSED\n2027-03-04,CLOSED\n"
+  input = dated_file(["2027-02-28,CLOSED", "2027-03-02,CLOSED", "2027-03-04,CLOSED"])
   with_tool(() => {
     expect run_command("nights - --from 2027-03-01 --to 2027-03-03 --lengths 99999", input)
       == CommandResult {
@@ -662,7 +672,7 @@ test "nights reads rules" with scenarios {
 }
 
 test "nights marks those that an arrival before the patterns could reach" with scenarios {
-  input = "arrival,pattern\n2027-03-01,NN\n2027-03-02,NN\n2027-03-03,NY\n2027-03-04,NN\n"
+  input = patterns_file("2027-03-01", "NN NN NY NN")
   with_tool(() => {
     expect run_command("nights -", input) == CommandResult {
       exit_code: 1,
@@ -681,11 +691,11 @@ test "bad input is refused with a reason" with scenarios {
   with_tool(() => {
     expect run_command("patterns x") == bad_input(`"x": no such file or folder`)
     expect run_command("patterns -", input: [0xff]) == bad_input("the file isn't UTF-8 text")
-    expect run_command("patterns -", input: "date;codes\n2027-03-01;CTA\n")
+    expect run_command("patterns -", csv_file("date;codes", ["2027-03-01;CTA"]))
       == bad_input("line 1: expected the header date,codes")
-    expect run_command("patterns -", input: "date,codes\nsoon,CTA\n")
+    expect run_command("patterns -", dated_file(["soon,CTA"]))
       == bad_input(`line 2: "soon" isn't a date like 2027-03-01`)
-    expect run_command("patterns -", input: "date,codes\n")
+    expect run_command("patterns -", dated_file([]))
       == bad_input("the calendar has no dates, so give --from and --to")
     expect run_command("patterns march.csv --from 2027-03-09")
       == bad_input("there are no dates from 2027-03-09 to 2027-03-08")
@@ -705,7 +715,7 @@ test "each conversion refuses the other's file" with scenarios {
   with_tool(() => {
     expect run_command("codes march.csv")
       == bad_input("line 1: expected the header arrival,pattern")
-    expect run_command("patterns -", input: march_patterns)
+    expect run_command("patterns -", march_patterns)
       == bad_input("line 1: expected the header date,codes")
   })
 }
@@ -713,24 +723,24 @@ test "each conversion refuses the other's file" with scenarios {
 test "a file has to be of just one kind" with scenarios {
   with_tool(() => {
     for header in ["day,rules", "date,codes,arrival,pattern"] {
-      expect run_command("nights -", input: header)
+      expect run_command("nights -", header)
         == bad_input("line 1: expected either the header date,codes or arrival,pattern")
     }
   })
 }
 
 test "a file with date and codes is read by its dates, unless it could be rules" with scenarios {
-  rows = "2027-03-01,2027-03-01,2027-03-03,Tue,MIN2\n2027-03-02,,,,\n"
+  rows = ["2027-03-01,2027-03-01,2027-03-03,Tue,MIN2", "2027-03-02,,,,"]
   with_tool(() => {
-    expect run_command("patterns - --lengths 2", input: "date,from,to,day,codes\n{rows}")
-      == prints("2027-03-01,NY\n2027-03-02,YY")
-    expect run_command("patterns - --lengths 2", input: "date,from,to,days,codes\n{rows}")
+    expect run_command("patterns - --lengths 2", csv_file("date,from,to,day,codes", rows))
+      == CommandResult { stdout: patterns_file("2027-03-01", "NY YY") }
+    expect run_command("patterns - --lengths 2", csv_file("date,from,to,days,codes", rows))
       == bad_input("line 1: {either_form}")
   })
 }
 
 test "rules with a date column are bad input" with scenarios {
-  input = "from,to,days,codes,date\n2027-03-01,2027-03-10,,CLOSED,2027-01-07\n"
+  input = csv_file("from,to,days,codes,date", ["2027-03-01,2027-03-10,,CLOSED,2027-01-07"])
   command = each("explain - 2027-03-05 1", "patterns -", "nights -")
   with_tool(() => {
     expect run_command(command, input) == bad_input("line 1: {either_form}")
@@ -738,26 +748,30 @@ test "rules with a date column are bad input" with scenarios {
 }
 
 test "a code in the ignored cell after the codes is bad input" with scenarios {
-  dated = "date,codes,{each("note", "")}\n2027-02-28,MIN2,trade fair\n2027-03-01,MIN3,CLOSED\n"
-  ruled =
-    "from,to,days,codes,\n2027-03-01,2027-03-07,Sat,, min2 cta\n2027-03-01,2027-03-07,Sun,CTD,\n"
+  dated = csv_file("date,codes,{each("note", "")}", [
+    "2027-02-28,MIN2,trade fair",
+    "2027-03-01,MIN3,CLOSED",
+  ])
+  ruled = csv_file("from,to,days,codes,", [
+    "2027-03-01,2027-03-07,Sat,, min2 cta",
+    "2027-03-01,2027-03-07,Sun,CTD,",
+  ])
   command = each("explain - 2027-03-01 3", "patterns -", "nights -")
   with_tool(() => {
-    expect run_command(command, input: dated) == stray_codes(3, "CLOSED")
-    expect run_command(command, input: ruled) == stray_codes(2, "min2 cta")
+    expect run_command(command, dated) == stray_codes(3, "CLOSED")
+    expect run_command(command, ruled) == stray_codes(2, "min2 cta")
   })
 }
 
 test "a note that isn't only codes is ignored, and so is every other column" with scenarios {
-  input = """
-    was,date,codes,note,next year
-    CTA,2027-03-01,MIN2,,CLOSED
-    ,2027-03-02,,Closed for works last year,
-    ,2027-03-03,,MIN3 agreed,MIN3
-    """
+  input = csv_file("was,date,codes,note,next year", [
+    "CTA,2027-03-01,MIN2,,CLOSED",
+    ",2027-03-02,,Closed for works last year,",
+    ",2027-03-03,,MIN3 agreed,MIN3",
+  ])
   with_tool(() => {
-    expect run_command("patterns - --lengths 2 --from 2027-03-01", input)
-      == prints("2027-03-01,NY\n2027-03-02,YY\n2027-03-03,YY")
+    expect run_command("patterns - --lengths 2 --from 2027-03-01", input.trim_end())
+      == CommandResult { stdout: patterns_file("2027-03-01", "NY YY YY") }
   })
 }
 
