@@ -442,6 +442,18 @@ test "a stay that only a code after --to refuses is listed" with scenarios {
   })
 }
 
+test "the stays that no code refuses are listed before those that a later one does" with scenarios {
+  input = patterns_file("2027-03-01", "NYNY YYYN YYNY YNYY NYYY")
+  with_tool(() => {
+    expect run_command("codes - --to 2027-03-02", input) == CommandResult {
+      exit_code: 1,
+      stdout: dated_file(["2027-03-01,MIN2", "2027-03-02,"]),
+      stderr: inexact_listing(["2027-03-01 for 3 nights"])
+        + cut_short_listing(["2027-03-02 for 4 nights"]),
+    }
+  })
+}
+
 test "codes --to exits with 1 when its rows would sell a closed night" with scenarios {
   stderr = cut_short_listing([
     "2027-05-30 for 3 nights",
@@ -516,6 +528,11 @@ test "explain permits a stay that checks out on a restricted night" with scenari
     expect run_command("explain march.csv 2027-03-04 1") == CommandResult {
       stdout: "Permitted: 1 night from 2027-03-04, checking out on 2027-03-05\n",
     }
+
+    expect run_command("explain - 2027-03-01 2", dated_file(["2027-03-03,CLOSED CTA THRU5"]))
+      == CommandResult {
+        stdout: "Permitted: 2 nights from 2027-03-01, checking out on 2027-03-03\n",
+      }
   })
 }
 
@@ -572,13 +589,26 @@ test "explain answers from patterns, with the codes behind an N" with scenarios 
 }
 
 test "explain refuses an N even when no code accounts for it" with scenarios {
+  input = each(irregular, patterns_file("2027-03-01", "NYNY YYYY"))
   with_tool(() => {
-    expect run_command("explain - 2027-03-01 3", irregular) == CommandResult {
+    expect run_command("explain - 2027-03-01 3", input) == CommandResult {
       exit_code: 1,
       stdout: "Refused: 3 nights from 2027-03-01, checking out on 2027-03-04\n"
         + "  Letter 3 of NYNY is N. No code could refuse this stay without refusing one that's "
         + "marked Y.\n",
     }
+  })
+}
+
+test "explain can account for an N with a code after the last arrival" with scenarios {
+  with_tool(() => {
+    expect run_command("explain - 2027-03-01 6", patterns_file("2027-03-01", "nnyyyny"))
+      == CommandResult {
+        exit_code: 1,
+        stdout: "Refused: 6 nights from 2027-03-01, checking out on 2027-03-07\n"
+          + "  Letter 6 of NNYYYNY is N, which these recovered codes account for:\n"
+          + "  2027-03-07 CTD: no stay may check out on this date\n",
+      }
   })
 }
 
@@ -642,6 +672,17 @@ test "nights points out a minimum that only a longer stay could meet" with scena
   })
 }
 
+test "nights lists the nights in order, whatever the order of the rows" with scenarios {
+  input = dated_file(["2027-03-05,THRU10", "2027-03-01,CLOSED CTD"])
+  with_tool(() => {
+    expect run_command("nights -", input) == CommandResult {
+      exit_code: 1,
+      stdout: "2027-02-28\n2027-03-01\n2027-03-05\n",
+      stderr: "3 nights are in no permitted stay of up to 7 nights.\n" + minimum_remark(10),
+    }
+  })
+}
+
 test "nights takes other dates and very long stays" with scenarios {
   input = dated_file(["2027-02-28,CLOSED", "2027-03-02,CLOSED", "2027-03-04,CLOSED"])
   with_tool(() => {
@@ -682,6 +723,18 @@ test "nights marks those that an arrival before the patterns could reach" with s
 
     expect run_command("nights - --lengths 1", input)
       == bad_input("--from, --to and --lengths are only for a calendar of codes")
+  })
+}
+
+test "nights marks one more night for each further letter" with scenarios {
+  mark = "(unless a stay that arrives before 2027-03-01 includes it)"
+  with_tool(() => {
+    expect run_command("nights -", patterns_file("2027-03-01", "NNN NNN NNN NYN NNN NNN"))
+      == CommandResult {
+        exit_code: 1,
+        stdout: "2027-03-01 {mark}\n2027-03-02 {mark}\n2027-03-03\n2027-03-06\n",
+        stderr: "4 nights are in no permitted stay of up to 3 nights.\n",
+      }
   })
 }
 
@@ -726,6 +779,17 @@ test "a file has to be of just one kind" with scenarios {
       expect run_command("nights -", header)
         == bad_input("line 1: expected either the header date,codes or arrival,pattern")
     }
+  })
+}
+
+test "codes ignores a calendar's columns, but nights can't tell which are meant" with scenarios {
+  wide =
+    csv_file("date,from,to,days,codes,note,arrival,pattern", ["x,x,x,x,MIN3,CTA,2027-03-01,NY"])
+  both = csv_file("date,codes,arrival,pattern", ["2027-03-01,MIN2,2027-03-01,NY"])
+  with_tool(() => {
+    expect run_command("codes -", wide) == CommandResult { stdout: dated_file(["2027-03-01,MIN2"]) }
+    expect run_command("nights -", both)
+      == bad_input("line 1: expected either the header date,codes or arrival,pattern")
   })
 }
 
