@@ -1,9 +1,27 @@
 import ./calendar { Restrictions }
 import ./rows { rows_for }
 
-fn calendar_problem(text: Str) -> Text {
-  _ = read_calendar(text) catch e { return "{e.line}: {e.message}" }
+// Returns the line and the message with which `read_file` refuses the text, or else "none".
+fn problem<T>(read_file: fn(Str) -> T fails BadFile, text: Str) -> Text {
+  _ = read_file(text) catch e { return "{e.line}: {e.message}" }
   "none"
+}
+
+// `first_stray` is the first of the cells to hold only codes, in a column that's ignored.
+data Column { name: Text, cells: List<Text>, first_stray: Int? = none }
+
+fn sheet_of(columns: [Column]) -> Text {
+  lines = List.filled_by(columns.first()?.cells.size else 1, row => {
+    columns.map(column => column.cells[row]).join(",")
+  })
+
+  "{columns.map(column => column.name).join(",")}\n{lines.join("\n")}\n"
+}
+
+// Returns the line of a calendar's sheet that's refused for the cell after its codes, if any is.
+fn stray_line(columns: [Column]) -> Int? {
+  codes_at = columns.find_where(column => column.name == "codes") else panic("it's a calendar")
+  (try (try columns.get(codes_at + 1)).first_stray) + 2
 }
 
 test "a calendar may come from a spreadsheet, in any order" {
@@ -19,34 +37,29 @@ test "a spreadsheet's empty row is skipped, like a blank line" {
 
 test "a row with anything in it needs a date" {
   row = each(",CTA,", ",,closed for Easter")
-  expect calendar_problem("date,codes,note\n{row}\n") == `2: "" isn't a date like 2027-03-01`
+  expect problem(read_calendar, "date,codes,note\n{row}\n") == `2: "" isn't a date like 2027-03-01`
 }
 
 test "a mistake in a calendar is reported with its line" {
-  expect calendar_problem("2027-03-01,CTA\n") == "1: expected the header date,codes"
-  expect calendar_problem(",\n\nday,codes\n") == "3: expected the header date,codes"
-  expect calendar_problem("") == "1: expected the header date,codes"
-  expect calendar_problem("date,codes\n2027-02-29,CTA\n")
+  expect problem(read_calendar, "2027-03-01,CTA\n") == "1: expected the header date,codes"
+  expect problem(read_calendar, ",\n\nday,codes\n") == "3: expected the header date,codes"
+  expect problem(read_calendar, "") == "1: expected the header date,codes"
+  expect problem(read_calendar, "date,codes\n2027-02-29,CTA\n")
     == `2: "2027-02-29" isn't a date like 2027-03-01`
-  expect calendar_problem("date,codes\n\n2027-03-01,MIN 3\n")
+  expect problem(read_calendar, "date,codes\n\n2027-03-01,MIN 3\n")
     == `3: "MIN" isn't a code like MIN3, MAX5, THRU2, CTA, CTD or CLOSED`
-  expect calendar_problem("date,codes\n2027-03-01,CTA\n2027-03-02,\n2027-03-01,CTD\n")
+  expect problem(read_calendar, "date,codes\n2027-03-01,CTA\n2027-03-02,\n2027-03-01,CTD\n")
     == "4: 2027-03-01 is already on line 2"
 }
 
 test "a code after a comma is refused, and not lost" {
-  expect calendar_problem("date,codes\n2027-03-01,CTA,CTD\n")
+  expect problem(read_calendar, "date,codes\n2027-03-01,CTA,CTD\n")
     == "2: a row has a different number of cells than the header"
 }
 
 test "a row that's cut short is refused" {
-  expect calendar_problem("date,codes\n2027-03-01,CTA\n2027-03-02")
+  expect problem(read_calendar, "date,codes\n2027-03-01,CTA\n2027-03-02")
     == "3: a row has a different number of cells than the header"
-}
-
-fn patterns_problem(rows: Str) -> Text {
-  _ = read_patterns("arrival,pattern\n{rows}") catch e { return "{e.line}: {e.message}" }
-  "none"
 }
 
 test "patterns may be in any order and either case" {
@@ -55,15 +68,17 @@ test "patterns may be in any order and either case" {
 }
 
 test "a mistake in patterns is reported with its line" {
-  expect patterns_problem("") == "1: no patterns follow the header"
-  expect patterns_problem("2027-03-01,\n") == `2: "" isn't a pattern like NNYYYNY`
-  expect patterns_problem("2027-03-01,YY\n2027-03-02,Y1\n")
+  expect problem(read_patterns, "arrival,pattern\n") == "1: no patterns follow the header"
+  expect problem(read_patterns, "arrival,pattern\n2027-03-01,\n")
+    == `2: "" isn't a pattern like NNYYYNY`
+  expect problem(read_patterns, "arrival,pattern\n2027-03-01,YY\n2027-03-02,Y1\n")
     == `3: "Y1" isn't a pattern like NNYYYNY`
-  expect patterns_problem("2027-03-01,YY\n2027-03-02,Y\n")
+  expect problem(read_patterns, "arrival,pattern\n2027-03-01,YY\n2027-03-02,Y\n")
     == "3: the pattern's length is 1, but on line 2 it's 2"
-  expect patterns_problem("2027-03-01,Y\n2027-03-04,Y\n")
+  expect problem(read_patterns, "arrival,pattern\n2027-03-01,Y\n2027-03-04,Y\n")
     == "3: there's no pattern for 2027-03-02, which comes before this one"
-  expect patterns_problem("2027-03-01,Y\n2027-03-01,N\n") == "3: 2027-03-01 is already on line 2"
+  expect problem(read_patterns, "arrival,pattern\n2027-03-01,Y\n2027-03-01,N\n")
+    == "3: 2027-03-01 is already on line 2"
 }
 
 test "damaged input is read or refused, without a panic" (position: u8, new_byte: u8?) {
@@ -79,9 +94,9 @@ test "a header that isn't CSV is reported, whichever kind of file it is" {
 }
 
 test "a column that's there twice is refused, so that neither is lost" {
-  expect calendar_problem("date,codes,Codes\n2027-03-01,CTA,CTD\n")
+  expect problem(read_calendar, "date,codes,Codes\n2027-03-01,CTA,CTD\n")
     == "1: two columns have the same name"
-  expect calendar_problem("date,codes,date\n2027-03-01,CTA,2027-03-02\n")
+  expect problem(read_calendar, "date,codes,date\n2027-03-01,CTA,2027-03-02\n")
     == "1: two columns have the same name"
 }
 
@@ -100,7 +115,7 @@ test "patterns may have a code in any other column" {
 }
 
 test "a pattern that's longer than any stay is refused" {
-  expect patterns_problem("2027-03-01,{"Y".repeat(3_652_425)}\n")
+  expect problem(read_patterns, "arrival,pattern\n2027-03-01,{"Y".repeat(3_652_425)}\n")
     == "2: the pattern is longer than any stay can be"
 }
 
@@ -151,27 +166,33 @@ test "other columns change nothing, short of a stray code or the other kind's he
   is_calendar: Bool,
   others: List<OtherColumn>,
 ) {
-  calendar: List<(Text, Text)> = [("date", "2027-03-01"), ("codes", "CTA")]
-  patterns: List<(Text, Text)> = [("arrival", "2027-04-01"), ("pattern", "NY")]
+  calendar: List<Column> = [
+    Column { name: "date", cells: ["2027-03-01"] },
+    Column { name: "codes", cells: ["CTA"] },
+  ]
+  patterns: List<Column> = [
+    Column { name: "arrival", cells: ["2027-04-01"] },
+    Column { name: "pattern", cells: ["NY"] },
+  ]
   (own, foreign) = if is_calendar { (calendar, patterns) } else { (patterns, calendar) }
 
   var columns = copy own
   for other in others {
-    (name, cell) = match other.name {
-      :note => ("note", "CLOSED")
-      :unnamed => ("", "YY")
-      :space => (" ", "")
-      :other_date => (foreign[0].0[..], foreign[0].1[..])
-      :other_cell => (foreign[1].0[..], foreign[1].1[..])
+    var column = match other.name {
+      :note => Column { name: "note", cells: ["CLOSED"], first_stray: 0 }
+      :unnamed => Column { name: "", cells: ["YY"] }
+      :space => Column { name: " ", cells: [""] }
+      :other_date => foreign[0]
+      :other_cell => foreign[1]
     }
 
-    heading: Text = if other.is_upper { name.upper_ascii() } else { name }
-    columns.insert(Int(other.position) % (columns.size + 1), (heading, cell))
+    if other.is_upper { column.name = column.name.upper_ascii() }
+    columns.insert(Int(other.position) % (columns.size + 1), column)
   }
 
-  (file, plain) = (file_of(columns), read_either(file_of(own)))
-  if is_calendar and file.contains("CTA,CLOSED") {
-    expect read_calendar(file) fails BadFile { line: 2, .. }
+  (file, plain) = (sheet_of(columns), read_either(sheet_of(own)))
+  if is_calendar and stray_line(columns) is some(line) {
+    expect problem(read_calendar, file).starts_with("{line}: ")
     expect read_either(file) fails BadFile { .. }
     return
   }
@@ -185,11 +206,6 @@ test "other columns change nothing, short of a stray code or the other kind's he
   } else {
     expect read_either(file) == plain
   }
-}
-
-// Takes each column's name and its one cell.
-fn file_of(columns: [(Text, Text)]) -> Text {
-  "{columns.map(column => column.0).join(",")}\n{columns.map(column => column.1).join(",")}\n"
 }
 
 table Jotting   | text: Str            | is_only_codes: Bool {
@@ -209,9 +225,6 @@ table Jotting   | text: Str            | is_only_codes: Bool {
 type IgnoredName = note | unnamed | pattern
 
 data IgnoredColumn { name: IgnoredName, cells: [Jotting; 3], position: u8 }
-
-// A column of three rows. `first_stray` is the first of them to have only codes, if it's ignored.
-data Column { name: Text, cells: List<Text>, first_stray: Int? = none }
 
 test "a calendar is refused just when the ignored cell after its codes holds only codes" (
   is_rules: Bool,
@@ -241,20 +254,14 @@ test "a calendar is refused just when the ignored cell after its codes holds onl
   }
 
   file = sheet_of(columns)
-  codes_at = columns.find_where(column => column.name == "codes") else panic("it was put there")
-  if columns.get(codes_at + 1) is some(next) and next.first_stray is some(row) {
-    expect rules_problem(file).starts_with("{row + 2}: ")
-    expect rules_problem(file).ends_with("codes share one cell, with spaces between")
+  if stray_line(columns) is some(line) {
+    expect problem(read_any_calendar, file).starts_with("{line}: ")
+    expect problem(read_any_calendar, file).ends_with("codes share one cell, with spaces between")
     expect read_either(file) fails BadFile { .. }
   } else {
     expect read_any_calendar(file) == read_any_calendar(plain)
     expect read_either(file) == read_either(plain)
   }
-}
-
-fn sheet_of(columns: [Column]) -> Text {
-  lines = List.filled_by(3, row => columns.map(column => column.cells[row]).join(","))
-  "{columns.map(column => column.name).join(",")}\n{lines.join("\n")}\n"
 }
 
 test "a calendar that's written reads back, on any dates" (
@@ -268,11 +275,6 @@ test "a calendar that's written reads back, on any dates" (
 
   written = rows_for(calendar, first, end - first, end)
   expect read_calendar(write_calendar(written)) == calendar
-}
-
-fn rules_problem(text: Str) -> Text {
-  _ = read_any_calendar(text) catch e { return "{e.line}: {e.message}" }
-  "none"
 }
 
 test "a mistake in a rule is reported with its line" {
@@ -289,7 +291,7 @@ test "a mistake in a rule is reported with its line" {
     ),
     ("2027-03-01,2027-03-31,Fri,Sat,CTA", "a row has a different number of cells than the header"),
   )
-  expect rules_problem("from,to,days,codes\n2027-03-01,2027-03-07,Sun,\n\n{row}\n")
+  expect problem(read_any_calendar, "from,to,days,codes\n2027-03-01,2027-03-07,Sun,\n\n{row}\n")
     == "4: {message}"
 }
 
@@ -302,13 +304,13 @@ test "rules may come from a spreadsheet, with other columns and empty rows" {
 
 test "rules need each of their four columns, once" {
   header = each("to,days,codes", "from,days,codes", "from,to,codes", "from,to,days")
-  expect rules_problem(header) == "1: expected the header from,to,days,codes"
+  expect problem(read_any_calendar, header) == "1: expected the header from,to,days,codes"
   expect read_either(header) fails BadFile {
     line: 1,
     message: "expected either the header from,to,days,codes or arrival,pattern",
   }
 
-  expect rules_problem("from,to,days,codes,{each("From", "to", "days", "codes")}")
+  expect problem(read_any_calendar, "from,to,days,codes,{each("From", "to", "days", "codes")}")
     == "1: two columns have the same name"
 }
 
@@ -338,21 +340,21 @@ test "a header is read as one form of calendar only if it can't be the other" (
   is_upper: [Bool; 6],
 ) {
   left_out = each(0..64)
-  var columns = List<(Text, Text)>(), kept = List<Heading>()
+  var columns = List<Column>(), kept = List<Heading>()
   for at, heading in Heading.all {
     if ((left_out >> at) & 1) == 1 { continue }
     name: Text = if is_upper[at] { " {heading.name.upper_ascii()}" } else { heading.name }
-    columns.insert(Int(order[at]) % (columns.size + 1), (name, heading.cell))
+    columns.insert(Int(order[at]) % (columns.size + 1), Column { name, cells: [heading.cell] })
     kept.push(heading)
   }
 
-  file = "\n{file_of(columns)}"
+  file = "\n{sheet_of(columns)}"
   is_dated = kept.has(:date) and kept.has(:codes)
   is_rules = kept.has(:from) and kept.has(:to) and kept.has(:days) and kept.has(:codes)
   if is_dated == is_rules {
-    problem = rules_problem(file)
-    expect problem != "none"
-    expect problem.starts_with("2: the file could be either form") == is_dated
+    found = problem(read_any_calendar, file)
+    expect found != "none"
+    expect found.starts_with("2: the file could be either form") == is_dated
     expect read_either(file) fails BadFile { .. }
   } else {
     calendar = read_any_calendar(file)
