@@ -1,6 +1,6 @@
 // Compares the commands' whole output with the slow model's.
-import ./model { AnyDay, Day, Feed, Hotel, Kind, Length, Rule, Season, allows, patterns_file }
-import ./model { Plan, as_rules, rules_in, unsold }
+import ./model { AnyDay, Day, Feed, Hotel, Kind, Length, DayCode, Season, allows, patterns_file }
+import ./model { Plan, as_rules, codes_in, unsold }
 
 fn date_in(season: Season, day: Int) -> Date {
   Date.parse(season.date(day)) else panic("the model's dates exist")
@@ -27,28 +27,28 @@ fn Options.span(self, hotel: Hotel) -> (Int, Int)? {
   if first <= last { (first, last) } else { none }
 }
 
-fn warnings(rules: [Rule], lengths: Int) -> List<Text> {
-  too_long = rules.filter(rule => rule.kind is :min | :thru and rule.nights > lengths)
-  longest = too_long.map(rule => rule.nights).max() else return []
+fn warnings(codes: [DayCode], lengths: Int) -> List<Text> {
+  too_long = codes.filter(code => code.kind is :min | :thru and code.nights > lengths)
+  longest = too_long.map(code => code.nights).max() else return []
   ["The calendar has a minimum of {longest} nights, which only shows with --lengths {longest}."]
 }
 
 // A MAX counts only if no other on its date refuses a stay of that length.
-fn maximum_warnings(rules: [Rule], lengths: Int) -> List<Text> {
-  maximums = rules.filter(rule => rule.kind is :max)
-  hidden = maximums.filter(rule => {
-    rule.nights >= lengths and allows(maximums, rule.day, rule.nights)
+fn maximum_warnings(codes: [DayCode], lengths: Int) -> List<Text> {
+  maximums = codes.filter(code => code.kind is :max)
+  hidden = maximums.filter(code => {
+    code.nights >= lengths and allows(maximums, code.day, code.nights)
   })
 
-  most = hidden.map(rule => rule.nights).max() else return []
+  most = hidden.map(code => code.nights).max() else return []
   ["The calendar has a maximum of {in_nights(most)}, which only shows with --lengths {most + 1}."]
 }
 
 // Tries every stay, from well before any code could reach.
-fn earlier_warnings(season: Season, rules: [Rule], first: Int, lengths: Int) -> List<Text> {
+fn earlier_warnings(season: Season, codes: [DayCode], first: Int, lengths: Int) -> List<Text> {
   for arrival in -30..first {
     for nights in 1..=lengths {
-      if allows(rules, arrival, nights) { continue }
+      if allows(codes, arrival, nights) { continue }
       return [
         "The calendar also refuses stays that arrive before {season.date(first)}, "
           + "which only show with --from {season.date(arrival)}.",
@@ -66,16 +66,16 @@ test "patterns matches the model" (hotel: Hotel, options: Options) {
     return
   }
 
-  (rules, lengths) = (hotel.rules(), options.lengths else 7)
+  (codes, lengths) = (hotel.codes(), options.lengths else 7)
   earlier = if options.from is none {
-    earlier_warnings(hotel.season, rules, first, lengths)
+    earlier_warnings(hotel.season, codes, first, lengths)
   } else {
     []
   }
 
   expect to_patterns(hotel.file(), scope) == Report {
-    output: patterns_file(hotel.season, first, last, lengths, (day, n) => allows(rules, day, n)),
-    remarks: warnings(rules, lengths) + maximum_warnings(rules, lengths) + earlier,
+    output: patterns_file(hotel.season, first, last, lengths, (day, n) => allows(codes, day, n)),
+    remarks: warnings(codes, lengths) + maximum_warnings(codes, lengths) + earlier,
   }
 }
 
@@ -96,27 +96,27 @@ test "patterns leaves out no N, once any --from that it names is given" (
   expect report.output.count("N") == everything.output.count("N")
 }
 
-fn meaning(rule: Rule) -> Text {
-  match rule.kind {
+fn meaning(code: DayCode) -> Text {
+  match code.kind {
     :closed => "no stay may include this night"
     :cta => "no stay may arrive on this date"
     :ctd => "no stay may check out on this date"
-    :min => "a stay that arrives on this date must be at least {in_nights(rule.nights)}"
-    :max => "a stay that arrives on this date must be at most {in_nights(rule.nights)}"
-    :thru => "a stay that includes this night must be at least {in_nights(rule.nights)}"
+    :min => "a stay that arrives on this date must be at least {in_nights(code.nights)}"
+    :max => "a stay that arrives on this date must be at most {in_nights(code.nights)}"
+    :thru => "a stay that includes this night must be at least {in_nights(code.nights)}"
   }
 }
 
 // Of two codes of one kind on one date, only the stricter is named.
-fn blame(season: Season, rules: [Rule], arrival: Int, nights: Int) -> Text {
-  culprits = rules.filter(rule => rule.forbids(arrival, nights))
+fn blame(season: Season, codes: [DayCode], arrival: Int, nights: Int) -> Text {
+  culprits = codes.filter(code => code.forbids(arrival, nights))
   var lines = ""
   for day in arrival..=arrival + nights {
     for kind in Kind.all {
-      alike = culprits.filter(rule => rule.day == day and rule.kind == kind)
-      rule =
+      alike = culprits.filter(code => code.day == day and code.kind == kind)
+      code =
         alike.max_by(each => if kind is :max { -each.nights } else { each.nights }) else continue
-      lines.add("  {season.date(day)} {rule.word()}: {meaning(rule)}\n")
+      lines.add("  {season.date(day)} {code.word()}: {meaning(code)}\n")
     }
   }
 
@@ -130,15 +130,15 @@ fn verdict(season: Season, arrival: Int, nights: Int, is_allowed: Bool, why: Str
 }
 
 test "explain matches the model" (hotel: Hotel, day: AnyDay, nights: Length) {
-  (season, rules) = (hotel.season, hotel.rules())
+  (season, codes) = (hotel.season, hotel.codes())
 
   // The second arrival is among the codes, however few days they're on.
   for arrival in [Int(day), day.floor_mod(hotel.last + 1)] {
-    is_allowed = allows(rules, arrival, nights)
+    is_allowed = allows(codes, arrival, nights)
     expect explain(hotel.file(), date_in(season, arrival), nights)
-      == verdict(season, arrival, nights, is_allowed, blame(season, rules, arrival, nights))
+      == verdict(season, arrival, nights, is_allowed, blame(season, codes, arrival, nights))
 
-    file = patterns_file(season, arrival - 3, arrival + 3, 10, (at, n) => allows(rules, at, n))
+    file = patterns_file(season, arrival - 3, arrival + 3, 10, (at, n) => allows(codes, at, n))
     expect explain(file, date_in(season, arrival), nights).has_problem == not is_allowed
   }
 }
@@ -165,14 +165,14 @@ test "nights matches the model, and none is stranded outside its dates" (
   }
 
   // Where no option sets a limit, the model looks well past the calendar.
-  (rules, lengths) = (hotel.rules(), options.lengths else 7)
+  (codes, lengths) = (hotel.codes(), options.lengths else 7)
   found = unsold(options.from else -12, options.to else 32, lengths, (day, nights) => {
-    allows(rules, day, nights)
+    allows(codes, day, nights)
   })
 
   expect list_nights(hotel.file(), scope) == Report {
     output: found.map(night => "{hotel.season.date(night)}\n").join(""),
-    remarks: [summary(found.size, lengths)] + warnings(rules, lengths),
+    remarks: [summary(found.size, lengths)] + warnings(codes, lengths),
     has_problem: not found.is_empty(),
   }
 }
@@ -190,12 +190,12 @@ test "a calendar's patterns come back exactly, over the same dates" (
 test "for any patterns, the printed codes differ just as listed, and none is spare" (feed: Feed) {
   season = feed.hotel.season
   report = to_codes(feed.file())
-  recovered = rules_in(season, report.output)
+  recovered = codes_in(season, report.output)
 
-  var expected = List<Text>(), needed = List<Rule>()
+  var expected = List<Text>(), needed = List<DayCode>()
   for arrival in 0..=feed.hotel.last {
     for nights in 1..=feed.lengths {
-      culprits = recovered.filter(rule => rule.forbids(arrival, nights))
+      culprits = recovered.filter(code => code.forbids(arrival, nights))
       if culprits is [only] { needed.push(only) }
       if culprits.is_empty() != feed.is_yes(arrival, nights) {
         expect not feed.is_yes(arrival, nights)
@@ -208,7 +208,7 @@ test "for any patterns, the printed codes differ just as listed, and none is spa
   heading = "No codes reproduce these patterns exactly. The closest permit {stays} marked N:"
   expect report.has_problem == not expected.is_empty()
   expect report.remarks == if expected.is_empty() { [] } else { [heading] + expected }
-  expect recovered.all(rule => needed.has(rule))
+  expect recovered.all(code => needed.has(code))
 }
 
 test "nights on patterns matches the model" (feed: Feed) {
@@ -226,10 +226,10 @@ test "nights on patterns matches the model" (feed: Feed) {
   }
 }
 
-fn refuses_a_yes(rule: Rule, feed: Feed) -> Bool {
+fn refuses_a_yes(code: DayCode, feed: Feed) -> Bool {
   for arrival in 0..=feed.hotel.last {
     for nights in 1..=feed.lengths {
-      if rule.forbids(arrival, nights) and feed.is_yes(arrival, nights) { return true }
+      if code.forbids(arrival, nights) and feed.is_yes(arrival, nights) { return true }
     }
   }
 
@@ -242,8 +242,8 @@ fn is_refusable(feed: Feed, arrival: Int, nights: Int, last_day: Int? = none) ->
   for day in arrival..=arrival + nights {
     if last_day is some(last) and day > last { break }
     for kind in Kind.all {
-      rule = Rule { day, kind, nights: if kind is :max { nights - 1 } else { nights + 1 } }
-      if rule.nights > 0 and rule.forbids(arrival, nights) and not refuses_a_yes(rule, feed) {
+      code = DayCode { day, kind, nights: if kind is :max { nights - 1 } else { nights + 1 } }
+      if code.nights > 0 and code.forbids(arrival, nights) and not refuses_a_yes(code, feed) {
         return true
       }
     }
@@ -259,7 +259,7 @@ test "explain names the recovered codes behind every N that any code could refus
   // A changed letter is the likeliest to have no code behind it.
   arrival = (feed.flipped.first().map(stay => stay.0) else day) % (feed.hotel.last + 1)
   (season, file) = (feed.hotel.season, feed.file())
-  recovered = rules_in(season, to_codes(file).output)
+  recovered = codes_in(season, to_codes(file).output)
   for nights in 1..=feed.lengths {
     is_yes = feed.is_yes(arrival, nights)
     letter = "  Letter {nights} of {file.lines()[arrival + 1][11..]} is N"
@@ -412,11 +412,11 @@ fn check_range(feed: Feed, range: Range) {
   kept = whole.lines().filter(line => dates.any(date => line.starts_with(date)))
   output = "date,codes\n{kept.join("\n")}\n"
 
-  recovered = rules_in(season, whole)
+  recovered = codes_in(season, whole)
   start = "No codes reproduce these patterns exactly. The closest permit"
   differences = listing(feed, range, start, (arrival, n) => allows(recovered, arrival, n))
 
-  printed = rules_in(season, output)
+  printed = codes_in(season, output)
   let_in = listing(feed, range, "Leaving out the codes after --to permits", (arrival, n) => {
     allows(printed, arrival, n) and not allows(recovered, arrival, n)
   })
@@ -442,7 +442,7 @@ test "in the last days of 9999, codes refuses just the Ns that a code up to then
   feed = Feed { ..drawn, hotel: Hotel { ..drawn.hotel, season: :new_year, last: each(9, 10, 11) } }
   file = feed.file().replace("2027-", "9999-")
   report = to_codes(file)
-  printed = rules_in(:new_year, report.output.replace("9999-", "2027-"))
+  printed = codes_in(:new_year, report.output.replace("9999-", "2027-"))
   for arrival in 0..=feed.hotel.last {
     for nights in 1..=feed.lengths {
       expect allows(printed, arrival, nights)

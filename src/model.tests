@@ -44,15 +44,15 @@ pub fn Season.date(self, days_later: Int) -> Text {
 
 pub type Kind = closed | cta | ctd | min | max | thru
 
-// `nights` means nothing for a kind that takes no number.
-pub data Rule { day: Int, kind: Kind, nights: Int }
+// One code on one day. `nights` means nothing for a kind that takes no number.
+pub data DayCode { day: Int, kind: Kind, nights: Int }
 
-pub fn Rule.word(self) -> Text {
+pub fn DayCode.word(self) -> Text {
   name = @kind.name.upper_ascii()
   if @kind is :min | :max | :thru { "{name}{@nights}" } else { name }
 }
 
-pub fn Rule.forbids(self, arrival: Int, nights: Int) -> Bool {
+pub fn DayCode.forbids(self, arrival: Int, nights: Int) -> Bool {
   is_stayed = List.filled_by(nights, at => arrival + at).has(@day)
   match @kind {
     :closed => is_stayed
@@ -64,8 +64,8 @@ pub fn Rule.forbids(self, arrival: Int, nights: Int) -> Bool {
   }
 }
 
-pub fn allows(rules: [Rule], arrival: Int, nights: Int) -> Bool {
-  not rules.any(rule => rule.forbids(arrival, nights))
+pub fn allows(codes: [DayCode], arrival: Int, nights: Int) -> Bool {
+  not codes.any(code => code.forbids(arrival, nights))
 }
 
 // The nights from `first` to `last` that no stay of up to `lengths` nights includes.
@@ -83,32 +83,32 @@ pub fn unsold(first: Int, last: Int, lengths: Int, is_yes: fn(Int, Int) -> Bool)
   found
 }
 
-pub data DrawnRule { day: Day, kind: Kind, nights: Length }
+pub data DrawnCode { day: Day, kind: Kind, nights: Length }
 
 // A generated calendar. Its codes are folded onto days 0 to `last`, so some are crowded and some
 // are sparse.
 pub data Hotel {
   season: Season,
   last: Day,
-  drawn: List<DrawnRule>,
+  drawn: List<DrawnCode>,
   lists_every_date: Bool,
   is_backward: Bool,
 }
 
-pub fn Hotel.rules(self) -> List<Rule> {
-  @drawn.map(rule => Rule { day: rule.day % (@last + 1), kind: rule.kind, nights: rule.nights })
+pub fn Hotel.codes(self) -> List<DayCode> {
+  @drawn.map(code => DayCode { day: code.day % (@last + 1), kind: code.kind, nights: code.nights })
 }
 
 // The days that have a row in the file.
 pub fn Hotel.days(self) -> List<Int> {
   List
     .filled_by(@last + 1, day => day)
-    .filter(day => @lists_every_date or @rules().any(rule => rule.day == day))
+    .filter(day => @lists_every_date or @codes().any(code => code.day == day))
 }
 
 pub fn Hotel.file(self) -> Text {
   var rows = @days().map(day => {
-    words = @rules().filter(rule => rule.day == day).map(rule => rule.word())
+    words = @codes().filter(code => code.day == day).map(code => code.word())
     "{@season.date(day)},{words.join(" ")}\n"
   })
 
@@ -141,7 +141,7 @@ pub data Feed { hotel: Hotel, lengths: Length, flipped: List<(Day, Length)> }
 
 pub fn Feed.is_yes(self, arrival: Int, nights: Int) -> Bool {
   is_flipped = @flipped.any(stay => stay.0 % (@hotel.last + 1) == arrival and stay.1 == nights)
-  0 <= arrival <= @hotel.last and allows(@hotel.rules(), arrival, nights) != is_flipped
+  0 <= arrival <= @hotel.last and allows(@hotel.codes(), arrival, nights) != is_flipped
 }
 
 pub fn Feed.file(self) -> Text {
@@ -149,19 +149,19 @@ pub fn Feed.file(self) -> Text {
 }
 
 // Reads a calendar that the program printed.
-pub fn rules_in(season: Season, file: Str) -> List<Rule> {
+pub fn codes_in(season: Season, file: Str) -> List<DayCode> {
   dates = List.filled_by(40, day => season.date(day))
-  var rules = List<Rule>()
+  var codes = List<DayCode>()
   for line in file.lines()[1..] {
     day = dates.find_where(date => line.starts_with("{date},")) else panic("a row has a date")
     for word in line[11..].words() {
       digits = word.trim_chars(ascii_set_where(c => c is 'A'..='Z'))
       kind = Kind.from_name(word.trim_suffix(digits).lower_ascii()) else panic("it's a code")
-      rules.push(Rule { day, kind, nights: digits.to_int() else 0 })
+      codes.push(DayCode { day, kind, nights: digits.to_int() else 0 })
     }
   }
 
-  rules
+  codes
 }
 
 // One day, or a range of them.
@@ -188,7 +188,7 @@ pub fn PlanRow.dates(self, season: Season) -> List<Int> {
 }
 
 pub fn PlanRow.words(self) -> List<Text> {
-  @codes.map(((kind, nights)) => Rule { day: 0, kind, nights }.word())
+  @codes.map(((kind, nights)) => DayCode { day: 0, kind, nights }.word())
 }
 
 // A generated file of rules.
@@ -250,14 +250,14 @@ fn days_cell(season: Season, dates: [Int]) -> Text {
 
 // Rewrites a calendar that has some row, and at most one code of each kind on a date.
 pub fn as_rules(season: Season, file: Str) -> Text {
-  all = rules_in(season, file)
-  var kinds = all.map(rule => Rule { ..rule, day: 0 })
+  all = codes_in(season, file)
+  var kinds = all.map(code => DayCode { ..code, day: 0 })
   kinds.sort_by(code => (Int(code.kind), code.nights))
   kinds.dedup()
 
-  var rows = Map<List<Int>, List<Rule>>()
+  var rows = Map<List<Int>, List<DayCode>>()
   for code in kinds {
-    var left = all.filter(rule => rule.word() == code.word()).map(rule => rule.day)
+    var left = all.filter(each => each.word() == code.word()).map(each => each.day)
     while not left.is_empty() {
       dates = widest(season, left)
       rows.get_or_insert(dates, []).push(code)
