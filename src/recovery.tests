@@ -1,6 +1,6 @@
 import ./calendar { Restrictions }
 import ./codes { Code, codes_of }
-import ./examples { patterns_of }
+import ./helpers { patterns_from_words }
 
 // Such as "0 MIN3, 6 CTD".
 fn listing(calendar: Calendar) -> Text {
@@ -12,7 +12,7 @@ fn listing(calendar: Calendar) -> Text {
   items.join(", ")
 }
 
-fn recovered(words: Str) -> Text { listing(recover(patterns_of(words)).calendar) }
+fn recovered(words: Str) -> Text { listing(recover(patterns_from_words(words)).calendar) }
 
 fn round_trip(dated: [(Int, Code)]) -> Text {
   var calendar = Calendar {}
@@ -52,7 +52,7 @@ test "a long run of all-N patterns comes back as closed nights, unless it opens 
 test "a night isn't closed on no evidence" { expect recovered("NNN YYY") == "0 CTA" }
 
 test "an N that no code can account for is listed" {
-  recovery = recover(patterns_of("NYNY YYYY YYYY YYYY"))
+  recovery = recover(patterns_from_words("NYNY YYYY YYYY YYYY"))
   expect listing(recovery.calendar) == "0 MIN2"
   expect recovery.differences == [Stay { arrival: 0, nights: 3 }]
 }

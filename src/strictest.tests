@@ -1,8 +1,8 @@
 import ./codes { codes_of }
-import ./examples { patterns_of }
+import ./helpers { patterns_from_words }
 
 fn codes_by_day(words: Str) -> List<Text> {
-  strictest(patterns_of(words)).days
+  strictest(patterns_from_words(words)).days
     .map((_, date) => codes_of(date).map(code => "{code}").join(" "))
 }
 
