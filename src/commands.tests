@@ -10,18 +10,25 @@ fn in_nights(count: Int) -> Text {
   if count == 1 { "1 night" } else { "{count} nights" }
 }
 
-data Options { from: AnyDay?, to: AnyDay?, lengths: Length? }
+// The days of --from and --to.
+data Range { from: AnyDay? = none, to: AnyDay? = none }
 
-fn Options.scope(self, season: Season) -> Scope {
-  Scope {
+fn Range.has(self, day: Int) -> Bool { (@from else day) <= day <= (@to else day) }
+
+fn Range.printout(self, season: Season) -> Printout {
+  Printout {
     from: @from.map(day => date_in(season, day)),
     to: @to.map(day => date_in(season, day)),
-    lengths: @lengths.map(nights => nights),
   }
 }
 
-// Returns none if the options leave no dates to look at.
-fn Options.span(self, hotel: Hotel) -> (Int, Int)? {
+fn Range.scope(self, season: Season, lengths: Length?) -> Scope {
+  Printout { from, to, .. } = @printout(season)
+  Scope { from, to, lengths: lengths.map(nights => nights) }
+}
+
+// Returns none if the range leaves no dates to look at.
+fn Range.span(self, hotel: Hotel) -> (Int, Int)? {
   first = if @from is some(day) { Int(day) } else { try hotel.days().min() }
   last = if @to is some(day) { Int(day) } else { try hotel.days().max() }
   if first <= last { (first, last) } else { none }
@@ -59,15 +66,15 @@ fn earlier_warnings(season: Season, codes: [DayCode], first: Int, lengths: Int) 
   []
 }
 
-test "patterns matches the model" (hotel: Hotel, options: Options) {
-  scope = options.scope(hotel.season)
-  (first, last) = options.span(hotel) else {
+test "patterns matches the model" (hotel: Hotel, range: Range, given_lengths: Length?) {
+  scope = range.scope(hotel.season, given_lengths)
+  (first, last) = range.span(hotel) else {
     expect to_patterns(hotel.file(), scope) fails BadRequest { .. }
     return
   }
 
-  (codes, lengths) = (hotel.codes(), options.lengths else 7)
-  earlier = if options.from is none {
+  (codes, lengths) = (hotel.codes(), given_lengths else 7)
+  earlier = if range.from is none {
     earlier_warnings(hotel.season, codes, first, lengths)
   } else {
     []
@@ -155,18 +162,19 @@ fn summary(count: Int, lengths: Int) -> Text {
 
 test "nights matches the model, and none is stranded outside its dates" (
   hotel: Hotel,
-  options: Options,
+  range: Range,
+  given_lengths: Length?,
 ) {
-  scope = options.scope(hotel.season)
-  is_eve_last = options.from is none and options.to is some(to) and hotel.days().min() == to + 1
-  if options.span(hotel) is none and not is_eve_last {
+  scope = range.scope(hotel.season, given_lengths)
+  is_eve_last = range.from is none and range.to is some(to) and hotel.days().min() == to + 1
+  if range.span(hotel) is none and not is_eve_last {
     expect list_nights(hotel.file(), scope) fails BadRequest { .. }
     return
   }
 
   // Where no option sets a limit, the model looks well past the calendar.
-  (codes, lengths) = (hotel.codes(), options.lengths else 7)
-  found = unsold(options.from else -12, options.to else 32, lengths, (day, nights) => {
+  (codes, lengths) = (hotel.codes(), given_lengths else 7)
+  found = unsold(range.from else -12, range.to else 32, lengths, (day, nights) => {
     allows(codes, day, nights)
   })
 
@@ -175,6 +183,23 @@ test "nights matches the model, and none is stranded outside its dates" (
     remarks: [summary(found.size, lengths)] + warnings(codes, lengths),
     has_problem: not found.is_empty(),
   }
+}
+
+const inexact_opening = "No codes reproduce these patterns exactly. The closest permit"
+
+// The listing of the stays that arrive in the range, are marked N and are picked, if there are any.
+fn listing(feed: Feed, range: Range, start: Str, is_picked: fn(Int, Int) -> Bool) -> List<Text> {
+  var lines = List<Text>()
+  for arrival in 0..=feed.hotel.last {
+    for nights in 1..=feed.lengths {
+      if range.has(arrival) and not feed.is_yes(arrival, nights) and is_picked(arrival, nights) {
+        lines.push("  {feed.hotel.season.date(arrival)} for {in_nights(nights)}")
+      }
+    }
+  }
+
+  if lines.is_empty() { return [] }
+  ["{start} {lines.size} {if lines.size == 1 { "stay" } else { "stays" }} marked N:"] + lines
 }
 
 test "a calendar's patterns come back exactly, over the same dates" (
@@ -192,22 +217,18 @@ test "for any patterns, the printed codes differ just as listed, and none is spa
   report = to_codes(feed.file())
   recovered = codes_in(season, report.output)
 
-  var expected = List<Text>(), needed = List<DayCode>()
+  var needed = List<DayCode>()
   for arrival in 0..=feed.hotel.last {
     for nights in 1..=feed.lengths {
       culprits = recovered.filter(code => code.forbids(arrival, nights))
       if culprits is [only] { needed.push(only) }
-      if culprits.is_empty() != feed.is_yes(arrival, nights) {
-        expect not feed.is_yes(arrival, nights)
-        expected.push("  {season.date(arrival)} for {in_nights(nights)}")
-      }
+      expect culprits.is_empty() or not feed.is_yes(arrival, nights)
     }
   }
 
-  stays = if expected.size == 1 { "1 stay" } else { "{expected.size} stays" }
-  heading = "No codes reproduce these patterns exactly. The closest permit {stays} marked N:"
-  expect report.has_problem == not expected.is_empty()
-  expect report.remarks == if expected.is_empty() { [] } else { [heading] + expected }
+  differences = listing(feed, Range {}, inexact_opening, (day, n) => allows(recovered, day, n))
+  expect report.has_problem == not differences.is_empty()
+  expect report.remarks == differences
   expect recovered.all(code => needed.has(code))
 }
 
@@ -314,11 +335,15 @@ fn outcome<E: Shown>(command: fn() -> Report fails E) -> Report {
 
 test "rules get the same patterns and nights as their dates one by one" (
   drawn: Plan,
-  options: Options,
+  range: Range,
+  given_lengths: Length?,
 ) {
   plan = drawn.valid()
   (rules, dated) = (plan.file(), plan.dated_file())
-  for scope in [options.scope(plan.season), Scope { lengths: options.scope(plan.season).lengths }] {
+  for scope in [
+    range.scope(plan.season, given_lengths),
+    Range {}.scope(plan.season, given_lengths),
+  ] {
     expect outcome(() => to_patterns(rules, scope)) == outcome(() => to_patterns(dated, scope))
     expect outcome(() => list_nights(rules, scope)) == outcome(() => list_nights(dated, scope))
   }
@@ -372,32 +397,6 @@ test "codes --rules matches the model and reads back, for patterns made from rul
   check_rules_from(drawn.season, to_patterns(drawn.valid().file(), scope).output)
 }
 
-data Range { from: AnyDay?, to: AnyDay? }
-
-fn Range.has(self, day: Int) -> Bool { (@from else day) <= day <= (@to else day) }
-
-fn Range.printout(self, season: Season) -> Printout {
-  Printout {
-    from: @from.map(day => date_in(season, day)),
-    to: @to.map(day => date_in(season, day)),
-  }
-}
-
-// The listing of the stays that arrive in the range, are marked N and are picked, if there are any.
-fn listing(feed: Feed, range: Range, start: Str, is_picked: fn(Int, Int) -> Bool) -> List<Text> {
-  var lines = List<Text>()
-  for arrival in 0..=feed.hotel.last {
-    for nights in 1..=feed.lengths {
-      if range.has(arrival) and not feed.is_yes(arrival, nights) and is_picked(arrival, nights) {
-        lines.push("  {feed.hotel.season.date(arrival)} for {in_nights(nights)}")
-      }
-    }
-  }
-
-  if lines.is_empty() { return [] }
-  ["{start} {lines.size} {if lines.size == 1 { "stay" } else { "stays" }} marked N:"] + lines
-}
-
 fn check_range(feed: Feed, range: Range) {
   (season, file) = (feed.hotel.season, feed.file())
   printout = range.printout(season)
@@ -413,8 +412,7 @@ fn check_range(feed: Feed, range: Range) {
   output = "date,codes\n{kept.join("\n")}\n"
 
   recovered = codes_in(season, whole)
-  start = "No codes reproduce these patterns exactly. The closest permit"
-  differences = listing(feed, range, start, (arrival, n) => allows(recovered, arrival, n))
+  differences = listing(feed, range, inexact_opening, (arrival, n) => allows(recovered, arrival, n))
 
   printed = codes_in(season, output)
   let_in = listing(feed, range, "Leaving out the codes after --to permits", (arrival, n) => {
@@ -450,8 +448,7 @@ test "in the last days of 9999, codes refuses just the Ns that a code up to then
     }
   }
 
-  start = "No codes reproduce these patterns exactly. The closest permit"
-  differences = listing(feed, Range { from: none, to: none }, start, (arrival, nights) => {
+  differences = listing(feed, Range {}, inexact_opening, (arrival, nights) => {
     allows(printed, arrival, nights)
   })
 
