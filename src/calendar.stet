@@ -3,12 +3,6 @@
 // Days are numbered consecutively. A stay of n nights that arrives on day a includes the nights of
 // days a to a + n - 1, and checks out on day a + n.
 
-// No stay arrives before 0000-01-01.
-pub const earliest_day = -719_528
-
-// No code can be written after 9999-12-31, though a pattern may have letters for stays that run on.
-pub const latest_day = 2_932_896
-
 // No stay can be longer than the span from 0000-01-01 to 9999-12-31.
 pub const most_nights = 3_652_424
 pub type Nights = Int where 1 <= it <= most_nights

@@ -1,5 +1,5 @@
 // The codes, such as MIN3 and CTA, in which a date's restrictions are written.
-import ./calendar { Nights, Restrictions }
+import ./calendar { Calendar, Nights, Restrictions, listed }
 
 pub type Code =
   | closed
@@ -184,5 +184,19 @@ pub spec fn imposes(date: Restrictions, code: Code) -> Bool {
   }
 }
 
+// Names each code that a date can carry, for the prover to try.
+pub proof fn has_its_codes(date: Restrictions) {
+  claim date.is_closed == carries(date, :closed)
+  claim date.no_arrival == carries(date, :no_arrival)
+  claim date.no_departure == carries(date, :no_departure)
+  claim date.min_stay == 1 or carries(date, :min_stay(date.min_stay))
+  claim date.min_through == 1 or carries(date, :min_through(date.min_through))
+  claim if date.max_stay is some(most) { carries(date, :max_stay(most)) }
+}
+
 // A code on a particular day.
 pub data DatedCode { day: Int, code: Code }
+
+pub spec fn has_code(calendar: Calendar, dated: DatedCode) -> Bool {
+  carries(listed(calendar, dated.day), dated.code)
+}

@@ -2,17 +2,17 @@
 import cli
 import time { Date }
 import ./calendar {
-  Calendar, Nights, Restrictions, can_be_written, is_open_outside, is_within, latest_day, listed,
-  permits,
+  Calendar, Nights, Restrictions, can_be_written, is_open_outside, is_within, listed, permits,
 }
 import ./cells { has_only_codes, needs_no_quotes, stands_for }
 import ./codes { DatedCode, spells }
 import ./condense { are_rules_for, condense }
+import ./day_numbers { date_of, day_text, is_a_date, latest_day }
 import ./files { calendar_text, patterns_text, rules_text }
 import ./patterns { Patterns, covers, earliest_no_before, has_a_no, letters, says_yes }
-import ./recovery { Recovery, Stay, are_in_order, cut_to, recover }
+import ./recovery { Stay, are_in_order, cut_to, recover }
 import ./refusals { refusals }
-import ./rows { Row, are_by_date, date_of, day_text, has_dated_arrivals, is_a_date, rows_for }
+import ./rows { Row, are_by_date, has_dated_arrivals, rows_for }
 import ./rules { RuleRow, calendar_of, lines_giving }
 import ./stranded { is_in_a_stay, is_sold }
 import ./strictest { keeps_every_yes }

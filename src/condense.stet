@@ -1,11 +1,9 @@
 // Condenses a calendar into rules, each of which takes as many dates as it can.
 import time { DayNumber }
 import ./calendar { Calendar, Restrictions, is_within, listed }
-import ./cells { needs_no_quotes, says, write_codes }
-import ./codes { Code, DatedCode, carries, codes_of, imposes }
-import ./refusals { has_its_codes }
+import ./cells { needs_no_quotes, write_codes }
+import ./codes { Code, DatedCode, carries, codes_of, has_code, has_its_codes, imposes }
 import ./rules { Dates, RuleRow, is_a_rule, is_written, mean, takes }
-import ./simplify { has_code }
 import ./weekdays { every_day, falls_on, weekday }
 
 // Leaves out the weekdays that none of the dates falls on, unless no day is skipped. So the same

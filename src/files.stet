@@ -3,10 +3,11 @@ import csv
 import time { Date, DayNumber }
 import ./calendar { Calendar, Nights, permits }
 import ./cells { has_only_codes, is_all_codes }
+import ./day_numbers { date_of, day_text }
 import ./patterns { Patterns, letters, pattern_for }
 import ./rows {
-  BadFile, Row, are_by_date, are_patterns, by_date, calendar_in, date_of, day_text, describes,
-  has_dated_arrivals, patterns_in, spell_out,
+  BadFile, Row, are_by_date, are_patterns, by_date, calendar_in, describes, has_dated_arrivals,
+  patterns_in, spell_out,
 }
 import ./rules { Dates, Rule, RuleRow, are_read_as, calendar_of, is_a_rule, rules_in }
 import ./weekdays { days_text, read_days, write_days }

@@ -1,5 +1,6 @@
 // Patterns, which say yes or no to each length of stay, and how a calendar is converted to them.
-import ./calendar { Calendar, Nights, Restrictions, earliest_day, listed, permits }
+import ./calendar { Calendar, Nights, Restrictions, listed, permits }
+import ./day_numbers { earliest_day }
 
 // One row for each arrival day from `first` on, with an answer for each of 1 to `lengths` nights.
 pub data Patterns { first: Int, lengths: Nights, rows: List<List<Bool>> }

@@ -1,8 +1,8 @@
 // Works backward from patterns to codes.
 import ./calendar { Calendar, Nights, Restrictions, can_be_written, is_within, listed, permits }
-import ./codes { DatedCode }
+import ./codes { DatedCode, has_code }
 import ./patterns { Patterns, covers, patterns_for, reproduces, says_yes }
-import ./simplify { has_code, is_needed, simplify }
+import ./simplify { is_needed, simplify }
 import ./strictest { keeps_every_yes, strictest }
 
 pub data Stay { arrival: Int, nights: Nights }

@@ -1,6 +1,6 @@
 // Finds the codes that refuse a stay.
 import ./calendar { Calendar, Nights, Restrictions, listed, may_arrive, may_include, permits }
-import ./codes { Code, DatedCode, carries, codes_of, rank }
+import ./codes { Code, DatedCode, carries, codes_of, has_its_codes, rank }
 
 // Whether this code, on this day, rules the stay out.
 pub spec fn forbids(code: Code, day: Int, arrival: Int, nights: Int) -> Bool {
@@ -26,16 +26,6 @@ pub proof fn blame_is_deserved(alone: Calendar, dated: DatedCode, arrival: Int, 
   claim forbids(dated.code, dated.day, arrival, nights) == not permits(alone, arrival, nights)
 
   has_its_codes(listed(alone, dated.day))
-}
-
-// Names each code that a date can carry, for the prover to try.
-pub proof fn has_its_codes(date: Restrictions) {
-  claim date.is_closed == carries(date, :closed)
-  claim date.no_arrival == carries(date, :no_arrival)
-  claim date.no_departure == carries(date, :no_departure)
-  claim date.min_stay == 1 or carries(date, :min_stay(date.min_stay))
-  claim date.min_through == 1 or carries(date, :min_through(date.min_through))
-  claim if date.max_stay is some(most) { carries(date, :max_stay(most)) }
 }
 
 fn refuses(code: Code, day: Int, arrival: Int, nights: Nights) -> Bool {

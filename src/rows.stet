@@ -1,8 +1,9 @@
 // The rows of a file, once its CSV has been taken apart, and what they mean.
-import time { Date, DayNumber }
+import time { DayNumber }
 import ./calendar { Calendar, Nights, Restrictions, is_within, listed, most_nights, permits }
 import ./cells { has_only_codes, needs_no_quotes, read_codes, says, stands_for, write_codes }
 import ./codes { Code }
+import ./day_numbers { date_of, is_a_date }
 import ./patterns { Patterns, says_yes }
 import ./refusals { forbids, some_code_is_to_blame }
 
@@ -10,14 +11,6 @@ pub data BadFile { line: Int, message: Text }
 
 // A row's date and the cell that goes with it.
 pub data Row { line: Int, day: DayNumber, cell: Text }
-
-pub fn date_of(day: Int) -> Date { Date.from_day_number(day) }
-
-// Whether the day is from 0000-01-01 to 9999-12-31.
-pub spec fn is_a_date(day: Int) -> Bool { -719_528 <= day <= 2_932_896 }
-
-// The day as YYYY-MM-DD.
-pub spec fn day_text(day: Int) -> [u8] { time.date_text(time.date_of_epoch_day(day)) }
 
 // Whether they're in order of date, with no date twice.
 pub spec fn are_by_date(rows: [Row]) -> Bool {

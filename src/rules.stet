@@ -3,10 +3,10 @@
 import time { DayNumber }
 import ./calendar { Calendar, Restrictions, is_open_outside, listed, repeated }
 import ./cells { has_only_codes, says, stands_for }
-import ./codes { Code, DatedCode, carries, codes_of, imposes, stricter }
-import ./refusals { has_its_codes }
-import ./rows { BadFile, Row, date_of, describes, read_restrictions }
-import ./weekdays { Weekdays, weekday, falls_on }
+import ./codes { Code, DatedCode, carries, codes_of, has_its_codes, imposes, stricter }
+import ./day_numbers { date_of }
+import ./rows { BadFile, Row, describes, read_restrictions }
+import ./weekdays { Weekdays, falls_on, weekday }
 
 // Each date from `from` to `to`, both included, that falls on one of `days`.
 pub data Dates { from: DayNumber, to: DayNumber, days: Weekdays }

@@ -1,8 +1,8 @@
 // Makes a calendar readable, by dropping each code that its patterns can do without.
 import ./calendar { Calendar, Nights, Restrictions, listed, permits }
-import ./codes { Code, DatedCode, carries, codes_of }
+import ./codes { Code, DatedCode, carries, codes_of, has_code, has_its_codes }
 import ./patterns { Patterns, covers, pattern_for, reproduces, says_yes }
-import ./refusals { forbids, has_its_codes }
+import ./refusals { forbids }
 
 // Where several codes would do, the one that's tried last is kept. So one CLOSED is preferred to a
 // CTA and a run of MAXes, and one CTD to a MAX and a MIN on other dates.
@@ -13,10 +13,6 @@ table turn_to_drop(code: Code) -> Int {
   :min_stay(_)    => 4
   :no_arrival     => 5
   :closed         => 6
-}
-
-pub spec fn has_code(calendar: Calendar, dated: DatedCode) -> Bool {
-  carries(listed(calendar, dated.day), dated.code)
 }
 
 // Whether this code refuses some N that no other code does.

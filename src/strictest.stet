@@ -3,9 +3,10 @@
 // A code only ever refuses stays, so patterns can be reproduced just when each N is refused by some
 // code that refuses no Y. Taking all such codes therefore succeeds whenever anything could.
 import ./calendar {
-  Calendar, Nights, Restrictions, can_be_written, is_within, latest_day, listed, may_arrive,
-  may_include, permits,
+  Calendar, Nights, Restrictions, can_be_written, is_within, listed, may_arrive, may_include,
+  permits,
 }
+import ./day_numbers { latest_day }
 import ./patterns { Patterns, covers, says_yes }
 
 pub spec fn keeps_every_yes(calendar: Calendar, patterns: Patterns) -> Bool {
