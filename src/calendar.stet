@@ -60,7 +60,7 @@ pub fn Calendar.last_day(self) -> Int? {
 
 // The longest stay that any date asks for, by either kind of minimum.
 pub fn Calendar.longest_minimum(self) -> Int {
-  @days.map((_, date) => max(date.min_stay, date.min_through)).max() else 1
+  @days.map((_, restrictions) => max(restrictions.min_stay, restrictions.min_through)).max() else 1
 }
 
 // The longest of the dates' maximums, leaving out any that's too long to refuse a stay.
@@ -75,7 +75,10 @@ pub fn Calendar.longest_maximum(self) -> Nights? {
     }
   }
 
-  @days.filter_map((_, date) => date.max_stay).filter(nights => nights < most_nights).max()
+  @days
+    .filter_map((_, restrictions) => restrictions.max_stay)
+    .filter(nights => nights < most_nights)
+    .max()
 }
 
 // The definition that the claims are stated in. The program never runs it.
@@ -88,7 +91,7 @@ pub spec fn permits(calendar: Calendar, arrival: Int, nights: Int) -> Bool {
 pub spec fn listed(calendar: Calendar, day: Int) -> Restrictions {
   opaque
 
-  claim if calendar.days.get(day) is some(date) { result == date }
+  claim if calendar.days.get(day) is some(restrictions) { result == restrictions }
   claim if calendar.seasons.size == 0 and not calendar.days.has(day) { result == Restrictions {} }
   claim result == Restrictions {} or Int.min_value() <= day <= Int.max_value()
 
@@ -109,12 +112,13 @@ pub spec fn repeated(seasons: [Int], day: Int) -> Int {
   seasons[started - 1] + (day - seasons[started - 1]) % 7
 }
 
-pub spec fn may_arrive(date: Restrictions, nights: Int) -> Bool {
-  not date.no_arrival and date.min_stay <= nights <= (date.max_stay else nights)
+pub spec fn may_arrive(restrictions: Restrictions, nights: Int) -> Bool {
+  not restrictions.no_arrival
+    and restrictions.min_stay <= nights <= (restrictions.max_stay else nights)
 }
 
-pub spec fn may_include(date: Restrictions, nights: Int) -> Bool {
-  not date.is_closed and nights >= date.min_through
+pub spec fn may_include(restrictions: Restrictions, nights: Int) -> Bool {
+  not restrictions.is_closed and nights >= restrictions.min_through
 }
 
 // Whether all of its restrictions are on the days from `first` up to `end`.

@@ -15,10 +15,11 @@ pub spec fn has_only_codes(cell: [u8]) -> Bool {
   }
 }
 
-// The date imposes every code that's written, and has none that isn't.
-pub spec fn stands_for(cell: [u8], date: Restrictions) -> Bool {
+// The restrictions impose every code that's written, and have none that isn't.
+pub spec fn stands_for(cell: [u8], restrictions: Restrictions) -> Bool {
   every code: Code {
-    (not says(cell, code) or imposes(date, code)) and (not carries(date, code) or says(cell, code))
+    (not says(cell, code) or imposes(restrictions, code))
+      and (not carries(restrictions, code) or says(cell, code))
   }
 }
 
@@ -26,24 +27,24 @@ pub fn read_codes(cell: Str) -> Restrictions {
   claim succeeds == has_only_codes(cell)
   claim if succeeds { stands_for(cell, result) }
 
-  var date = Restrictions {}
+  var restrictions = Restrictions {}
   words = cell.words().list()
   for at, word in words {
     invariant every code: Code {
-      if any done in words[..at] { spells(done, code) } { imposes(date, code) }
+      if any done in words[..at] { spells(done, code) } { imposes(restrictions, code) }
     }
 
-    // The other half of `stands_for`: the date has no code that wasn't written.
+    // The other half of `stands_for`: there's no code that wasn't written.
     invariant every code: Code {
-      if carries(date, code) {
+      if carries(restrictions, code) {
         any done in words[..at] { spells(done, code) }
       }
     }
 
-    codes.add(edit date, Code.parse(word) else fail NotACode { word })
+    codes.add(edit restrictions, Code.parse(word) else fail NotACode { word })
   }
 
-  date
+  restrictions
 }
 
 // Whether the cell holds one or more codes, and nothing else.
@@ -61,12 +62,12 @@ pub spec fn needs_no_quotes(cell: [u8]) -> Bool {
   }
 }
 
-pub fn write_codes(date: Restrictions) -> Text {
-  claim every code: Code { says(result, code) == carries(date, code) }
-  claim has_only_codes(result) and stands_for(result, date) and needs_no_quotes(result)
-  claim result.is_empty() == (date == Restrictions {})
+pub fn write_codes(restrictions: Restrictions) -> Text {
+  claim every code: Code { says(result, code) == carries(restrictions, code) }
+  claim has_only_codes(result) and stands_for(result, restrictions) and needs_no_quotes(result)
+  claim result.is_empty() == (restrictions == Restrictions {})
 
-  words = codes_of(date).map(code => code.word())
+  words = codes_of(restrictions).map(code => code.word())
   proof splits_again(words)
   words.join(" ")
 }
@@ -117,8 +118,8 @@ proof fn imposes_all(cell: [u8], a: Restrictions, b: Restrictions) {
 }
 
 // What's written for a date reads back as the same restrictions.
-pub proof fn reads_back(date: Restrictions) {
-  claim read_codes(write_codes(date)) == date
+pub proof fn reads_back(restrictions: Restrictions) {
+  claim read_codes(write_codes(restrictions)) == restrictions
 
-  has_one_meaning(write_codes(date), read_codes(write_codes(date)), date)
+  has_one_meaning(write_codes(restrictions), read_codes(write_codes(restrictions)), restrictions)
 }

@@ -75,62 +75,58 @@ fn nights_after(prefix: Str, word: Str) -> Nights? {
 }
 
 // Every code applies, so of two that are of one kind, the stricter is kept.
-pub fn add(edit date: Restrictions, code: Code) {
+pub fn add(edit restrictions: Restrictions, code: Code) {
   claim every other: Code {
-    if other == code or imposes(old date, other) { imposes(date, other) }
+    if other == code or imposes(old restrictions, other) { imposes(restrictions, other) }
   }
 
   claim every other: Code {
-    if carries(date, other) { other == code or carries(old date, other) }
+    if carries(restrictions, other) { other == code or carries(old restrictions, other) }
   }
 
   match code {
-    :closed => date.is_closed = true
-    :no_arrival => date.no_arrival = true
-    :no_departure => date.no_departure = true
-    :min_stay(nights) => date.min_stay = max(date.min_stay, nights)
-    :max_stay(nights) => date.max_stay = min(date.max_stay else nights, nights)
-    :min_through(nights) => date.min_through = max(date.min_through, nights)
+    :closed => restrictions.is_closed = true
+    :no_arrival => restrictions.no_arrival = true
+    :no_departure => restrictions.no_departure = true
+    :min_stay(nights) => restrictions.min_stay = max(restrictions.min_stay, nights)
+    :max_stay(nights) => restrictions.max_stay = min(restrictions.max_stay else nights, nights)
+    :min_through(nights) => restrictions.min_through = max(restrictions.min_through, nights)
   }
 }
 
 // Every code of both applies.
-pub fn stricter(date: Restrictions, other: Restrictions) -> Restrictions {
+pub fn stricter(a: Restrictions, b: Restrictions) -> Restrictions {
   claim every code: Code {
-    imposes(result, code) == (imposes(date, code) or imposes(other, code))
+    imposes(result, code) == (imposes(a, code) or imposes(b, code))
   }
 
   claim every code: Code {
-    if carries(result, code) { carries(date, code) or carries(other, code) }
+    if carries(result, code) { carries(a, code) or carries(b, code) }
   }
 
   Restrictions {
-    is_closed: date.is_closed or other.is_closed,
-    min_through: max(date.min_through, other.min_through),
-    no_arrival: date.no_arrival or other.no_arrival,
-    min_stay: max(date.min_stay, other.min_stay),
-    max_stay: if date.max_stay is some(most) {
-      min(most, other.max_stay else most)
-    } else {
-      other.max_stay
-    },
-    no_departure: date.no_departure or other.no_departure,
+    is_closed: a.is_closed or b.is_closed,
+    min_through: max(a.min_through, b.min_through),
+    no_arrival: a.no_arrival or b.no_arrival,
+    min_stay: max(a.min_stay, b.min_stay),
+    max_stay: if a.max_stay is some(most) { min(most, b.max_stay else most) } else { b.max_stay },
+    no_departure: a.no_departure or b.no_departure,
   }
 }
 
-// Lifts the date's restriction of this code's kind.
-pub fn remove(edit date: Restrictions, code: Code) {
+// Lifts the restriction of this code's kind.
+pub fn remove(edit restrictions: Restrictions, code: Code) {
   claim every other: Code {
-    carries(date, other) == (carries(old date, other) and rank(other) != rank(code))
+    carries(restrictions, other) == (carries(old restrictions, other) and rank(other) != rank(code))
   }
 
   match code {
-    :closed => date.is_closed = false
-    :no_arrival => date.no_arrival = false
-    :no_departure => date.no_departure = false
-    :min_stay(_) => date.min_stay = 1
-    :max_stay(_) => date.max_stay = none
-    :min_through(_) => date.min_through = 1
+    :closed => restrictions.is_closed = false
+    :no_arrival => restrictions.no_arrival = false
+    :no_departure => restrictions.no_departure = false
+    :min_stay(_) => restrictions.min_stay = 1
+    :max_stay(_) => restrictions.max_stay = none
+    :min_through(_) => restrictions.min_through = 1
   }
 }
 
@@ -147,51 +143,52 @@ pub spec fn rank(code: Code) -> Int {
 }
 
 // Leaves out what restricts nothing, such as a minimum of one night.
-pub fn codes_of(date: Restrictions) -> List<Code> {
-  claim every code: Code { result.has(code) == carries(date, code) }
+pub fn codes_of(restrictions: Restrictions) -> List<Code> {
+  claim every code: Code { result.has(code) == carries(restrictions, code) }
   claim result.strictly_sorted((a, b) => rank(a) < rank(b))
 
   var codes = List<Code>()
-  if date.is_closed { codes.push(:closed) }
-  if date.no_arrival { codes.push(:no_arrival) }
-  if date.no_departure { codes.push(:no_departure) }
-  if date.min_stay > 1 { codes.push(:min_stay(date.min_stay)) }
-  if date.max_stay is some(nights) { codes.push(:max_stay(nights)) }
-  if date.min_through > 1 { codes.push(:min_through(date.min_through)) }
+  if restrictions.is_closed { codes.push(:closed) }
+  if restrictions.no_arrival { codes.push(:no_arrival) }
+  if restrictions.no_departure { codes.push(:no_departure) }
+  if restrictions.min_stay > 1 { codes.push(:min_stay(restrictions.min_stay)) }
+  if restrictions.max_stay is some(nights) { codes.push(:max_stay(nights)) }
+  if restrictions.min_through > 1 { codes.push(:min_through(restrictions.min_through)) }
   codes
 }
 
-pub spec fn carries(date: Restrictions, code: Code) -> Bool {
+pub spec fn carries(restrictions: Restrictions, code: Code) -> Bool {
   match code {
-    :closed => date.is_closed
-    :no_arrival => date.no_arrival
-    :no_departure => date.no_departure
-    :min_stay(nights) => nights > 1 and date.min_stay == nights
-    :max_stay(nights) => date.max_stay == nights
-    :min_through(nights) => nights > 1 and date.min_through == nights
+    :closed => restrictions.is_closed
+    :no_arrival => restrictions.no_arrival
+    :no_departure => restrictions.no_departure
+    :min_stay(nights) => nights > 1 and restrictions.min_stay == nights
+    :max_stay(nights) => restrictions.max_stay == nights
+    :min_through(nights) => nights > 1 and restrictions.min_through == nights
   }
 }
 
-// Whether the date has this code or a stricter one of its kind.
-pub spec fn imposes(date: Restrictions, code: Code) -> Bool {
+// Whether they have this code or a stricter one of its kind.
+pub spec fn imposes(restrictions: Restrictions, code: Code) -> Bool {
   match code {
-    :closed => date.is_closed
-    :no_arrival => date.no_arrival
-    :no_departure => date.no_departure
-    :min_stay(nights) => date.min_stay >= nights
-    :max_stay(nights) => date.max_stay is some(most) and most <= nights
-    :min_through(nights) => date.min_through >= nights
+    :closed => restrictions.is_closed
+    :no_arrival => restrictions.no_arrival
+    :no_departure => restrictions.no_departure
+    :min_stay(nights) => restrictions.min_stay >= nights
+    :max_stay(nights) => restrictions.max_stay is some(most) and most <= nights
+    :min_through(nights) => restrictions.min_through >= nights
   }
 }
 
 // Names each code that a date can carry, for the prover to try.
-pub proof fn has_its_codes(date: Restrictions) {
-  claim date.is_closed == carries(date, :closed)
-  claim date.no_arrival == carries(date, :no_arrival)
-  claim date.no_departure == carries(date, :no_departure)
-  claim date.min_stay == 1 or carries(date, :min_stay(date.min_stay))
-  claim date.min_through == 1 or carries(date, :min_through(date.min_through))
-  claim if date.max_stay is some(most) { carries(date, :max_stay(most)) }
+pub proof fn has_its_codes(restrictions: Restrictions) {
+  claim restrictions.is_closed == carries(restrictions, :closed)
+  claim restrictions.no_arrival == carries(restrictions, :no_arrival)
+  claim restrictions.no_departure == carries(restrictions, :no_departure)
+  claim restrictions.min_stay == 1 or carries(restrictions, :min_stay(restrictions.min_stay))
+  claim restrictions.min_through == 1
+    or carries(restrictions, :min_through(restrictions.min_through))
+  claim if restrictions.max_stay is some(most) { carries(restrictions, :max_stay(most)) }
 }
 
 // A code on a particular day.

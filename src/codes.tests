@@ -9,12 +9,12 @@ test "other words aren't codes" {
 
 test "the stricter of two codes applies, whichever comes first" {
   (a, b) = each((2, 4), (4, 2))
-  var date = Restrictions {}
+  var restrictions = Restrictions {}
   for nights in [a, b] {
-    add(edit date, :min_stay(nights))
-    add(edit date, :max_stay(nights))
-    add(edit date, :min_through(nights))
+    add(edit restrictions, :min_stay(nights))
+    add(edit restrictions, :max_stay(nights))
+    add(edit restrictions, :min_through(nights))
   }
 
-  expect date == Restrictions { min_stay: 4, max_stay: 2, min_through: 4 }
+  expect restrictions == Restrictions { min_stay: 4, max_stay: 2, min_through: 4 }
 }

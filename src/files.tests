@@ -266,11 +266,11 @@ test "a calendar is refused just when the ignored cell after its codes holds onl
 
 test "a calendar that's written reads back, on any dates" (
   first: time.DayNumber,
-  dates: List<Restrictions>,
+  by_day: List<Restrictions>,
 ) {
-  end = min(first + dates.size, 2_932_897)  // The day after 9999-12-31.
+  end = min(first + by_day.size, 2_932_897)  // The day after 9999-12-31.
   calendar = Calendar {
-    days: Map.of_pairs(List.filled_by(end - first, at => (first + at, dates[at]))),
+    days: Map.of_pairs(List.filled_by(end - first, at => (first + at, by_day[at]))),
   }
 
   written = rows_for(calendar, first, end - first, end)

@@ -89,11 +89,16 @@ pub spec fn has_a_no(calendar: Calendar, arrival: Int, lengths: Int) -> Bool {
 }
 
 // How many days before a date a stay of up to `lengths` nights can arrive and be refused by it.
-fn reach_back(date: Restrictions, lengths: Nights) -> Int {
-  if date.no_departure { return lengths }
+fn reach_back(restrictions: Restrictions, lengths: Nights) -> Int {
+  if restrictions.no_departure { return lengths }
 
   // The earliest stay that a night refuses is the longest, and has it as its last night.
-  longest_refused = if date.is_closed { lengths } else { min(date.min_through - 1, lengths) }
+  longest_refused = if restrictions.is_closed {
+    lengths
+  } else {
+    min(restrictions.min_through - 1, lengths)
+  }
+
   max(longest_refused - 1, 0)
 }
 
@@ -132,7 +137,8 @@ pub fn earliest_no_before(calendar: Calendar, lengths: Nights) -> Int? {
   }
 
   first = try calendar.first_day()
-  earliest = calendar.days.map((day, date) => day - reach_back(date, lengths)).min() else first
+  earliest = calendar.days.map((day, restrictions) => day - reach_back(restrictions, lengths)).min()
+    else first
   prove every day in earliest_day..first {
     has_a_no(calendar, day, lengths) == (earliest <= day)
   } by {

@@ -1,8 +1,8 @@
 import ./calendar { Restrictions }
 
 // The patterns for arrivals on days 0 to 4, when only day 3 is restricted.
-fn around(date: Restrictions) -> Text {
-  calendar = Calendar { days: Map.of_pairs([(3, date)]) }
+fn around(restrictions: Restrictions) -> Text {
+  calendar = Calendar { days: Map.of_pairs([(3, restrictions)]) }
   List.filled_by(5, arrival => letters(pattern_for(calendar, arrival, 4))).join(" ")
 }
 
@@ -28,9 +28,9 @@ test "the spec's pattern" {
 }
 
 // The earliest N before day 0, in patterns of 4 letters, when day 0 is listed and `day` has codes.
-fn earliest_no(day: Int, date: Restrictions) -> Int? {
+fn earliest_no(day: Int, restrictions: Restrictions) -> Int? {
   var calendar = Calendar { days: Map.of_pairs([(0, Restrictions {})]) }
-  calendar.days[day] = date
+  calendar.days[day] = restrictions
   earliest_no_before(calendar, 4)
 }
 

@@ -5,8 +5,8 @@ import ./helpers { patterns_from_words }
 // Such as "0 MIN3, 6 CTD".
 fn listing(calendar: Calendar) -> Text {
   var items = List<Text>()
-  for day, date in calendar.days {
-    for code in codes_of(date) { items.push("{day} {code}") }
+  for day, restrictions in calendar.days {
+    for code in codes_of(restrictions) { items.push("{day} {code}") }
   }
 
   items.join(", ")

@@ -42,9 +42,13 @@ fn refuses(code: Code, day: Int, arrival: Int, nights: Nights) -> Bool {
   }
 }
 
-spec fn is_passed(date: Restrictions, day: Int, arrival: Int, nights: Int) -> Bool {
-  (day != arrival or may_arrive(date, nights))
-    and if day == arrival + nights { not date.no_departure } else { may_include(date, nights) }
+spec fn is_passed(restrictions: Restrictions, day: Int, arrival: Int, nights: Int) -> Bool {
+  (day != arrival or may_arrive(restrictions, nights))
+    and if day == arrival + nights {
+      not restrictions.no_departure
+    } else {
+      may_include(restrictions, nights)
+    }
 }
 
 // A stay is never refused except by some code.
@@ -66,13 +70,14 @@ pub proof fn some_code_is_to_blame(calendar: Calendar, arrival: Int, nights: Nig
   }
 }
 
-proof fn passed_or_blamed(date: Restrictions, day: Int, arrival: Int, nights: Nights) {
+proof fn passed_or_blamed(restrictions: Restrictions, day: Int, arrival: Int, nights: Nights) {
   require arrival <= day <= arrival + nights
 
-  claim is_passed(date, day, arrival, nights)
-    or any code: Code { carries(date, code) and forbids(code, day, arrival, nights) }
+  claim is_passed(restrictions, day, arrival, nights) or any code: Code {
+    carries(restrictions, code) and forbids(code, day, arrival, nights)
+  }
 
-  has_its_codes(date)
+  has_its_codes(restrictions)
 }
 
 // Whether they're in order of date and then of kind, and so none is there twice.
@@ -85,20 +90,25 @@ pub spec fn are_in_order(reasons: [DatedCode]) -> Bool {
   }
 }
 
-fn refusals_on(date: Restrictions, day: Int, arrival: Int, nights: Nights) -> List<DatedCode> {
+fn refusals_on(
+  restrictions: Restrictions,
+  day: Int,
+  arrival: Int,
+  nights: Nights,
+) -> List<DatedCode> {
   require arrival <= day <= arrival + nights
 
-  claim result.is_empty() == is_passed(date, day, arrival, nights)
+  claim result.is_empty() == is_passed(restrictions, day, arrival, nights)
   claim every reason: DatedCode {
     result.has(reason)
       == (reason.day == day
-        and carries(date, reason.code)
+        and carries(restrictions, reason.code)
         and forbids(reason.code, day, arrival, nights))
   }
 
   claim are_in_order(result)
 
-  codes_of(date)
+  codes_of(restrictions)
     .filter(code => refuses(code, day, arrival, nights))
     .map(code => DatedCode { day, code })
 }

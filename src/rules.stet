@@ -111,31 +111,31 @@ spec fn is_to_list(seasons: [Int], last: Int, day: Int) -> Bool {
   day == last or (day < last and any start in seasons { start <= day < start + 7 })
 }
 
-// The date imposes every code that a rule gives this day, and has none that no rule does.
-pub spec fn combines(date: Restrictions, rules: [Rule], day: Int) -> Bool {
+// They impose every code that a rule gives this day, and have none that no rule does.
+pub spec fn combines(restrictions: Restrictions, rules: [Rule], day: Int) -> Bool {
   every code: Code {
     is_given = any rule in rules { gives(rule, day, code) }
-    (not is_given or imposes(date, code)) and (not carries(date, code) or is_given)
+    (not is_given or imposes(restrictions, code)) and (not carries(restrictions, code) or is_given)
   }
 }
 
-// Gives the rule's codes to its dates, where `dates` holds the restrictions for each of `days`.
-fn apply(edit dates: List<Restrictions>, days: [Int], rule: Rule) {
-  proved require dates.size == days.size and days.strictly_sorted((a, b) => a < b)
+// Adds the rule's codes on each of `days` that it takes. `restrictions[at]` is for `days[at]`.
+fn apply(edit restrictions: List<Restrictions>, days: [Int], rule: Rule) {
+  proved require restrictions.size == days.size and days.strictly_sorted((a, b) => a < b)
 
-  claim dates.size == days.size
+  claim restrictions.size == days.size
   claim every at in 0..days.size {
     if takes(rule.dates, days[at]) {
-      dates[at] == stricter((old dates)[at], rule.codes)
+      restrictions[at] == stricter((old restrictions)[at], rule.codes)
     } else {
-      dates[at] == (old dates)[at]
+      restrictions[at] == (old restrictions)[at]
     }
   }
 
   start = days.partition_point(day => day < rule.dates.from)
   end = days.partition_point(day => day <= rule.dates.to)
   for at in start..end {
-    if rule.dates.has(days[at]) { dates[at] = stricter(dates[at], rule.codes) }
+    if rule.dates.has(days[at]) { restrictions[at] = stricter(restrictions[at], rule.codes) }
   }
 }
 
@@ -177,17 +177,17 @@ fn combine_on(days: [Int], rules: [Rule]) -> Map<Int, Restrictions> {
 
   claim every day: Int { result.has(day) == days.has(day) }
   claim every day: Int {
-    if result.get(day) is some(date) { combines(date, rules, day) }
+    if result.get(day) is some(combined) { combines(combined, rules, day) }
   }
 
-  var dates = List.filled(days.size, Restrictions {})
+  var restrictions = List.filled(days.size, Restrictions {})
   for done, rule in rules {
-    invariant every at in 0..days.size { combines(dates[at], rules[..done], days[at]) }
+    invariant every at in 0..days.size { combines(restrictions[at], rules[..done], days[at]) }
 
-    apply(edit dates, days, rule)
+    apply(edit restrictions, days, rule)
   }
 
-  Map.of_pairs(List.filled_by(days.size, at => (days[at], dates[at])))
+  Map.of_pairs(List.filled_by(days.size, at => (days[at], restrictions[at])))
 }
 
 // No rule starts or ends within a season, so its weeks are all alike.
@@ -262,12 +262,12 @@ pub proof fn calendar_is_as_written(rows: [RuleRow], rules: [Rule], calendar: Ca
 pub proof fn cites_what_is_written(
   row: RuleRow,
   rule: Rule,
-  date: Restrictions,
+  restrictions: Restrictions,
   rules: [Rule],
   dated: DatedCode,
 ) {
   require is_read_as(row, rule), rules.has(rule)
-  require combines(date, rules, dated.day), carries(date, dated.code)
+  require combines(restrictions, rules, dated.day), carries(restrictions, dated.code)
 
   claim gives(rule, dated.day, dated.code)
     == (takes(row.dates, dated.day) and says(row.cell, dated.code))

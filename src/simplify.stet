@@ -40,12 +40,12 @@ fn in_dropping_order(calendar: Calendar, patterns: Patterns) -> List<DatedCode> 
   }
 
   var all = List<DatedCode>()
-  for day, date in calendar.days {
+  for day, restrictions in calendar.days {
     invariant every dated: DatedCode {
       if has_code(calendar, dated) and not _rest.has(dated.day) { all.has(dated) }
     }
 
-    all.append(codes_of(date).map(code => DatedCode { day, code }))
+    all.append(codes_of(restrictions).map(code => DatedCode { day, code }))
   }
 
   // The patterns say little about the days after their last arrival, or about whether anyone may

@@ -67,8 +67,8 @@ fn next_barrier(calendar: Calendar, start: Int, limit: Int, lengths: Nights) -> 
   claim result == limit or not may_include(listed(calendar, result), lengths)
 
   for night in start..limit {
-    date = calendar.on(night)
-    if date.is_closed or date.min_through > lengths { return night }
+    restrictions = calendar.on(night)
+    if restrictions.is_closed or restrictions.min_through > lengths { return night }
   }
 
   limit

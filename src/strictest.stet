@@ -16,20 +16,20 @@ pub spec fn keeps_every_yes(calendar: Calendar, patterns: Patterns) -> Bool {
 }
 
 // Whether these restrictions, if they were on `day`, would refuse no Y.
-spec fn spares_every_yes(date: Restrictions, day: Int, patterns: Patterns) -> Bool {
+spec fn spares_every_yes(restrictions: Restrictions, day: Int, patterns: Patterns) -> Bool {
   every arrival: Int, nights: Int {
     if says_yes(patterns, arrival, nights) {
-      (day != arrival or may_arrive(date, nights))
-        and (not (arrival <= day < arrival + nights) or may_include(date, nights))
-        and (day != arrival + nights or not date.no_departure)
+      (day != arrival or may_arrive(restrictions, nights))
+        and (not (arrival <= day < arrival + nights) or may_include(restrictions, nights))
+        and (day != arrival + nights or not restrictions.no_departure)
     }
   }
 }
 
-spec fn is_as_strict(date: Restrictions, other: Restrictions, lengths: Int) -> Bool {
-  (date.no_departure or not other.no_departure) and every nights in 1..=lengths {
-    (may_arrive(other, nights) or not may_arrive(date, nights))
-      and (may_include(other, nights) or not may_include(date, nights))
+spec fn is_as_strict(restrictions: Restrictions, other: Restrictions, lengths: Int) -> Bool {
+  (restrictions.no_departure or not other.no_departure) and every nights in 1..=lengths {
+    (may_arrive(other, nights) or not may_arrive(restrictions, nights))
+      and (may_include(other, nights) or not may_include(restrictions, nights))
   }
 }
 
@@ -87,23 +87,23 @@ fn strictest_on(patterns: Patterns, day: Int) -> Restrictions {
     if spares_every_yes(other, day, patterns) { is_as_strict(result, other, patterns.lengths) }
   }
 
-  var date = Restrictions { no_departure: not has_departure(patterns, day) }
+  var restrictions = Restrictions { no_departure: not has_departure(patterns, day) }
   if lengths_from(patterns, day) is some((least, most)) {
-    date.min_stay = least
+    restrictions.min_stay = least
 
     // A pattern that ends in Y doesn't show where longer stays stop.
-    if most < patterns.lengths { date.max_stay = most }
+    if most < patterns.lengths { restrictions.max_stay = most }
   } else {
-    date.no_arrival = true
+    restrictions.no_arrival = true
   }
 
   if shortest_through(patterns, day) is some(least) {
-    date.min_through = least
+    restrictions.min_through = least
   } else {
-    date.is_closed = true
+    restrictions.is_closed = true
   }
 
-  date
+  restrictions
 }
 
 // Lists each day from the first arrival to the last checkout, or to 9999-12-31 if that comes first.

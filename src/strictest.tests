@@ -3,7 +3,7 @@ import ./helpers { patterns_from_words }
 
 fn codes_by_day(words: Str) -> List<Text> {
   strictest(patterns_from_words(words)).days
-    .map((_, date) => codes_of(date).map(code => "{code}").join(" "))
+    .map((_, restrictions) => codes_of(restrictions).map(code => "{code}").join(" "))
 }
 
 test "every code that refuses no Y is found, up to the last checkout" {
