@@ -58,7 +58,8 @@ pub fn Calendar.last_day(self) -> Int? {
   @days.keys().max()
 }
 
-// The longest stay that any date asks for, by either kind of minimum.
+// The longest stay that any date asks for, by either kind of minimum. The stored days are enough,
+// even with seasons, since any other day repeats one of them or has no restrictions.
 pub fn Calendar.longest_minimum(self) -> Int {
   @days.map((_, restrictions) => max(restrictions.min_stay, restrictions.min_through)).max() else 1
 }

@@ -90,6 +90,7 @@ fn remarks_on_lengths(calendar: Calendar, lengths: Nights) -> List<Text> {
 }
 
 // Whether some date has this maximum, and it refuses only stays that are too long to have a letter.
+// This doesn't use `most_nights`, so that a slip there would fail the proofs.
 spec fn hides_maximum(calendar: Calendar, lengths: Int, most: Int) -> Bool {
   lengths <= most < 3_652_424 and any day: Int {
     listed(calendar, day).max_stay is some(nights) and nights == most

@@ -9,7 +9,8 @@ pub const latest_day = 2_932_896
 
 pub fn date_of(day: Int) -> Date { Date.from_day_number(day) }
 
-// Whether the day is from 0000-01-01 to 9999-12-31.
+// Whether the day is from 0000-01-01 to 9999-12-31. This doesn't use `earliest_day` or
+// `latest_day`, so that a slip in either would fail the proofs.
 pub spec fn is_a_date(day: Int) -> Bool { -719_528 <= day <= 2_932_896 }
 
 // The day as YYYY-MM-DD.
