@@ -205,7 +205,7 @@ fn patterns_from(calendar: Calendar, scope: Scope) -> Report {
 }
 
 pub fn to_patterns(text: Str, scope: Scope) -> Report {
-  patterns_from(files.read_any_calendar(text), scope)
+  patterns_from(files.read_calendar(text), scope)
 }
 
 fn nights_text(count: Int) -> Text { count.with_noun("night", "nights") }
@@ -590,8 +590,8 @@ fn report_stay(stay: Str, reasons: [Text]) -> Report {
 pub fn explain(text: Str, arrival: Date, nights: Nights) -> Report {
   checkout = arrival.plus_days(nights)
     else fail BadRequest { message: "the stay would end after 9999-12-31" }
-  reasons = match files.read_either(text) {
-    :calendar(calendar) => reasons_in_calendar(calendar, arrival.day_number(), nights)
+  reasons = match files.read_any(text) {
+    :dated(calendar) => reasons_in_calendar(calendar, arrival.day_number(), nights)
     :rules(rules) => reasons_in_calendar(calendar_of(rules), arrival.day_number(), nights, rules)
     :patterns(patterns) => reasons_in_patterns(patterns, arrival.day_number(), nights)
   }
@@ -734,8 +734,8 @@ fn nights_in_patterns(patterns: Patterns) -> Report {
 }
 
 pub fn list_nights(text: Str, scope: Scope) -> Report {
-  match files.read_either(text) {
-    :calendar(calendar) => nights_in_calendar(calendar, scope)
+  match files.read_any(text) {
+    :dated(calendar) => nights_in_calendar(calendar, scope)
     :rules(rules) => nights_in_calendar(calendar_of(rules), scope)
     :patterns(patterns) if scope == Scope {} => nights_in_patterns(patterns)
     :patterns(_) => fail BadRequest {

@@ -318,7 +318,7 @@ fn Plan.valid(self) -> Plan {
 
 test "rules are refused at the first row that has no dates" (plan: Plan) {
   if plan.rows.find_where(row => row.dates(plan.season).is_empty()) is some(at) {
-    _ = files.read_any_calendar(plan.file()) catch bad {
+    _ = files.read_calendar(plan.file()) catch bad {
       expect bad.line == at + 2
       return
     }
@@ -326,7 +326,7 @@ test "rules are refused at the first row that has no dates" (plan: Plan) {
     expect false
   }
 
-  expect files.read_any_calendar(plan.file()) succeeds
+  expect files.read_calendar(plan.file()) succeeds
 }
 
 fn outcome<E: Shown>(command: fn() -> Report fails E) -> Report {
@@ -377,7 +377,7 @@ fn check_rules_from(season: Season, file: Str, printout: Printout = Printout {})
   (dated, ruled) = (to_codes(file, printout), to_codes(file, Printout { ..printout, rules: true }))
   expect ruled == Report { ..dated, output: as_rules(season, dated.output) }
 
-  (expected, read_back) = (files.read_calendar(dated.output), files.read_any_calendar(ruled.output))
+  (expected, read_back) = (files.read_dated(dated.output), files.read_calendar(ruled.output))
   for day in -12..60 {
     number = date_in(season, day).day_number()
     expect read_back.on(number) == expected.on(number)

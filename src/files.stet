@@ -4,6 +4,7 @@ import time { Date, DayNumber }
 import ./calendar { Calendar, Nights, permits }
 import ./cells { has_only_codes, is_all_codes }
 import ./day_numbers { date_of, day_text }
+import ./header { FileKind, Header }
 import ./patterns { Patterns, letters, pattern_for }
 import ./rows {
   BadFile, Row, are_by_date, are_patterns, by_date, calendar_in, describes, has_dated_arrivals,
@@ -25,23 +26,16 @@ fn next_row(edit reader: csv.Reader) -> Bool {
   false
 }
 
-// Returns the columns' names. csv.named_reader won't do, since it refuses a repeated name even
-// among the columns that are ignored.
-fn read_header(edit reader: csv.Reader) -> List<Text> {
-  if next_row(edit reader) { reader.row.map(name => name.trim().lower_ascii()) } else { [] }
+// csv.named_reader won't do, since it refuses a repeated name even among the columns that are
+// ignored.
+fn read_header(edit reader: csv.Reader) -> Header {
+  if not next_row(edit reader) { return Header { line: reader.line, names: [] } }
+  Header { line: reader.line, names: reader.row.map(name => name.trim().lower_ascii()) }
 }
 
-// Returns where each of the wanted columns is among the header's names.
-fn find_columns(names: [Text], wanted: [Str], line: Size) -> List<Int> {
-  columns = wanted.map(column => {
-    names.find(column) else fail BadFile { line, message: "expected the header {wanted.join(",")}" }
-  })
-
-  if names.count(name => wanted.has(name)) > wanted.size {
-    fail csv.ParseError { line, kind: :duplicate_column }
-  }
-
-  columns
+fn header_of(text: Str) -> Header {
+  var reader = csv.reader(text, ',')
+  read_header(edit reader) catch csv.ParseError(e) { fail bad_csv(e) }
 }
 
 fn next_whole_row(edit reader: csv.Reader, width: Int) -> Bool {
@@ -60,13 +54,6 @@ fn read_day(cell: Str, line: Int) -> DayNumber {
   date.day_number()
 }
 
-// Returns the column just after `codes`, if that one is ignored and `codes` isn't.
-fn ignored_after_codes(names: [Text], wanted: [Str]) -> Int? {
-  if not wanted.has("codes") { return none }
-  next = (try names.find("codes")) + 1
-  if wanted.has(try names.get(next)) { none } else { next }
-}
-
 // A code that's typed after a comma lands in the next cell, where it would be lost.
 fn refuse_stray_codes(cell: Str, line: Int) {
   if not is_all_codes(cell) { return }
@@ -74,75 +61,64 @@ fn refuse_stray_codes(cell: Str, line: Int) {
   fail BadFile { line, message: "\"{cell.trim()}\" is in a column that's ignored: {advice}" }
 }
 
-fn split_rows(text: Str, date_column: Str, cell_column: Str) -> List<Row> {
+// Reads each row below the header. `read_row` gets the row's line, its cells, and where each of the
+// kind's columns is among them.
+fn split<T: Owned>(
+  text: Str,
+  kind: FileKind,
+  read_row: fn(Int, [Text], [Int]) -> T fails BadFile,
+) -> List<T> {
   var reader = csv.reader(text, ',')
-  names = read_header(edit reader)
-  wanted = [date_column, cell_column]
-  at = find_columns(names, wanted, reader.line)
-  after_codes = ignored_after_codes(names, wanted)
+  header = read_header(edit reader)
+  positions = header.find_columns(kind)
+  after_codes = header.ignored_after_codes(kind, positions)
 
-  var rows = List<Row>()
-  while next_whole_row(edit reader, names.size) {
-    line = reader.line
-    day = read_day(reader.row[at[0]], line)
-    if after_codes is some(column) { refuse_stray_codes(reader.row[column], line) }
-    rows.push(Row { line, day, cell: reader.row[at[1]] })
+  var rows = List<T>()
+  while next_whole_row(edit reader, header.names.size) {
+    rows.push(read_row(reader.line, reader.row, positions))
+    if after_codes is some(column) { refuse_stray_codes(reader.row[column], reader.line) }
   }
 
   rows
 }
 
-const rule_columns: [Str; 4] = ["from", "to", "days", "codes"]
+// This is for dated rows and for patterns, which both have a date and one more cell.
+fn split_rows(text: Str, kind: FileKind) -> List<Row> {
+  split(text, kind, (line, cells, at) => {
+    Row { line, day: read_day(cells[at[0]], line), cell: cells[at[1]] }
+  })
+}
 
 fn split_rules(text: Str) -> List<RuleRow> {
-  var reader = csv.reader(text, ',')
-  names = read_header(edit reader)
-  at = find_columns(names, rule_columns, reader.line)
-  after_codes = ignored_after_codes(names, rule_columns)
-
-  var rows = List<RuleRow>()
-  while next_whole_row(edit reader, names.size) {
-    line = reader.line
-    from = read_day(reader.row[at[0]], line)
-    to = read_day(reader.row[at[1]], line)
-    days = read_days(reader.row[at[2]]) catch bad {
+  split(text, :rules, (line, cells, at) => {
+    from = read_day(cells[at[0]], line)
+    to = read_day(cells[at[1]], line)
+    days = read_days(cells[at[2]]) catch bad {
       message = "\"{bad.word}\" isn't a day like Fri, or a range like Fri-Mon"
       fail BadFile { line, message }
     }
 
-    if after_codes is some(column) { refuse_stray_codes(reader.row[column], line) }
-    rows.push(RuleRow { line, dates: Dates { from, to, days }, cell: reader.row[at[3]] })
-  }
-
-  rows
+    RuleRow { line, dates: Dates { from, to, days }, cell: cells[at[3]] }
+  })
 }
 
-fn read_rows(text: Str, date_column: Str, cell_column: Str) -> List<Row> {
-  claim if split_rows(text, date_column, cell_column) returns rows {
+fn read_rows(text: Str, kind: FileKind) -> List<Row> {
+  claim if split_rows(text, kind) returns rows {
     succeeds == rows.all_distinct(row => row.day)
       and if succeeds { is_permutation(result, rows) and are_by_date(result) }
   }
 
-  by_date(split_rows(text, date_column, cell_column) catch csv.ParseError(e) { fail bad_csv(e) })
+  by_date(split_rows(text, kind) catch csv.ParseError(e) { fail bad_csv(e) })
 }
 
-pub fn read_calendar(text: Str) -> Calendar {
-  claim if split_rows(text, "date", "codes") returns rows {
+pub fn read_dated(text: Str) -> Calendar {
+  claim if split_rows(text, :dated) returns rows {
     succeeds
         == (rows.all_distinct(row => row.day) and every row in rows { has_only_codes(row.cell) })
       and if succeeds { describes(rows, result) }
   }
 
-  calendar_in(read_rows(text, "date", "codes"))
-}
-
-pub fn read_patterns(text: Str) -> Patterns {
-  claim if succeeds { has_dated_arrivals(result) }
-  claim if read_rows(text, "arrival", "pattern") returns rows {
-    succeeds == are_patterns(rows) and if succeeds { spell_out(rows, result) }
-  }
-
-  patterns_in(read_rows(text, "arrival", "pattern"))
+  calendar_in(read_rows(text, :dated))
 }
 
 fn read_rules(text: Str) -> List<Rule> {
@@ -153,39 +129,29 @@ fn read_rules(text: Str) -> List<Rule> {
   rules_in(split_rules(text) catch csv.ParseError(e) { fail bad_csv(e) })
 }
 
-// A header that has only some of the columns for rules counts, so that it's told what it lacks.
-fn is_for_rules(names: [Text], line: Int) -> Bool {
-  if names.has("date") and rule_columns.all(column => names.has(column)) {
-    message = "the file could be either form of calendar, since it has both date and from,to,days"
-    fail BadFile { line, message }
+pub fn read_patterns(text: Str) -> Patterns {
+  claim if succeeds { has_dated_arrivals(result) }
+  claim if read_rows(text, :patterns) returns rows {
+    succeeds == are_patterns(rows) and if succeeds { spell_out(rows, result) }
   }
 
-  not names.has("date") and names.any(name => name is "from" | "to" | "days")
+  patterns_in(read_rows(text, :patterns))
 }
 
-// Reads a calendar that's written either date by date or as rules.
-pub fn read_any_calendar(text: Str) -> Calendar {
-  var reader = csv.reader(text, ',')
-  names = read_header(edit reader) catch csv.ParseError(e) { fail bad_csv(e) }
-  if is_for_rules(names, reader.line) { calendar_of(read_rules(text)) } else { read_calendar(text) }
+// Reads either form of calendar.
+pub fn read_calendar(text: Str) -> Calendar {
+  form = header_of(text).choose_form()
+  if form is :rules { calendar_of(read_rules(text)) } else { read_dated(text) }
 }
 
-pub type Contents = calendar(Calendar) | rules(List<Rule>) | patterns(Patterns)
+pub type Contents = dated(Calendar) | rules(List<Rule>) | patterns(Patterns)
 
-// Tells the kinds of file apart by the header.
-pub fn read_either(text: Str) -> Contents {
-  var reader = csv.reader(text, ',')
-  names = read_header(edit reader) catch csv.ParseError(e) { fail bad_csv(e) }
-  is_rules = is_for_rules(names, reader.line)
-  columns: List<Str> = if is_rules { copy rule_columns[..] } else { ["date", "codes"] }
-  match (columns.all(column => names.has(column)), names.has("arrival") and names.has("pattern")) {
-    (true, false) if is_rules => :rules(read_rules(text))
-    (true, false) => :calendar(read_calendar(text))
-    (false, true) => :patterns(read_patterns(text))
-    else => fail BadFile {
-      line: reader.line,
-      message: "expected either the header {columns.join(",")} or arrival,pattern",
-    }
+// Reads any of the three kinds of file.
+pub fn read_any(text: Str) -> Contents {
+  match header_of(text).choose_kind() {
+    :dated => :dated(read_dated(text))
+    :rules => :rules(read_rules(text))
+    :patterns => :patterns(read_patterns(text))
   }
 }
 

@@ -26,39 +26,39 @@ fn stray_line(columns: [Column]) -> Int? {
 
 test "a calendar may come from a spreadsheet, in any order" {
   text = "\u{feff}Note, Codes ,Date\r\n\"a, b\",min3  CTD,1970-01-03\r\n\r\n,, 1970-01-01\r\n"
-  expect read_calendar(text).days
+  expect read_dated(text).days
     == Map.of_pairs([(0, Restrictions {}), (2, Restrictions { min_stay: 3, no_departure: true })])
 }
 
 test "a spreadsheet's empty row is skipped, like a blank line" {
-  expect read_calendar("date,codes\n1970-01-01,CTA\n,\n").days
+  expect read_dated("date,codes\n1970-01-01,CTA\n,\n").days
     == Map.of_pairs([(0, Restrictions { no_arrival: true })])
 }
 
 test "a row with anything in it needs a date" {
   row = each(",CTA,", ",,closed for Easter")
-  expect problem(read_calendar, "date,codes,note\n{row}\n") == `2: "" isn't a date like 2027-03-01`
+  expect problem(read_dated, "date,codes,note\n{row}\n") == `2: "" isn't a date like 2027-03-01`
 }
 
 test "a mistake in a calendar is reported with its line" {
-  expect problem(read_calendar, "2027-03-01,CTA\n") == "1: expected the header date,codes"
-  expect problem(read_calendar, ",\n\nday,codes\n") == "3: expected the header date,codes"
-  expect problem(read_calendar, "") == "1: expected the header date,codes"
-  expect problem(read_calendar, "date,codes\n2027-02-29,CTA\n")
+  expect problem(read_dated, "2027-03-01,CTA\n") == "1: expected the header date,codes"
+  expect problem(read_dated, ",\n\nday,codes\n") == "3: expected the header date,codes"
+  expect problem(read_dated, "") == "1: expected the header date,codes"
+  expect problem(read_dated, "date,codes\n2027-02-29,CTA\n")
     == `2: "2027-02-29" isn't a date like 2027-03-01`
-  expect problem(read_calendar, "date,codes\n\n2027-03-01,MIN 3\n")
+  expect problem(read_dated, "date,codes\n\n2027-03-01,MIN 3\n")
     == `3: "MIN" isn't a code like MIN3, MAX5, THRU2, CTA, CTD or CLOSED`
-  expect problem(read_calendar, "date,codes\n2027-03-01,CTA\n2027-03-02,\n2027-03-01,CTD\n")
+  expect problem(read_dated, "date,codes\n2027-03-01,CTA\n2027-03-02,\n2027-03-01,CTD\n")
     == "4: 2027-03-01 is already on line 2"
 }
 
 test "a code after a comma is refused, and not lost" {
-  expect problem(read_calendar, "date,codes\n2027-03-01,CTA,CTD\n")
+  expect problem(read_dated, "date,codes\n2027-03-01,CTA,CTD\n")
     == "2: a row has a different number of cells than the header"
 }
 
 test "a row that's cut short is refused" {
-  expect problem(read_calendar, "date,codes\n2027-03-01,CTA\n2027-03-02")
+  expect problem(read_dated, "date,codes\n2027-03-01,CTA\n2027-03-02")
     == "3: a row has a different number of cells than the header"
 }
 
@@ -85,33 +85,33 @@ test "damaged input is read or refused, without a panic" (position: u8, new_byte
   var input = copy "date,arrival,codes,pattern\n9999-12-31,0000-01-01,\"MIN3 CTA\",NY\n".bytes
   at = Int(position) % input.size
   if new_byte is some(byte) { input[at] = byte } else { input.truncate(at) }
-  _ = read_calendar(input.utf8_lossy()) catch BadFile(_) {}
+  _ = read_dated(input.utf8_lossy()) catch BadFile(_) {}
   _ = read_patterns(input.utf8_lossy()) catch BadFile(_) {}
 }
 
 test "a header that isn't CSV is reported, whichever kind of file it is" {
-  expect read_either("date,\"codes\n") fails BadFile { line: 1, .. }
+  expect read_any("date,\"codes\n") fails BadFile { line: 1, .. }
 }
 
 test "a column that's there twice is refused, so that neither is lost" {
-  expect problem(read_calendar, "date,codes,Codes\n2027-03-01,CTA,CTD\n")
+  expect problem(read_dated, "date,codes,Codes\n2027-03-01,CTA,CTD\n")
     == "1: two columns have the same name"
-  expect problem(read_calendar, "date,codes,date\n2027-03-01,CTA,2027-03-02\n")
+  expect problem(read_dated, "date,codes,date\n2027-03-01,CTA,2027-03-02\n")
     == "1: two columns have the same name"
 }
 
 test "other columns may share a name" {
-  expect read_calendar("date,note,codes,Note\n1970-01-01,a,CTA,b\n").days
+  expect read_dated("date,note,codes,Note\n1970-01-01,a,CTA,b\n").days
     == Map.of_pairs([(0, Restrictions { no_arrival: true })])
 }
 
 test "another column may have a name from the other kind of file" {
-  expect read_either("date,codes,pattern\n1970-01-01,CTA,weekend\n") is :calendar(_)
-  expect read_either("arrival,pattern,codes\n1970-01-01,NY,BAR\n") is :patterns(_)
+  expect read_any("date,codes,pattern\n1970-01-01,CTA,weekend\n") is :dated(_)
+  expect read_any("arrival,pattern,codes\n1970-01-01,NY,BAR\n") is :patterns(_)
 }
 
 test "patterns may have a code in any other column" {
-  expect read_either("arrival,pattern,codes,note\n1970-01-01,NY,MIN2,CTA\n") is :patterns(_)
+  expect read_any("arrival,pattern,codes,note\n1970-01-01,NY,MIN2,CTA\n") is :patterns(_)
 }
 
 test "a pattern that's longer than any stay is refused" {
@@ -156,7 +156,7 @@ test "every row is found, however a spreadsheet saved it" (
   var text = lines.join(line_end)
   if export.has_mark { text.insert(0, "\u{feff}") }
   if export.has_last_end { text.add(line_end) }
-  expect split_rows(text, "date", "codes") == expected
+  expect split_rows(text, :dated) == expected
 }
 
 type OtherName = note | unnamed | space | other_date | other_cell
@@ -190,21 +190,21 @@ test "other columns change nothing, short of a stray code or the other kind's he
     columns.insert(Int(other.position) % (columns.size + 1), column)
   }
 
-  (file, plain) = (sheet_of(columns), read_either(sheet_of(own)))
+  (file, plain) = (sheet_of(columns), read_any(sheet_of(own)))
   if is_calendar and stray_line(columns) is some(line) {
-    expect problem(read_calendar, file).starts_with("{line}: ")
-    expect read_either(file) fails BadFile { .. }
+    expect problem(read_dated, file).starts_with("{line}: ")
+    expect read_any(file) fails BadFile { .. }
     return
   }
 
   expect plain
-    == if is_calendar { :calendar(read_calendar(file)) } else { :patterns(read_patterns(file)) }
+    == if is_calendar { :dated(read_dated(file)) } else { :patterns(read_patterns(file)) }
 
   names = others.map(other => other.name)
   if names.has(:other_date) and names.has(:other_cell) {
-    expect read_either(file) fails BadFile { line: 1, .. }
+    expect read_any(file) fails BadFile { line: 1, .. }
   } else {
-    expect read_either(file) == plain
+    expect read_any(file) == plain
   }
 }
 
@@ -255,12 +255,12 @@ test "a calendar is refused just when the ignored cell after its codes holds onl
 
   file = sheet_of(columns)
   if stray_line(columns) is some(line) {
-    expect problem(read_any_calendar, file).starts_with("{line}: ")
-    expect problem(read_any_calendar, file).ends_with("codes share one cell, with spaces between")
-    expect read_either(file) fails BadFile { .. }
+    expect problem(read_calendar, file).starts_with("{line}: ")
+    expect problem(read_calendar, file).ends_with("codes share one cell, with spaces between")
+    expect read_any(file) fails BadFile { .. }
   } else {
-    expect read_any_calendar(file) == read_any_calendar(plain)
-    expect read_either(file) == read_either(plain)
+    expect read_calendar(file) == read_calendar(plain)
+    expect read_any(file) == read_any(plain)
   }
 }
 
@@ -274,7 +274,7 @@ test "a calendar that's written reads back, on any dates" (
   }
 
   written = rows_for(calendar, first, end - first, end)
-  expect read_calendar(write_calendar(written)) == calendar
+  expect read_dated(write_calendar(written)) == calendar
 }
 
 test "a mistake in a rule is reported with its line" {
@@ -291,7 +291,7 @@ test "a mistake in a rule is reported with its line" {
     ),
     ("2027-03-01,2027-03-31,Fri,Sat,CTA", "a row has a different number of cells than the header"),
   )
-  expect problem(read_any_calendar, "from,to,days,codes\n2027-03-01,2027-03-07,Sun,\n\n{row}\n")
+  expect problem(read_calendar, "from,to,days,codes\n2027-03-01,2027-03-07,Sun,\n\n{row}\n")
     == "4: {message}"
 }
 
@@ -299,29 +299,29 @@ test "rules may come from a spreadsheet, with other columns and empty rows" {
   text = "\u{feff},,\r\nNote, Codes ,DAYS,To,note,From\r\n,,,,,\r\n"
     + "\"a, b\",min3,\"thu\", 1970-01-09,,1970-01-01 \r\n"
   dates = Dates { from: 0, to: 8, days: read_days("Thu") }
-  expect read_either(text) == :rules([Rule { line: 4, dates, codes: Restrictions { min_stay: 3 } }])
+  expect read_any(text) == :rules([Rule { line: 4, dates, codes: Restrictions { min_stay: 3 } }])
 }
 
 test "rules need each of their four columns, once" {
   header = each("to,days,codes", "from,days,codes", "from,to,codes", "from,to,days")
-  expect problem(read_any_calendar, header) == "1: expected the header from,to,days,codes"
-  expect read_either(header) fails BadFile {
+  expect problem(read_calendar, header) == "1: expected the header from,to,days,codes"
+  expect read_any(header) fails BadFile {
     line: 1,
     message: "expected either the header from,to,days,codes or arrival,pattern",
   }
 
-  expect problem(read_any_calendar, "from,to,days,codes,{each("From", "to", "days", "codes")}")
+  expect problem(read_calendar, "from,to,days,codes,{each("From", "to", "days", "codes")}")
     == "1: two columns have the same name"
 }
 
 test "columns for rules change how another whole header is read only if all four are there" {
-  expect read_either("date,from,to,days,days,codes\n1970-01-01,a,b,c,d,CTA\n") fails BadFile {
+  expect read_any("date,from,to,days,days,codes\n1970-01-01,a,b,c,d,CTA\n") fails BadFile {
     line: 1,
     ..,
   }
 
-  expect read_either("date,from,days,days,codes\n1970-01-01,a,c,d,CTA\n") is :calendar(_)
-  expect read_either("arrival,pattern,from,to,days\n1970-01-01,NY,a,b,c\n") is :patterns(_)
+  expect read_any("date,from,days,days,codes\n1970-01-01,a,c,d,CTA\n") is :dated(_)
+  expect read_any("arrival,pattern,from,to,days\n1970-01-01,NY,a,b,c\n") is :patterns(_)
 }
 
 // The cells make a row that closes 1970-01-01 if it's read by its date, and two later nights if
@@ -352,21 +352,20 @@ test "a header is read as one form of calendar only if it can't be the other" (
   is_dated = kept.has(:date) and kept.has(:codes)
   is_rules = kept.has(:from) and kept.has(:to) and kept.has(:days) and kept.has(:codes)
   if is_dated == is_rules {
-    found = problem(read_any_calendar, file)
+    found = problem(read_calendar, file)
     expect found != "none"
     expect found.starts_with("2: the file could be either form") == is_dated
-    expect read_either(file) fails BadFile { .. }
+    expect read_any(file) fails BadFile { .. }
   } else {
-    calendar = read_any_calendar(file)
+    calendar = read_calendar(file)
     closed: List<Int> = if is_dated { [0] } else { [4, 5] }
     expect List.filled_by(9, day => day).filter(day => calendar.on(day).is_closed) == closed
-    expect read_either(file)
-      == if is_dated { :calendar(calendar) } else { :rules(read_rules(file)) }
+    expect read_any(file) == if is_dated { :dated(calendar) } else { :rules(read_rules(file)) }
   }
 }
 
 test "a header for both rules and patterns is refused only where either would do" {
   header = "from,to,days,codes,arrival,pattern"
-  expect read_either(header) fails BadFile { line: 1, .. }
-  expect read_any_calendar(header) == Calendar {}
+  expect read_any(header) fails BadFile { line: 1, .. }
+  expect read_calendar(header) == Calendar {}
 }
