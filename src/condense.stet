@@ -168,7 +168,7 @@ pub fn condense(calendar: Calendar, first: DayNumber, last: DayNumber) -> List<R
     .sorted_by(rule => (rule.key.from, rule.key.to))
 
   span = Dates { from: first, to: last, days: every_day }
-  var rows: List<RuleRow> = [RuleRow { line: 2, dates: span, cell: "" }]
+  var rows: List<RuleRow> = [RuleRow { dates: span, cell: "" }]
   prove takes(span, first)
   prove every rule in found { is_part_of(calendar, rule.key, rule.value) }
   prove every day: Int, code: Code {
@@ -192,7 +192,7 @@ pub fn condense(calendar: Calendar, first: DayNumber, last: DayNumber) -> List<R
         == any done in found[..at] { takes(done.key, day) and carries(done.value, code) }
     }
 
-    rows.push(RuleRow { line: rows.size + 2, dates: rule.key, cell: write_codes(rule.value) })
+    rows.push(RuleRow { dates: rule.key, cell: write_codes(rule.value) })
   }
 
   rows

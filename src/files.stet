@@ -7,8 +7,8 @@ import ./day_numbers { date_of, day_text }
 import ./header { FileKind, Header }
 import ./patterns { Patterns, letters, pattern_for }
 import ./rows {
-  BadFile, Row, are_by_date, are_patterns, by_date, calendar_in, describes, has_dated_arrivals,
-  patterns_in, spell_out,
+  BadFile, Numbered, Row, are_by_date, are_patterns, by_date, calendar_in, describes,
+  has_dated_arrivals, patterns_in, spell_out, without_lines,
 }
 import ./rules { Dates, Rule, RuleRow, are_read_as, calendar_of, is_a_rule, rules_in }
 import ./weekdays { days_text, read_days, write_days }
@@ -67,29 +67,30 @@ fn split<T: Owned>(
   text: Str,
   kind: FileKind,
   read_row: fn(Int, [Text], [Int]) -> T fails BadFile,
-) -> List<T> {
+) -> List<Numbered<T>> {
   var reader = csv.reader(text, ',')
   header = read_header(edit reader)
   positions = header.find_columns(kind)
   after_codes = header.ignored_after_codes(kind, positions)
 
-  var rows = List<T>()
+  var rows = List<Numbered<T>>()
   while next_whole_row(edit reader, header.names.size) {
-    rows.push(read_row(reader.line, reader.row, positions))
-    if after_codes is some(column) { refuse_stray_codes(reader.row[column], reader.line) }
+    line = reader.line
+    rows.push(Numbered { line, row: read_row(line, reader.row, positions) })
+    if after_codes is some(column) { refuse_stray_codes(reader.row[column], line) }
   }
 
   rows
 }
 
 // This is for dated rows and for patterns, which both have a date and one more cell.
-fn split_rows(text: Str, kind: FileKind) -> List<Row> {
+fn split_rows(text: Str, kind: FileKind) -> List<Numbered<Row>> {
   split(text, kind, (line, cells, at) => {
-    Row { line, day: read_day(cells[at[0]], line), cell: cells[at[1]] }
+    Row { day: read_day(cells[at[0]], line), cell: cells[at[1]] }
   })
 }
 
-fn split_rules(text: Str) -> List<RuleRow> {
+fn split_rules(text: Str) -> List<Numbered<RuleRow>> {
   split(text, :rules, (line, cells, at) => {
     from = read_day(cells[at[0]], line)
     to = read_day(cells[at[1]], line)
@@ -98,21 +99,24 @@ fn split_rules(text: Str) -> List<RuleRow> {
       fail BadFile { line, message }
     }
 
-    RuleRow { line, dates: Dates { from, to, days }, cell: cells[at[3]] }
+    RuleRow { dates: Dates { from, to, days }, cell: cells[at[3]] }
   })
 }
 
-fn read_rows(text: Str, kind: FileKind) -> List<Row> {
-  claim if split_rows(text, kind) returns rows {
-    succeeds == rows.all_distinct(row => row.day)
-      and if succeeds { is_permutation(result, rows) and are_by_date(result) }
+fn read_rows(text: Str, kind: FileKind) -> List<Numbered<Row>> {
+  claim if split_rows(text, kind) returns numbered {
+    succeeds == numbered.all_distinct(each => each.row.day)
+      and if succeeds {
+        is_permutation(result, numbered) and are_by_date(without_lines(result))
+      }
   }
 
   by_date(split_rows(text, kind) catch csv.ParseError(e) { fail bad_csv(e) })
 }
 
 pub fn read_dated(text: Str) -> Calendar {
-  claim if split_rows(text, :dated) returns rows {
+  claim if split_rows(text, :dated) returns numbered {
+    rows = without_lines(numbered)
     succeeds
         == (rows.all_distinct(row => row.day) and every row in rows { has_only_codes(row.cell) })
       and if succeeds { describes(rows, result) }
@@ -122,8 +126,9 @@ pub fn read_dated(text: Str) -> Calendar {
 }
 
 fn read_rules(text: Str) -> List<Rule> {
-  claim if split_rules(text) returns rows {
-    succeeds == (every row in rows { is_a_rule(row) }) and if succeeds { are_read_as(rows, result) }
+  claim if split_rules(text) returns numbered {
+    succeeds == (every each in numbered { is_a_rule(each.row) })
+      and if succeeds { are_read_as(numbered, result) }
   }
 
   rules_in(split_rules(text) catch csv.ParseError(e) { fail bad_csv(e) })
@@ -131,7 +136,8 @@ fn read_rules(text: Str) -> List<Rule> {
 
 pub fn read_patterns(text: Str) -> Patterns {
   claim if succeeds { has_dated_arrivals(result) }
-  claim if read_rows(text, :patterns) returns rows {
+  claim if read_rows(text, :patterns) returns numbered {
+    rows = without_lines(numbered)
     succeeds == are_patterns(rows) and if succeeds { spell_out(rows, result) }
   }
 

@@ -141,14 +141,14 @@ test "every row is found, however a spreadsheet saved it" (
 ) {
   var lines = top.lines()
   lines.push(if export.is_swapped { "Codes,note,DATE" } else { "date,note,codes" })
-  var expected = List<Row>()
+  var expected = List<Numbered<Row>>()
   for (day, kind, gap) in drawn {
     cell: Text = ["", "cta", "MIN2 CTD", "CTA,CTD", `a "b"`][Int(kind)]
     needs_quotes = export.has_quotes or kind is :comma | :quote
     written: Text = if needs_quotes { "\"{cell.replace("\"", "\"\"")}\"" } else { cell }
     date = date_of(day)
     lines.push(if export.is_swapped { "{written},CLOSED?,{date}" } else { "{date},,{written}" })
-    expected.push(Row { line: lines.size, day, cell })
+    expected.push(Numbered { line: lines.size, row: Row { day, cell } })
     lines.append(gap.lines())
   }
 

@@ -10,7 +10,12 @@ import ./refusals { forbids, some_code_is_to_blame }
 pub data BadFile { line: Int, message: Text }
 
 // A row's date and the cell that goes with it.
-pub data Row { line: Int, day: DayNumber, cell: Text }
+pub data Row { day: DayNumber, cell: Text }
+
+// A row that was read from this line of a file. A row that's made to be printed has no line.
+pub data Numbered<T> { line: Int, row: T }
+
+pub spec fn without_lines<T>(numbered: [Numbered<T>]) -> List<T> { numbered.map(each => each.row) }
 
 // Whether they're in order of date, with no date twice.
 pub spec fn are_by_date(rows: [Row]) -> Bool {
@@ -19,22 +24,24 @@ pub spec fn are_by_date(rows: [Row]) -> Bool {
   }
 }
 
-pub fn by_date(take rows: List<Row>) -> List<Row> {
-  claim succeeds == (old rows).all_distinct(row => row.day)
-  claim if succeeds { is_permutation(result, old rows) and are_by_date(result) }
+pub fn by_date(take numbered: List<Numbered<Row>>) -> List<Numbered<Row>> {
+  claim succeeds == (old numbered).all_distinct(each => each.row.day)
+  claim if succeeds {
+    is_permutation(result, old numbered) and are_by_date(without_lines(result))
+  }
 
-  rows.sort_by_int(row => row.day)
-  for at in 1..rows.size {
-    invariant rows.is_empty() or are_by_date(rows[..at])
+  numbered.sort_by_int(each => each.row.day)
+  for at in 1..numbered.size {
+    invariant numbered.is_empty() or are_by_date(without_lines(numbered)[..at])
 
-    earlier = rows[at - 1]
-    if rows[at].day == earlier.day {
-      message = "{date_of(earlier.day)} is already on line {earlier.line}"
-      fail BadFile { line: rows[at].line, message }
+    earlier = numbered[at - 1]
+    if numbered[at].row.day == earlier.row.day {
+      message = "{date_of(earlier.row.day)} is already on line {earlier.line}"
+      fail BadFile { line: numbered[at].line, message }
     }
   }
 
-  rows
+  numbered
 }
 
 // Each row stands for its date's restrictions, and every date that has any has a row.
@@ -73,9 +80,10 @@ pub fn read_restrictions(cell: Str, line: Int) -> Restrictions {
   }
 }
 
-pub fn calendar_in(rows: [Row]) -> Calendar {
-  proved require are_by_date(rows)
+pub fn calendar_in(numbered: [Numbered<Row>]) -> Calendar {
+  proved require are_by_date(without_lines(numbered))
 
+  spec rows = without_lines(numbered)
   claim succeeds == every row in rows { has_only_codes(row.cell) }
   claim if succeeds { describes(rows, result) and result.seasons.is_empty() }
   claim if succeeds {
@@ -85,7 +93,7 @@ pub fn calendar_in(rows: [Row]) -> Calendar {
   }
 
   var calendar = Calendar {}
-  for at, row in rows {
+  for at, Numbered { line, row } in numbered {
     invariant every done in rows[..at] {
       has_only_codes(done.cell) and stands_for(done.cell, listed(calendar, done.day))
     }
@@ -94,7 +102,7 @@ pub fn calendar_in(rows: [Row]) -> Calendar {
       calendar.days.has(day) == any done in rows[..at] { done.day == day }
     }
 
-    calendar.days[row.day] = read_restrictions(row.cell, row.line)
+    calendar.days[row.day] = read_restrictions(row.cell, line)
   }
 
   calendar
@@ -135,7 +143,7 @@ pub fn rows_for(calendar: Calendar, first: Int, count: Size, end: Int) -> List<R
 
     cell = write_codes(calendar.on(day))
     if cell.is_empty() and day >= first + count { continue }
-    rows.push(Row { line: rows.size + 2, day, cell })
+    rows.push(Row { day, cell })
   }
 
   rows
@@ -145,18 +153,18 @@ spec fn is_pattern(written: [u8], lengths: Int) -> Bool {
   written.size == lengths and every letter in written { letter is 'Y' | 'y' | 'N' | 'n' }
 }
 
-fn read_pattern(row: Row) -> List<Bool> {
-  spec letters = row.cell.bytes.trim()
+fn read_pattern(cell: Str, line: Int) -> List<Bool> {
+  spec letters = cell.bytes.trim()
   claim succeeds == (letters.size > 0 and is_pattern(letters, letters.size))
   claim if succeeds {
     result.size == letters.size
       and every at in 0..result.size { result[at] == (letters[at] is 'Y' | 'y') }
   }
 
-  written = row.cell.trim()
+  written = cell.trim()
   upper = written.upper_ascii()
   if upper.is_empty() or not upper.bytes.all(letter => letter is 'Y' | 'N') {
-    fail BadFile { line: row.line, message: "\"{written}\" isn't a pattern like NNYYYNY" }
+    fail BadFile { line, message: "\"{written}\" isn't a pattern like NNYYYNY" }
   }
 
   upper.bytes.map(letter => letter == 'Y')
@@ -191,38 +199,39 @@ pub spec fn has_dated_arrivals(patterns: Patterns) -> Bool {
 }
 
 // A missing date or letter is refused, because taking it for either Y or N would be a guess.
-pub fn patterns_in(rows: [Row]) -> Patterns {
+pub fn patterns_in(numbered: [Numbered<Row>]) -> Patterns {
+  spec rows = without_lines(numbered)
   claim succeeds == are_patterns(rows)
   claim if succeeds { spell_out(rows, result) }
 
-  first = rows.first() else fail BadFile { line: 1, message: "no patterns follow the header" }
-  lengths = Nights.of(read_pattern(first).size)
+  first = numbered.first() else fail BadFile { line: 1, message: "no patterns follow the header" }
+  lengths = Nights.of(read_pattern(first.row.cell, first.line).size)
     else fail BadFile { line: first.line, message: "the pattern is longer than any stay can be" }
 
   var answers = List<List<Bool>>()
-  for at, row in rows {
+  for at, Numbered { line, row } in numbered {
     invariant answers.size == at
     invariant every done in 0..at {
       letters = rows[done].cell.bytes.trim()
-      rows[done].day == first.day + done
+      rows[done].day == first.row.day + done
         and is_pattern(letters, lengths)
         and answers[done].size == lengths
         and every i in 0..lengths { answers[done][i] == (letters[i] is 'Y' | 'y') }
     }
 
-    if row.day != first.day + at {
-      message = "there's no pattern for {date_of(first.day + at)}, which comes before this one"
-      fail BadFile { line: row.line, message }
+    if row.day != first.row.day + at {
+      message = "there's no pattern for {date_of(first.row.day + at)}, which comes before this one"
+      fail BadFile { line, message }
     }
 
-    pattern = read_pattern(row)
+    pattern = read_pattern(row.cell, line)
     if pattern.size != lengths {
       message = "the pattern's length is {pattern.size}, but on line {first.line} it's {lengths}"
-      fail BadFile { line: row.line, message }
+      fail BadFile { line, message }
     }
 
     answers.push(pattern)
   }
 
-  Patterns { first: first.day, lengths, rows: answers }
+  Patterns { first: first.row.day, lengths, rows: answers }
 }

@@ -5,7 +5,7 @@ import ./calendar { Calendar, Restrictions, is_open_outside, listed, repeated }
 import ./cells { has_only_codes, says, stands_for }
 import ./codes { Code, DatedCode, carries, codes_of, has_its_codes, imposes, stricter }
 import ./day_numbers { date_of }
-import ./rows { BadFile, Row, describes, read_restrictions }
+import ./rows { BadFile, Numbered, Row, describes, read_restrictions, without_lines }
 import ./weekdays { Weekdays, falls_on, weekday }
 
 // Each date from `from` to `to`, both included, that falls on one of `days`.
@@ -24,7 +24,7 @@ pub fn Dates.has(self, day: Int) -> Bool {
 pub data Rule { line: Int, dates: Dates, codes: Restrictions }
 
 // A rule's row in a file, with its codes as they're written.
-pub data RuleRow { line: Int, dates: Dates, cell: Text }
+pub data RuleRow { dates: Dates, cell: Text }
 
 // A first week has every weekday that a later one does.
 fn Dates.is_empty(self) -> Bool {
@@ -46,18 +46,20 @@ pub spec fn is_a_rule(row: RuleRow) -> Bool {
 }
 
 pub spec fn is_read_as(row: RuleRow, rule: Rule) -> Bool {
-  rule.line == row.line and rule.dates == row.dates and stands_for(row.cell, rule.codes)
+  rule.dates == row.dates and stands_for(row.cell, rule.codes)
 }
 
-pub spec fn are_read_as(rows: [RuleRow], rules: [Rule]) -> Bool {
-  rules.size == rows.size and every at in 0..rows.size { is_read_as(rows[at], rules[at]) }
+pub spec fn are_read_as(numbered: [Numbered<RuleRow>], rules: [Rule]) -> Bool {
+  rules.size == numbered.size and every at in 0..numbered.size {
+    rules[at].line == numbered[at].line and is_read_as(numbered[at].row, rules[at])
+  }
 }
 
-fn rule_in(row: RuleRow) -> Rule {
+fn rule_in(row: RuleRow, line: Int) -> Rule {
   claim succeeds == is_a_rule(row)
-  claim if succeeds { is_read_as(row, result) }
+  claim if succeeds { result.line == line and is_read_as(row, result) }
 
-  RuleRow { line, dates, cell } = row
+  RuleRow { dates, cell } = row
   (from, to) = (date_of(dates.from), date_of(dates.to))
   if dates.to < dates.from {
     fail BadFile { line, message: "the rule ends on {to}, before it starts on {from}" }
@@ -70,11 +72,11 @@ fn rule_in(row: RuleRow) -> Rule {
   Rule { line, dates, codes: read_restrictions(cell, line) }
 }
 
-pub fn rules_in(rows: [RuleRow]) -> List<Rule> {
-  claim succeeds == every row in rows { is_a_rule(row) }
-  claim if succeeds { are_read_as(rows, result) }
+pub fn rules_in(numbered: [Numbered<RuleRow>]) -> List<Rule> {
+  claim succeeds == every each in numbered { is_a_rule(each.row) }
+  claim if succeeds { are_read_as(numbered, result) }
 
-  rows.map(rule_in)
+  numbered.map(each => rule_in(each.row, each.line))
 }
 
 pub spec fn gives(rule: Rule, day: Int, code: Code) -> Bool {
@@ -241,10 +243,15 @@ pub spec fn mean(rows: [RuleRow], calendar: Calendar) -> Bool {
   }
 }
 
-pub proof fn calendar_is_as_written(rows: [RuleRow], rules: [Rule], calendar: Calendar) {
-  require are_read_as(rows, rules)
+pub proof fn calendar_is_as_written(
+  numbered: [Numbered<RuleRow>],
+  rules: [Rule],
+  calendar: Calendar,
+) {
+  require are_read_as(numbered, rules)
   require every day: Int { combines(listed(calendar, day), rules, day) }
 
+  spec rows = without_lines(numbered)
   claim mean(rows, calendar)
 
   prove every day: Int, code: Code {
