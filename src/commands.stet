@@ -1,5 +1,4 @@
 // What each command prints, given the text of its file. Nothing here uses a port.
-import cli
 import time { Date }
 import ./calendar {
   Calendar, Nights, Restrictions, can_be_written, is_open_outside, is_within, listed, permits,
@@ -26,37 +25,31 @@ pub data Report {
 // The file is well formed, but can't answer what was asked.
 pub data BadRequest { message: Text }
 
-// The part of a calendar to look at.
-pub data Scope {
-  from: Date? = none,       // the first date, if not the calendar's
-  to: Date? = none,         // the last date, if not the calendar's
-  lengths: Nights? = none,  // the longest stay to consider, if not 7 nights
+// The dates of --from and --to, both included. Each command has its own default for a missing end.
+pub data DateRange { from: Date? = none, to: Date? = none }
+
+spec fn is_in_range(range: DateRange, day: Int) -> Bool {
+  (if range.from is some(date) { date.day_number() <= day })
+    and if range.to is some(date) { day <= date.day_number() }
 }
 
-pub Scope is cli.Cli {
-  from as "--from DATE", to as "--to DATE", lengths as "--lengths N"
+fn refuse_if_backward(first: Int, last: Int) {
+  if first > last {
+    fail BadRequest { message: "there are no dates from {date_of(first)} to {date_of(last)}" }
+  }
 }
-
-// Which of the recovered codes are printed, and in what form.
-pub data Printout {
-  from: Date? = none,   // print no date before this one
-  to: Date? = none,     // print no date after this one
-  rules: Bool = false,  // print the codes as rules, with the header from,to,days,codes
-}
-
-pub Printout is cli.Cli { from as "--from DATE", to as "--to DATE" }
 
 const usual_lengths: Nights = 7
 
 // Whether these are the days that were asked for, or else the calendar's first and last.
-spec fn spans(scope: Scope, calendar: Calendar, first: Int, last: Int) -> Bool {
-  starts = if scope.from is some(date) {
+spec fn spans(range: DateRange, calendar: Calendar, first: Int, last: Int) -> Bool {
+  starts = if range.from is some(date) {
     first == date.day_number()
   } else {
     calendar.days.has(first) and every day: Int { day >= first or not calendar.days.has(day) }
   }
 
-  ends = if scope.to is some(date) {
+  ends = if range.to is some(date) {
     last == date.day_number()
   } else {
     calendar.days.has(last) and every day: Int { day <= last or not calendar.days.has(day) }
@@ -66,7 +59,7 @@ spec fn spans(scope: Scope, calendar: Calendar, first: Int, last: Int) -> Bool {
 }
 
 // Returns the first and the last day.
-fn Scope.days(self, calendar: Calendar) -> (Int, Int) {
+fn DateRange.days_in(self, calendar: Calendar) -> (Int, Int) {
   claim succeeds == any first: Int, last: Int { spans(self, calendar, first, last) }
   claim if succeeds { spans(self, calendar, result.0, result.1) }
 
@@ -74,10 +67,7 @@ fn Scope.days(self, calendar: Calendar) -> (Int, Int) {
   last = @to?.day_number() else calendar.last_day()
   (some(from), some(to)) = (first, last)
     else fail BadRequest { message: "the calendar has no dates, so give --from and --to" }
-  if from > to {
-    fail BadRequest { message: "there are no dates from {date_of(from)} to {date_of(to)}" }
-  }
-
+  refuse_if_backward(from, to)
   prove spans(self, calendar, from, to)
   (from, to)
 }
@@ -153,14 +143,14 @@ spec fn is_all_yes_before(calendar: Calendar, end: Int, lengths: Int) -> Bool {
 }
 
 // Earlier arrivals get no row, so the user is told if that hides an N, unless they chose the start.
-fn remarks_on_start(calendar: Calendar, scope: Scope, lengths: Nights) -> List<Text> {
-  claim if scope.from is none and calendar.first_day() is some(first) {
+fn remarks_on_start(calendar: Calendar, range: DateRange, lengths: Nights) -> List<Text> {
+  claim if range.from is none and calendar.first_day() is some(first) {
     warns_of_earlier(result, calendar, first, lengths)
   } else {
     result.is_empty()
   }
 
-  if scope.from is not none { return [] }
+  if range.from is not none { return [] }
   first = calendar.first_day() else return []
   earliest = earliest_no_before(calendar, lengths) else return []
   [
@@ -169,11 +159,11 @@ fn remarks_on_start(calendar: Calendar, scope: Scope, lengths: Nights) -> List<T
   ]
 }
 
-fn patterns_from(calendar: Calendar, scope: Scope) -> Report {
-  claim succeeds == any first: Int, last: Int { spans(scope, calendar, first, last) }
+fn patterns_from(calendar: Calendar, range: DateRange, given_lengths: Nights?) -> Report {
+  claim succeeds == any first: Int, last: Int { spans(range, calendar, first, last) }
   claim every first: Int, last: Int {
-    if succeeds and spans(scope, calendar, first, last) {
-      result.output == patterns_text(calendar, first, last + 1, scope.lengths else 7)
+    if succeeds and spans(range, calendar, first, last) {
+      result.output == patterns_text(calendar, first, last + 1, given_lengths else 7)
         and not result.has_problem
     }
   }
@@ -181,12 +171,12 @@ fn patterns_from(calendar: Calendar, scope: Scope) -> Report {
   // After any remark on a minimum, a hidden maximum is pointed out. So is an N before the first
   // row, unless --from is given.
   claim every first: Int, last: Int {
-    if succeeds and spans(scope, calendar, first, last) {
+    if succeeds and spans(range, calendar, first, last) {
       any maximum: List<Text>, lines: List<Text> {
-        result.remarks == remarks_on_lengths(calendar, scope.lengths else 7) + maximum + lines
-          and warns_of_maximum(maximum, calendar, scope.lengths else 7)
-          and if scope.from is none {
-            warns_of_earlier(lines, calendar, first, scope.lengths else 7)
+        result.remarks == remarks_on_lengths(calendar, given_lengths else 7) + maximum + lines
+          and warns_of_maximum(maximum, calendar, given_lengths else 7)
+          and if range.from is none {
+            warns_of_earlier(lines, calendar, first, given_lengths else 7)
           } else {
             lines.size == 0
           }
@@ -194,18 +184,18 @@ fn patterns_from(calendar: Calendar, scope: Scope) -> Report {
     }
   }
 
-  (first, last) = scope.days(calendar)
-  lengths = scope.lengths else usual_lengths
+  (first, last) = range.days_in(calendar)
+  lengths = given_lengths else usual_lengths
   Report {
     output: files.write_patterns(calendar, first, last + 1, lengths),
     remarks: remarks_on_lengths(calendar, lengths)
       + remarks_on_maximum(calendar, lengths)
-      + remarks_on_start(calendar, scope, lengths),
+      + remarks_on_start(calendar, range, lengths),
   }
 }
 
-pub fn to_patterns(text: Str, scope: Scope) -> Report {
-  patterns_from(files.read_calendar(text), scope)
+pub fn to_patterns(text: Str, range: DateRange, given_lengths: Nights?) -> Report {
+  patterns_from(files.read_calendar(text), range, given_lengths)
 }
 
 fn nights_text(count: Int) -> Text { count.with_noun("night", "nights") }
@@ -249,43 +239,36 @@ fn describe_differences(differences: [Stay], let_in: [Stay]) -> List<Text> {
   list_stays(inexact, differences) + list_stays(cut_short, let_in)
 }
 
-spec fn is_in_range(printout: Printout, day: Int) -> Bool {
-  (if printout.from is some(date) { date.day_number() <= day })
-    and if printout.to is some(date) { day <= date.day_number() }
-}
-
-spec fn holds_an_arrival(printout: Printout, patterns: Patterns) -> Bool {
-  any arrival: Int {
-    is_in_range(printout, arrival) and covers(patterns, arrival, 1)
-  }
+spec fn holds_an_arrival(range: DateRange, patterns: Patterns) -> Bool {
+  any arrival: Int { is_in_range(range, arrival) and covers(patterns, arrival, 1) }
 }
 
 // Returns the first and the last day in the range, of those that the patterns' stays reach.
-fn Printout.days(self, patterns: Patterns) -> (Int, Int) {
+fn days_to_print(range: DateRange, patterns: Patterns) -> (Int, Int) {
   proved require patterns.rows.size > 0
 
-  claim succeeds == holds_an_arrival(self, patterns)
+  claim succeeds == holds_an_arrival(range, patterns)
   claim if succeeds {
     result.0 <= result.1 and covers(patterns, result.0, 1) and every day: Int {
       (result.0 <= day <= result.1)
-        == (is_in_range(self, day)
+        == (is_in_range(range, day)
           and 0 <= day - patterns.first < patterns.rows.size + patterns.lengths)
     }
   }
 
-  if (@from, @to) is (some(from), some(to)) and from.day_number() > to.day_number() {
-    fail BadRequest { message: "there are no dates from {from} to {to}" }
+  if (range.from, range.to) is (some(from), some(to)) {
+    refuse_if_backward(from.day_number(), to.day_number())
   }
 
   var first = patterns.first, last = patterns.end() + patterns.lengths - 1
-  if @from is some(date) { first = max(first, date.day_number()) }
-  if @to is some(date) { last = min(last, date.day_number()) }
+  if range.from is some(date) { first = max(first, date.day_number()) }
+  if range.to is some(date) { last = min(last, date.day_number()) }
   if first > last or first >= patterns.end() {
     arrivals = "from {date_of(patterns.first)} to {date_of(patterns.end() - 1)}"
     fail BadRequest { message: "the range holds none of the arrivals, which are {arrivals}" }
   }
 
-  prove is_in_range(self, first) and covers(patterns, first, 1)
+  prove is_in_range(range, first) and covers(patterns, first, 1)
   (first, last)
 }
 
@@ -295,9 +278,9 @@ spec fn has_a_row(calendar: Calendar, patterns: Patterns, day: Int) -> Bool {
 }
 
 // Whether the text is a calendar file with just the rows in the range, each with just its codes.
-spec fn shows(text: [u8], calendar: Calendar, patterns: Patterns, printout: Printout) -> Bool {
+spec fn shows(text: [u8], calendar: Calendar, patterns: Patterns, range: DateRange) -> Bool {
   any rows: List<Row> {
-    text == calendar_text(rows) and are_rows_for(rows, calendar, patterns, printout)
+    text == calendar_text(rows) and are_rows_for(rows, calendar, patterns, range)
   }
 }
 
@@ -313,40 +296,35 @@ spec fn are_rows_for(
   rows: [Row],
   calendar: Calendar,
   patterns: Patterns,
-  printout: Printout,
+  range: DateRange,
 ) -> Bool {
   are_by_date(rows)
     and (every row in rows {
-      is_in_range(printout, row.day) and is_row_of(row, calendar, patterns)
+      is_in_range(range, row.day) and is_row_of(row, calendar, patterns)
     })
     and every day: Int {
-      if is_in_range(printout, day) and has_a_row(calendar, patterns, day) {
+      if is_in_range(range, day) and has_a_row(calendar, patterns, day) {
         any row in rows { row.day == day }
       }
     }
 }
 
 // Whether `printed` has the calendar's codes on each date in the range, and none on any other.
-spec fn is_excerpt(printed: Calendar, calendar: Calendar, printout: Printout) -> Bool {
+spec fn is_excerpt(printed: Calendar, calendar: Calendar, range: DateRange) -> Bool {
   every day: Int {
     listed(printed, day)
-      == if is_in_range(printout, day) { listed(calendar, day) } else { Restrictions {} }
+      == if is_in_range(range, day) { listed(calendar, day) } else { Restrictions {} }
   }
 }
 
 // Whether the text is a file of rules with just the codes in the range, over the dates that would
 // have rows.
-spec fn shows_rules(
-  text: [u8],
-  calendar: Calendar,
-  patterns: Patterns,
-  printout: Printout,
-) -> Bool {
+spec fn shows_rules(text: [u8], calendar: Calendar, patterns: Patterns, range: DateRange) -> Bool {
   any rules: List<RuleRow>, rows: List<Row>, printed: Calendar {
     text == rules_text(rules)
-      and are_rows_for(rows, calendar, patterns, printout)
+      and are_rows_for(rows, calendar, patterns, range)
       and rows.size > 0
-      and is_excerpt(printed, calendar, printout)
+      and is_excerpt(printed, calendar, range)
       and are_rules_for(rules, printed, rows[0].day, rows[rows.size - 1].day)
   }
 }
@@ -357,16 +335,16 @@ spec fn lists_differences(
   lines: [Text],
   calendar: Calendar,
   patterns: Patterns,
-  printout: Printout,
+  range: DateRange,
 ) -> Bool {
   any printed: Calendar, differences: List<Stay>, let_in: List<Stay> {
-    is_excerpt(printed, calendar, printout)
+    is_excerpt(printed, calendar, range)
       and lists_both(lines, differences, let_in)
       and are_in_order(differences)
       and are_in_order(let_in)
       and every stay: Stay {
         Stay { arrival, nights } = stay
-        differs = is_in_range(printout, arrival)
+        differs = is_in_range(range, arrival)
           and covers(patterns, arrival, nights)
           and permits(printed, arrival, nights) != says_yes(patterns, arrival, nights)
         differences.has(stay) == (differs and permits(calendar, arrival, nights))
@@ -375,9 +353,9 @@ spec fn lists_differences(
   }
 }
 
-spec fn reproduces_range(printed: Calendar, patterns: Patterns, printout: Printout) -> Bool {
+spec fn reproduces_range(printed: Calendar, patterns: Patterns, range: DateRange) -> Bool {
   every arrival: Int, nights: Int {
-    if is_in_range(printout, arrival) and covers(patterns, arrival, nights) {
+    if is_in_range(range, arrival) and covers(patterns, arrival, nights) {
       permits(printed, arrival, nights) == says_yes(patterns, arrival, nights)
     }
   }
@@ -417,41 +395,39 @@ fn rows_between(calendar: Calendar, patterns: Patterns, first: Int, last: Int) -
   rows
 }
 
-fn codes_from(patterns: Patterns, printout: Printout) -> Report {
+fn codes_from(patterns: Patterns, range: DateRange, as_rules: Bool) -> Report {
   proved require has_dated_arrivals(patterns)
 
   spec recovery = recover(patterns)
-  claim succeeds == holds_an_arrival(printout, patterns)
+  claim succeeds == holds_an_arrival(range, patterns)
 
-  claim if succeeds and printout.rules {
-    shows_rules(result.output, recovery.calendar, patterns, printout)
+  claim if succeeds and as_rules {
+    shows_rules(result.output, recovery.calendar, patterns, range)
   }
 
-  claim if succeeds and not printout.rules {
-    shows(result.output, recovery.calendar, patterns, printout)
-  }
+  claim if succeeds and not as_rules { shows(result.output, recovery.calendar, patterns, range) }
 
   claim if succeeds {
-    lists_differences(result.remarks, recovery.calendar, patterns, printout)
+    lists_differences(result.remarks, recovery.calendar, patterns, range)
   }
 
   // The exit code is about the codes that are printed, since those are what a script would load.
   claim if succeeds {
     any printed: Calendar {
-      is_excerpt(printed, recovery.calendar, printout)
-        and result.has_problem == not reproduces_range(printed, patterns, printout)
+      is_excerpt(printed, recovery.calendar, range)
+        and result.has_problem == not reproduces_range(printed, patterns, range)
     }
   }
 
-  (first, last) = printout.days(patterns)
+  (first, last) = days_to_print(range, patterns)
 
   // The codes come from the whole file, so that the range can't change them.
   var recovered = recover(patterns)
   rows = rows_between(recovered.calendar, patterns, first, last)
-  prove are_rows_for(rows, recovery.calendar, patterns, printout) and rows.size > 0
+  prove are_rows_for(rows, recovery.calendar, patterns, range) and rows.size > 0
   let_in = cut_to(edit recovered.calendar, patterns, first, last)
-  prove is_excerpt(recovered.calendar, recovery.calendar, printout)
-  output = if printout.rules {
+  prove is_excerpt(recovered.calendar, recovery.calendar, range)
+  output = if as_rules {
     files.write_rules(condense(recovered.calendar, rows[0].day, rows[rows.size - 1].day))
   } else {
     files.write_calendar(rows)
@@ -463,19 +439,19 @@ fn codes_from(patterns: Patterns, printout: Printout) -> Report {
   prove let_in.is_empty() or let_in.has(let_in[0])
   prove every arrival: Int, nights: Nights {
     differences.has(Stay { arrival, nights })
-      == (is_in_range(printout, arrival)
+      == (is_in_range(range, arrival)
         and covers(patterns, arrival, nights)
         and permits(recovery.calendar, arrival, nights) != says_yes(patterns, arrival, nights))
   }
 
   prove every arrival: Int, nights: Nights {
     (differences.has(Stay { arrival, nights }) or let_in.has(Stay { arrival, nights }))
-      == (is_in_range(printout, arrival)
+      == (is_in_range(range, arrival)
         and covers(patterns, arrival, nights)
         and permits(recovered.calendar, arrival, nights) != says_yes(patterns, arrival, nights))
   }
 
-  prove reproduces_range(recovered.calendar, patterns, printout)
+  prove reproduces_range(recovered.calendar, patterns, range)
     == (differences.is_empty() and let_in.is_empty())
 
   Report {
@@ -485,8 +461,8 @@ fn codes_from(patterns: Patterns, printout: Printout) -> Report {
   }
 }
 
-pub fn to_codes(text: Str, printout: Printout = Printout {}) -> Report {
-  codes_from(files.read_patterns(text), printout)
+pub fn to_codes(text: Str, range: DateRange = DateRange {}, as_rules: Bool = false) -> Report {
+  codes_from(files.read_patterns(text), range, as_rules)
 }
 
 // Whether the line begins with the reason's date and code.
@@ -643,10 +619,8 @@ spec fn reports(report: Report, nights: [Int], caveat: Caveat) -> Bool {
     and report.has_problem == (nights.size > 0)
 }
 
-spec fn is_asked_about(scope: Scope, night: Int) -> Bool {
-  is_a_date(night)
-    and (if scope.from is some(date) { date.day_number() <= night })
-    and (if scope.to is some(date) { night <= date.day_number() })
+spec fn is_asked_about(range: DateRange, night: Int) -> Bool {
+  is_a_date(night) and is_in_range(range, night)
 }
 
 // The first date's codes can strand the night before it, by letting nobody leave or stay on.
@@ -655,24 +629,24 @@ fn eve_of(calendar: Calendar) -> Date? {
   date_of(try time.DayNumber.of(first - 1))
 }
 
-spec fn asks_only_up_to_eve(scope: Scope, calendar: Calendar) -> Bool {
-  scope.from is none
-    and scope.to is some(date)
+spec fn asks_only_up_to_eve(range: DateRange, calendar: Calendar) -> Bool {
+  range.from is none
+    and range.to is some(date)
     and calendar.first_day() is some(first)
     and date.day_number() == first - 1
 }
 
-fn nights_in_calendar(calendar: Calendar, scope: Scope) -> Report {
+fn nights_in_calendar(calendar: Calendar, range: DateRange, given_lengths: Nights?) -> Report {
   proved require every day: Int { is_a_date(day) or not calendar.days.has(day) }
   proved require is_open_outside(calendar)
 
   claim succeeds
-    == (asks_only_up_to_eve(scope, calendar)
-      or any first: Int, last: Int { spans(scope, calendar, first, last) })
+    == (asks_only_up_to_eve(range, calendar)
+      or any first: Int, last: Int { spans(range, calendar, first, last) })
 
   // A request is never refused while a night that it asks about is stranded.
   claim every night: Int {
-    if fails and is_asked_about(scope, night) { is_sold(calendar, scope.lengths else 7, night) }
+    if fails and is_asked_about(range, night) { is_sold(calendar, given_lengths else 7, night) }
   }
 
   // Only the options limit the answer, so no night is missed for being outside the calendar.
@@ -680,7 +654,7 @@ fn nights_in_calendar(calendar: Calendar, scope: Scope) -> Report {
     any found: List<Int> {
       reports(result, found, Caveat {}) and every night: Int {
         found.has(night)
-          == (is_asked_about(scope, night) and not is_sold(calendar, scope.lengths else 7, night))
+          == (is_asked_about(range, night) and not is_sold(calendar, given_lengths else 7, night))
       }
     }
   }
@@ -689,18 +663,18 @@ fn nights_in_calendar(calendar: Calendar, scope: Scope) -> Report {
     if is_a_date(night)
         and listed(calendar, night) == Restrictions {}
         and listed(calendar, night + 1) == Restrictions {} {
-      permits(calendar, night, 1) and is_sold(calendar, scope.lengths else 7, night)
+      permits(calendar, night, 1) and is_sold(calendar, given_lengths else 7, night)
     }
   }
 
-  (first, last) = Scope { ..scope, from: scope.from else eve_of(calendar) }.days(calendar)
-  prove if scope.from is none and calendar.first_day() is some(start) {
-    spans(scope, calendar, start, last) or asks_only_up_to_eve(scope, calendar)
+  (first, last) = DateRange { ..range, from: range.from else eve_of(calendar) }.days_in(calendar)
+  prove if range.from is none and calendar.first_day() is some(start) {
+    spans(range, calendar, start, last) or asks_only_up_to_eve(range, calendar)
   } else {
-    spans(scope, calendar, first, last)
+    spans(range, calendar, first, last)
   }
 
-  lengths = scope.lengths else usual_lengths
+  lengths = given_lengths else usual_lengths
   nights = stranded.in_calendar(calendar, first, last + 1, lengths)
   Report {
     output: write_nights(nights, Caveat {}),
@@ -733,11 +707,12 @@ fn nights_in_patterns(patterns: Patterns) -> Report {
   }
 }
 
-pub fn list_nights(text: Str, scope: Scope) -> Report {
+pub fn list_nights(text: Str, range: DateRange, given_lengths: Nights?) -> Report {
   match files.read_any(text) {
-    :dated(calendar) => nights_in_calendar(calendar, scope)
-    :rules(rules) => nights_in_calendar(calendar_of(rules), scope)
-    :patterns(patterns) if scope == Scope {} => nights_in_patterns(patterns)
+    :dated(calendar) => nights_in_calendar(calendar, range, given_lengths)
+    :rules(rules) => nights_in_calendar(calendar_of(rules), range, given_lengths)
+    :patterns(patterns) if range == DateRange {} and given_lengths is none =>
+      nights_in_patterns(patterns)
     :patterns(_) => fail BadRequest {
       message: "--from, --to and --lengths are only for a calendar of codes",
     }

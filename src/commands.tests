@@ -15,16 +15,11 @@ data Range { from: AnyDay? = none, to: AnyDay? = none }
 
 fn Range.has(self, day: Int) -> Bool { (@from else day) <= day <= (@to else day) }
 
-fn Range.printout(self, season: Season) -> Printout {
-  Printout {
+fn Range.dates(self, season: Season) -> DateRange {
+  DateRange {
     from: @from.map(day => date_in(season, day)),
     to: @to.map(day => date_in(season, day)),
   }
-}
-
-fn Range.scope(self, season: Season, lengths: Length?) -> Scope {
-  Printout { from, to, .. } = @printout(season)
-  Scope { from, to, lengths: lengths.map(nights => nights) }
 }
 
 // Returns none if the range leaves no dates to look at.
@@ -67,9 +62,9 @@ fn earlier_warnings(season: Season, codes: [DayCode], first: Int, lengths: Int) 
 }
 
 test "patterns matches the model" (hotel: Hotel, range: Range, given_lengths: Length?) {
-  scope = range.scope(hotel.season, given_lengths)
+  dates = range.dates(hotel.season)
   (first, last) = range.span(hotel) else {
-    expect to_patterns(hotel.file(), scope) fails BadRequest { .. }
+    expect to_patterns(hotel.file(), dates, given_lengths) fails BadRequest { .. }
     return
   }
 
@@ -80,7 +75,7 @@ test "patterns matches the model" (hotel: Hotel, range: Range, given_lengths: Le
     []
   }
 
-  expect to_patterns(hotel.file(), scope) == Report {
+  expect to_patterns(hotel.file(), dates, given_lengths) == Report {
     output: patterns_file(hotel.season, first, last, lengths, (day, n) => allows(codes, day, n)),
     remarks: warnings(codes, lengths) + maximum_warnings(codes, lengths) + earlier,
   }
@@ -90,16 +85,16 @@ test "patterns leaves out no N, once any --from that it names is given" (
   hotel: Hotel,
   lengths: Length,
 ) {
-  scope = Scope { to: date_in(hotel.season, 20), lengths }
+  to = date_in(hotel.season, 20)
   file = Hotel { ..hotel, lists_every_date: true }.file()
-  var report = to_patterns(file, scope)
+  var report = to_patterns(file, DateRange { to }, lengths)
   if report.remarks.last()?.cut_text("--from ") is some((_, some(named))) {
     from = Date.parse(named.trim_suffix(".")) else panic("the remark ends with a date")
-    report = to_patterns(file, Scope { ..scope, from })
+    report = to_patterns(file, DateRange { from, to }, lengths)
     expect report.output.lines()[1].has('N')
   }
 
-  everything = to_patterns(file, Scope { ..scope, from: date_in(hotel.season, -30) })
+  everything = to_patterns(file, DateRange { from: date_in(hotel.season, -30), to }, lengths)
   expect report.output.count("N") == everything.output.count("N")
 }
 
@@ -165,10 +160,10 @@ test "nights matches the model, and none is stranded outside its dates" (
   range: Range,
   given_lengths: Length?,
 ) {
-  scope = range.scope(hotel.season, given_lengths)
+  dates = range.dates(hotel.season)
   is_eve_last = range.from is none and range.to is some(to) and hotel.days().min() == to + 1
   if range.span(hotel) is none and not is_eve_last {
-    expect list_nights(hotel.file(), scope) fails BadRequest { .. }
+    expect list_nights(hotel.file(), dates, given_lengths) fails BadRequest { .. }
     return
   }
 
@@ -178,7 +173,7 @@ test "nights matches the model, and none is stranded outside its dates" (
     allows(codes, day, nights)
   })
 
-  expect list_nights(hotel.file(), scope) == Report {
+  expect list_nights(hotel.file(), dates, given_lengths) == Report {
     output: found.map(night => "{hotel.season.date(night)}\n").join(""),
     remarks: [summary(found.size, lengths)] + warnings(codes, lengths),
     has_problem: not found.is_empty(),
@@ -209,7 +204,7 @@ test "a calendar's patterns come back exactly, over the same dates" (
   file = Feed { hotel, lengths, flipped: [] }.file()
   report = to_codes(file)
   expect report.remarks == [] and not report.has_problem
-  expect to_patterns(report.output, Scope { lengths }).output == file
+  expect to_patterns(report.output, DateRange {}, lengths).output == file
 }
 
 test "for any patterns, the printed codes differ just as listed, and none is spare" (feed: Feed) {
@@ -240,7 +235,7 @@ test "nights on patterns matches the model" (feed: Feed) {
   sure = unsold(0, feed.hotel.last, feed.lengths, (day, n) => day < 0 or feed.is_yes(day, n))
   mark = " (unless a stay that arrives before {season.date(0)} includes it)"
   lines = found.map(night => season.date(night) + if sure.has(night) { "" } else { mark })
-  expect list_nights(feed.file(), Scope {}) == Report {
+  expect list_nights(feed.file(), DateRange {}, none) == Report {
     output: lines.map(line => "{line}\n").join(""),
     remarks: [summary(found.size, feed.lengths)],
     has_problem: not found.is_empty(),
@@ -340,12 +335,11 @@ test "rules get the same patterns and nights as their dates one by one" (
 ) {
   plan = drawn.valid()
   (rules, dated) = (plan.file(), plan.dated_file())
-  for scope in [
-    range.scope(plan.season, given_lengths),
-    Range {}.scope(plan.season, given_lengths),
-  ] {
-    expect outcome(() => to_patterns(rules, scope)) == outcome(() => to_patterns(dated, scope))
-    expect outcome(() => list_nights(rules, scope)) == outcome(() => list_nights(dated, scope))
+  for dates in [range.dates(plan.season), DateRange {}] {
+    expect outcome(() => to_patterns(rules, dates, given_lengths))
+      == outcome(() => to_patterns(dated, dates, given_lengths))
+    expect outcome(() => list_nights(rules, dates, given_lengths))
+      == outcome(() => list_nights(dated, dates, given_lengths))
   }
 }
 
@@ -373,8 +367,8 @@ test "rules are explained as their dates one by one are, with their lines" (
   expect explain(plan.file(), arrival, nights) == Report { ..dated, output }
 }
 
-fn check_rules_from(season: Season, file: Str, printout: Printout = Printout {}) {
-  (dated, ruled) = (to_codes(file, printout), to_codes(file, Printout { ..printout, rules: true }))
+fn check_rules_from(season: Season, file: Str, dates: DateRange = DateRange {}) {
+  (dated, ruled) = (to_codes(file, dates), to_codes(file, dates, as_rules: true))
   expect ruled == Report { ..dated, output: as_rules(season, dated.output) }
 
   (expected, read_back) = (files.read_dated(dated.output), files.read_calendar(ruled.output))
@@ -393,22 +387,22 @@ test "codes --rules matches the model and reads back, for patterns made from rul
   drawn: Plan,
   lengths: Length,
 ) {
-  scope = Scope { from: date_in(drawn.season, 0), to: date_in(drawn.season, 29), lengths }
-  check_rules_from(drawn.season, to_patterns(drawn.valid().file(), scope).output)
+  dates = Range { from: 0, to: 29 }.dates(drawn.season)
+  check_rules_from(drawn.season, to_patterns(drawn.valid().file(), dates, lengths).output)
 }
 
 fn check_range(feed: Feed, range: Range) {
   (season, file) = (feed.hotel.season, feed.file())
-  printout = range.printout(season)
+  dates = range.dates(season)
   if not List.filled_by(feed.hotel.last + 1, day => day).any(day => range.has(day)) {
-    expect to_codes(file, printout) fails BadRequest { .. }
-    expect to_codes(file, Printout { ..printout, rules: true }) fails BadRequest { .. }
+    expect to_codes(file, dates) fails BadRequest { .. }
+    expect to_codes(file, dates, as_rules: true) fails BadRequest { .. }
     return
   }
 
   whole = to_codes(file).output
-  dates = List.filled_by(40, day => day).filter(day => range.has(day)).map(day => season.date(day))
-  kept = whole.lines().filter(line => dates.any(date => line.starts_with(date)))
+  wanted = List.filled_by(40, day => day).filter(day => range.has(day)).map(day => season.date(day))
+  kept = whole.lines().filter(line => wanted.any(date => line.starts_with(date)))
   output = "date,codes\n{kept.join("\n")}\n"
 
   recovered = codes_in(season, whole)
@@ -420,9 +414,9 @@ fn check_range(feed: Feed, range: Range) {
   })
 
   oversold = listing(feed, range, "", (arrival, n) => allows(printed, arrival, n))
-  expect to_codes(file, printout)
+  expect to_codes(file, dates)
     == Report { output, remarks: differences + let_in, has_problem: not oversold.is_empty() }
-  check_rules_from(season, file, printout)
+  check_rules_from(season, file, dates)
 }
 
 test "a range of codes is what's left when the other rows are cut out" (feed: Feed, range: Range) {
@@ -455,8 +449,8 @@ test "in the last days of 9999, codes refuses just the Ns that a code up to then
   expect report.remarks == differences.map(line => line.replace("2027-", "9999-"))
   expect report.has_problem == not differences.is_empty()
 
-  ruled = to_codes(file, Printout { rules: true })
+  ruled = to_codes(file, as_rules: true)
   expect ruled == Report { ..report, output: ruled.output }
-  scope = Scope { lengths: feed.lengths }
-  expect to_patterns(ruled.output, scope) == to_patterns(report.output, scope)
+  expect to_patterns(ruled.output, DateRange {}, feed.lengths)
+    == to_patterns(report.output, DateRange {}, feed.lengths)
 }

@@ -4,7 +4,7 @@ import io
 import system
 import time { Date }
 import ./calendar { Nights }
-import ./commands { BadRequest, Printout, Report, Scope }
+import ./commands { BadRequest, DateRange, Report }
 import ./rows { BadFile }
 
 // Converts hotel stay restrictions to length-of-stay patterns, and back.
@@ -29,12 +29,35 @@ import ./rows { BadFile }
 //
 // The commands are:
 type Command =
-  | patterns(file: cli.FileOrDash, Scope)  // convert a calendar of codes to patterns
-  | codes(file: cli.FileOrDash, Printout)  // recover a calendar of codes from patterns
-  | explain(file: cli.FileOrDash, arrival: Date, nights: Nights)  // say why a stay is refused
-  | nights(file: cli.FileOrDash, Scope)  // list the nights that no permitted stay includes
+  // convert a calendar of codes to patterns
+  | patterns(file: cli.FileOrDash, CalendarOptions)
+  // recover a calendar of codes from patterns
+  | codes(file: cli.FileOrDash, CodesOptions)
+  // say why a stay is refused
+  | explain(file: cli.FileOrDash, arrival: Date, nights: Nights)
+  // list the nights that no permitted stay includes
+  | nights(file: cli.FileOrDash, CalendarOptions)
 
 Command is cli.Cli
+
+// Each field's comment is its help. That differs for `codes`, so both records have a from and a to.
+data CalendarOptions {
+  from: Date? = none,       // the first date, if not the calendar's
+  to: Date? = none,         // the last date, if not the calendar's
+  lengths: Nights? = none,  // the longest stay to consider, if not 7 nights
+}
+
+CalendarOptions is cli.Cli {
+  from as "--from DATE", to as "--to DATE", lengths as "--lengths N"
+}
+
+data CodesOptions {
+  from: Date? = none,   // print no date before this one
+  to: Date? = none,     // print no date after this one
+  rules: Bool = false,  // print the codes as rules, with the header from,to,days,codes
+}
+
+CodesOptions is cli.Cli { from as "--from DATE", to as "--to DATE" }
 
 const exit_problem_found: u8 = 1
 const exit_bad_input: u8 = 2
@@ -47,10 +70,13 @@ fn read_text(file: cli.FileOrDash) -> Text {
 
 fn run(command: Command) -> Report {
   match command {
-    :patterns(file, scope) => commands.to_patterns(read_text(file), scope)
-    :codes(file, printout) => commands.to_codes(read_text(file), printout)
+    :patterns(file, CalendarOptions { from, to, lengths }) =>
+      commands.to_patterns(read_text(file), DateRange { from, to }, lengths)
+    :codes(file, CodesOptions { from, to, rules }) =>
+      commands.to_codes(read_text(file), DateRange { from, to }, as_rules: rules)
     :explain(file, arrival, nights) => commands.explain(read_text(file), arrival, nights)
-    :nights(file, scope) => commands.list_nights(read_text(file), scope)
+    :nights(file, CalendarOptions { from, to, lengths }) =>
+      commands.list_nights(read_text(file), DateRange { from, to }, lengths)
   }
 }
 
