@@ -9,7 +9,7 @@ import ./condense { are_rules_for, condense }
 import ./day_numbers { date_of, day_text, is_a_date, latest_day }
 import ./files { calendar_text, patterns_text, rules_text }
 import ./patterns { Patterns, covers, earliest_no_before, has_a_no, letters, says_yes }
-import ./recovery { Stay, are_in_order, cut_to, recover }
+import ./recovery { Excerpt, Stay, are_in_order, cut_to, recover }
 import ./refusals { refusals }
 import ./rows { Row, are_by_date, has_dated_arrivals, rows_for }
 import ./rules { RuleRow, calendar_of, lines_giving }
@@ -73,7 +73,7 @@ fn DateRange.days_in(self, calendar: Calendar) -> (Int, Int) {
 }
 
 // A minimum that's too long for the patterns looks just like a closure, so the user is told.
-fn remarks_on_lengths(calendar: Calendar, lengths: Nights) -> List<Text> {
+fn remarks_on_minimum(calendar: Calendar, lengths: Nights) -> List<Text> {
   minimum = calendar.longest_minimum()
   if minimum <= lengths { return [] }
   ["The calendar has a minimum of {minimum} nights, which only shows with --lengths {minimum}."]
@@ -173,7 +173,7 @@ fn patterns_from(calendar: Calendar, range: DateRange, given_lengths: Nights?) -
   claim every first: Int, last: Int {
     if succeeds and spans(range, calendar, first, last) {
       any maximum: List<Text>, lines: List<Text> {
-        result.remarks == remarks_on_lengths(calendar, given_lengths else 7) + maximum + lines
+        result.remarks == remarks_on_minimum(calendar, given_lengths else 7) + maximum + lines
           and warns_of_maximum(maximum, calendar, given_lengths else 7)
           and if range.from is none {
             warns_of_earlier(lines, calendar, first, given_lengths else 7)
@@ -188,7 +188,7 @@ fn patterns_from(calendar: Calendar, range: DateRange, given_lengths: Nights?) -
   lengths = given_lengths else usual_lengths
   Report {
     output: files.write_patterns(calendar, first, last + 1, lengths),
-    remarks: remarks_on_lengths(calendar, lengths)
+    remarks: remarks_on_minimum(calendar, lengths)
       + remarks_on_maximum(calendar, lengths)
       + remarks_on_start(calendar, range, lengths),
   }
@@ -225,18 +225,18 @@ fn list_stays(opening: Str, stays: [Stay]) -> List<Text> {
 const inexact = "No codes reproduce these patterns exactly. The closest permit"
 const cut_short = "Leaving out the codes after --to permits"
 
-spec fn lists_both(lines: [Text], differences: [Stay], let_in: [Stay]) -> Bool {
+spec fn lists_both(lines: [Text], differences: [Stay], no_longer_refused: [Stay]) -> Bool {
   any first: List<Text>, second: List<Text> {
     lines == first + second
       and lists(first, inexact, differences)
-      and lists(second, cut_short, let_in)
+      and lists(second, cut_short, no_longer_refused)
   }
 }
 
-fn describe_differences(differences: [Stay], let_in: [Stay]) -> List<Text> {
-  claim lists_both(result, differences, let_in)
+fn describe_differences(differences: [Stay], no_longer_refused: [Stay]) -> List<Text> {
+  claim lists_both(result, differences, no_longer_refused)
 
-  list_stays(inexact, differences) + list_stays(cut_short, let_in)
+  list_stays(inexact, differences) + list_stays(cut_short, no_longer_refused)
 }
 
 spec fn holds_an_arrival(range: DateRange, patterns: Patterns) -> Bool {
@@ -337,18 +337,18 @@ spec fn lists_differences(
   patterns: Patterns,
   range: DateRange,
 ) -> Bool {
-  any printed: Calendar, differences: List<Stay>, let_in: List<Stay> {
+  any printed: Calendar, differences: List<Stay>, no_longer_refused: List<Stay> {
     is_excerpt(printed, calendar, range)
-      and lists_both(lines, differences, let_in)
+      and lists_both(lines, differences, no_longer_refused)
       and are_in_order(differences)
-      and are_in_order(let_in)
+      and are_in_order(no_longer_refused)
       and every stay: Stay {
         Stay { arrival, nights } = stay
         differs = is_in_range(range, arrival)
           and covers(patterns, arrival, nights)
           and permits(printed, arrival, nights) != says_yes(patterns, arrival, nights)
         differences.has(stay) == (differs and permits(calendar, arrival, nights))
-          and let_in.has(stay) == (differs and not permits(calendar, arrival, nights))
+          and no_longer_refused.has(stay) == (differs and not permits(calendar, arrival, nights))
       }
   }
 }
@@ -398,23 +398,19 @@ fn rows_between(calendar: Calendar, patterns: Patterns, first: Int, last: Int) -
 fn codes_from(patterns: Patterns, range: DateRange, as_rules: Bool) -> Report {
   proved require has_dated_arrivals(patterns)
 
-  spec recovery = recover(patterns)
+  spec whole = recover(patterns).calendar
   claim succeeds == holds_an_arrival(range, patterns)
 
-  claim if succeeds and as_rules {
-    shows_rules(result.output, recovery.calendar, patterns, range)
-  }
+  claim if succeeds and as_rules { shows_rules(result.output, whole, patterns, range) }
 
-  claim if succeeds and not as_rules { shows(result.output, recovery.calendar, patterns, range) }
+  claim if succeeds and not as_rules { shows(result.output, whole, patterns, range) }
 
-  claim if succeeds {
-    lists_differences(result.remarks, recovery.calendar, patterns, range)
-  }
+  claim if succeeds { lists_differences(result.remarks, whole, patterns, range) }
 
   // The exit code is about the codes that are printed, since those are what a script would load.
   claim if succeeds {
     any printed: Calendar {
-      is_excerpt(printed, recovery.calendar, range)
+      is_excerpt(printed, whole, range)
         and result.has_problem == not reproduces_range(printed, patterns, range)
     }
   }
@@ -422,42 +418,43 @@ fn codes_from(patterns: Patterns, range: DateRange, as_rules: Bool) -> Report {
   (first, last) = days_to_print(range, patterns)
 
   // The codes come from the whole file, so that the range can't change them.
-  var recovered = recover(patterns)
-  rows = rows_between(recovered.calendar, patterns, first, last)
-  prove are_rows_for(rows, recovery.calendar, patterns, range) and rows.size > 0
-  let_in = cut_to(edit recovered.calendar, patterns, first, last)
-  prove is_excerpt(recovered.calendar, recovery.calendar, range)
+  recovery = recover(patterns)
+  rows = rows_between(recovery.calendar, patterns, first, last)
+  prove are_rows_for(rows, whole, patterns, range) and rows.size > 0
+  Excerpt { calendar: excerpt, no_longer_refused } =
+    cut_to(take recovery.calendar, patterns, first, last)
+  prove is_excerpt(excerpt, whole, range)
   output = if as_rules {
-    files.write_rules(condense(recovered.calendar, rows[0].day, rows[rows.size - 1].day))
+    files.write_rules(condense(excerpt, rows[0].day, rows[rows.size - 1].day))
   } else {
     files.write_calendar(rows)
   }
 
-  differences = recovered.differences.filter(stay => first <= stay.arrival <= last)
+  differences = recovery.differences.filter(stay => first <= stay.arrival <= last)
   prove are_in_order(differences)
   prove differences.is_empty() or differences.has(differences[0])
-  prove let_in.is_empty() or let_in.has(let_in[0])
+  prove no_longer_refused.is_empty() or no_longer_refused.has(no_longer_refused[0])
   prove every arrival: Int, nights: Nights {
     differences.has(Stay { arrival, nights })
       == (is_in_range(range, arrival)
         and covers(patterns, arrival, nights)
-        and permits(recovery.calendar, arrival, nights) != says_yes(patterns, arrival, nights))
+        and permits(whole, arrival, nights) != says_yes(patterns, arrival, nights))
   }
 
   prove every arrival: Int, nights: Nights {
-    (differences.has(Stay { arrival, nights }) or let_in.has(Stay { arrival, nights }))
+    (differences.has(Stay { arrival, nights }) or no_longer_refused.has(Stay { arrival, nights }))
       == (is_in_range(range, arrival)
         and covers(patterns, arrival, nights)
-        and permits(recovered.calendar, arrival, nights) != says_yes(patterns, arrival, nights))
+        and permits(excerpt, arrival, nights) != says_yes(patterns, arrival, nights))
   }
 
-  prove reproduces_range(recovered.calendar, patterns, range)
-    == (differences.is_empty() and let_in.is_empty())
+  prove reproduces_range(excerpt, patterns, range)
+    == (differences.is_empty() and no_longer_refused.is_empty())
 
   Report {
     output,
-    remarks: describe_differences(differences, let_in),
-    has_problem: not (differences.is_empty() and let_in.is_empty()),
+    remarks: describe_differences(differences, no_longer_refused),
+    has_problem: not (differences.is_empty() and no_longer_refused.is_empty()),
   }
 }
 
@@ -678,7 +675,7 @@ fn nights_in_calendar(calendar: Calendar, range: DateRange, given_lengths: Night
   nights = stranded.in_calendar(calendar, first, last + 1, lengths)
   Report {
     output: write_nights(nights, Caveat {}),
-    remarks: [nights_summary(nights.size, lengths)] + remarks_on_lengths(calendar, lengths),
+    remarks: [nights_summary(nights.size, lengths)] + remarks_on_minimum(calendar, lengths),
     has_problem: not nights.is_empty(),
   }
 }

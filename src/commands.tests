@@ -409,13 +409,22 @@ fn check_range(feed: Feed, range: Range) {
   differences = listing(feed, range, inexact_opening, (arrival, n) => allows(recovered, arrival, n))
 
   printed = codes_in(season, output)
-  let_in = listing(feed, range, "Leaving out the codes after --to permits", (arrival, n) => {
-    allows(printed, arrival, n) and not allows(recovered, arrival, n)
-  })
+  no_longer_refused = listing(
+    feed,
+    range,
+    "Leaving out the codes after --to permits",
+    (arrival, n) => {
+      allows(printed, arrival, n) and not allows(recovered, arrival, n)
+    },
+  )
 
   oversold = listing(feed, range, "", (arrival, n) => allows(printed, arrival, n))
-  expect to_codes(file, dates)
-    == Report { output, remarks: differences + let_in, has_problem: not oversold.is_empty() }
+  expect to_codes(file, dates) == Report {
+    output,
+    remarks: differences + no_longer_refused,
+    has_problem: not oversold.is_empty(),
+  }
+
   check_rules_from(season, file, dates)
 }
 

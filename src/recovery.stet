@@ -90,21 +90,24 @@ pub fn recover(patterns: Patterns) -> Recovery {
   Recovery { calendar, differences: differences_between(patterns, closest) }
 }
 
-// Drops the codes that aren't on the days from `first` to `last`. Returns the stays that arrive on
-// those days, and that only the dropped codes refused.
-pub fn cut_to(edit calendar: Calendar, patterns: Patterns, first: Int, last: Int) -> List<Stay> {
+// A calendar that's been cut to a range. `no_longer_refused` are the stays that arrive in the
+// range, and that only the dropped codes refused.
+pub data Excerpt { calendar: Calendar, no_longer_refused: List<Stay> }
+
+// Drops the codes that aren't on the days from `first` to `last`.
+pub fn cut_to(take calendar: Calendar, patterns: Patterns, first: Int, last: Int) -> Excerpt {
   proved require calendar.seasons.is_empty() and first <= last and covers(patterns, first, 1)
 
   claim every day: Int {
-    listed(calendar, day)
+    listed(result.calendar, day)
       == if first <= day <= last { listed(old calendar, day) } else { Restrictions {} }
   }
 
-  claim are_in_order(result) and every stay: Stay {
-    result.has(stay)
+  claim are_in_order(result.no_longer_refused) and every stay: Stay {
+    result.no_longer_refused.has(stay)
       == (first <= stay.arrival <= last
         and covers(patterns, stay.arrival, stay.nights)
-        and permits(calendar, stay.arrival, stay.nights)
+        and permits(result.calendar, stay.arrival, stay.nights)
         and not permits(old calendar, stay.arrival, stay.nights))
   }
 
@@ -113,5 +116,6 @@ pub fn cut_to(edit calendar: Calendar, patterns: Patterns, first: Int, last: Int
   start = min(max(first, last + 1 - patterns.lengths), end)
   before = patterns_for(calendar, start, end, patterns.lengths)
   calendar.days.retain((day, _) => first <= day <= last)
-  differences_between(before, patterns_for(calendar, start, end, patterns.lengths))
+  after = patterns_for(calendar, start, end, patterns.lengths)
+  Excerpt { calendar, no_longer_refused: differences_between(before, after) }
 }
