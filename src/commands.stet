@@ -6,117 +6,18 @@ import ./calendar {
 import ./cells { has_only_codes, needs_no_quotes, stands_for }
 import ./codes { DatedCode, spells }
 import ./condense { are_rules_for, condense }
+import ./date_range { DateRange, is_in_range, refuse_if_backward, spans }
 import ./day_numbers { date_of, day_text, is_a_date, latest_day }
 import ./files { calendar_text, patterns_text, rules_text }
 import ./patterns { Patterns, covers, earliest_no_before, has_a_no, letters, says_yes }
 import ./recovery { Excerpt, Stay, are_in_order, cut_to, recover }
 import ./refusals { refusals }
+import ./report { BadRequest, Report, counted, nights_text }
 import ./rows { Row, are_by_date, has_dated_arrivals, rows_for }
 import ./rules { RuleRow, calendar_of, lines_giving }
+import ./stay_lengths { remarks_on_maximum, remarks_on_minimum, usual_lengths, warns_of_maximum }
 import ./stranded { is_in_a_stay, is_sold }
 import ./strictest { keeps_every_yes }
-
-pub data Report {
-  output: Text,               // for standard output
-  remarks: List<Text> = [],   // lines for standard error
-  has_problem: Bool = false,  // whether the answer is bad news, such as a refused stay
-}
-
-// The file is well formed, but can't answer what was asked.
-pub data BadRequest { message: Text }
-
-// The dates of --from and --to, both included. Each command has its own default for a missing end.
-pub data DateRange { from: Date? = none, to: Date? = none }
-
-spec fn is_in_range(range: DateRange, day: Int) -> Bool {
-  (if range.from is some(date) { date.day_number() <= day })
-    and if range.to is some(date) { day <= date.day_number() }
-}
-
-fn refuse_if_backward(first: Int, last: Int) {
-  if first > last {
-    fail BadRequest { message: "there are no dates from {date_of(first)} to {date_of(last)}" }
-  }
-}
-
-const usual_lengths: Nights = 7
-
-// Whether these are the days that were asked for, or else the calendar's first and last.
-spec fn spans(range: DateRange, calendar: Calendar, first: Int, last: Int) -> Bool {
-  starts = if range.from is some(date) {
-    first == date.day_number()
-  } else {
-    calendar.days.has(first) and every day: Int { day >= first or not calendar.days.has(day) }
-  }
-
-  ends = if range.to is some(date) {
-    last == date.day_number()
-  } else {
-    calendar.days.has(last) and every day: Int { day <= last or not calendar.days.has(day) }
-  }
-
-  starts and ends and first <= last
-}
-
-// Returns the first and the last day.
-fn DateRange.days_in(self, calendar: Calendar) -> (Int, Int) {
-  claim succeeds == any first: Int, last: Int { spans(self, calendar, first, last) }
-  claim if succeeds { spans(self, calendar, result.0, result.1) }
-
-  first = @from?.day_number() else calendar.first_day()
-  last = @to?.day_number() else calendar.last_day()
-  (some(from), some(to)) = (first, last)
-    else fail BadRequest { message: "the calendar has no dates, so give --from and --to" }
-  refuse_if_backward(from, to)
-  prove spans(self, calendar, from, to)
-  (from, to)
-}
-
-// A minimum that's too long for the patterns looks just like a closure, so the user is told.
-fn remarks_on_minimum(calendar: Calendar, lengths: Nights) -> List<Text> {
-  minimum = calendar.longest_minimum()
-  if minimum <= lengths { return [] }
-  ["The calendar has a minimum of {minimum} nights, which only shows with --lengths {minimum}."]
-}
-
-// Whether some date has this maximum, and it refuses only stays that are too long to have a letter.
-// This doesn't use `most_nights`, so that a slip there would fail the proofs.
-spec fn hides_maximum(calendar: Calendar, lengths: Int, most: Int) -> Bool {
-  lengths <= most < 3_652_424 and any day: Int {
-    listed(calendar, day).max_stay is some(nights) and nights == most
-  }
-}
-
-// Whether there's one line that names the largest hidden maximum, if any is, and otherwise no line.
-spec fn warns_of_maximum(lines: [Text], calendar: Calendar, lengths: Int) -> Bool {
-  if lines.size == 0 {
-    return not any most: Int { hides_maximum(calendar, lengths, most) }
-  }
-
-  lines.size == 1 and any most: Int {
-    hides_maximum(calendar, lengths, most)
-      and (every other: Int { other <= most or not hides_maximum(calendar, lengths, other) })
-      and lines[0]
-        == "The calendar has a maximum of "
-          + decimal(most)
-          + (if most == 1 { " night" } else { " nights" })
-          + ", which only shows with --lengths "
-          + decimal(most + 1)
-          + "."
-  }
-}
-
-// A maximum that's as long as the patterns looks just like no maximum, so the user is told.
-fn remarks_on_maximum(calendar: Calendar, lengths: Nights) -> List<Text> {
-  claim warns_of_maximum(result, calendar, lengths)
-
-  most = calendar.longest_maximum() else return []
-  if most < lengths { return [] }
-
-  // As in the remark on a minimum, the number has no commas.
-  noun = if most == 1 { "night" } else { "nights" }
-  ["The calendar has a maximum of {most} {noun}, which only shows with --lengths {most + 1}."]
-}
 
 // Whether there's one line that names the earliest arrival with an N, if that's before `first`, and
 // otherwise no line.
@@ -198,8 +99,6 @@ pub fn to_patterns(text: Str, range: DateRange, given_lengths: Nights?) -> Repor
   patterns_from(files.read_calendar(text), range, given_lengths)
 }
 
-fn nights_text(count: Int) -> Text { count.with_noun("night", "nights") }
-
 // Whether there's a heading that counts the stays, and then a line for each.
 spec fn lists(lines: [Text], opening: [u8], stays: [Stay]) -> Bool {
   if stays.size == 0 { return lines.size == 0 }
@@ -208,10 +107,6 @@ spec fn lists(lines: [Text], opening: [u8], stays: [Stay]) -> Bool {
     and every at, stay in stays {
       lines[at + 1] == "  " + day_text(stay.arrival) + " for " + counted(stay.nights, "night")
     }
-}
-
-spec fn counted(count: Int, noun: [u8]) -> [u8] {
-  decimal_with_commas(count) + " " + if count == 1 { noun } else { noun + "s" }
 }
 
 fn list_stays(opening: Str, stays: [Stay]) -> List<Text> {

@@ -1,38 +1,9 @@
 // Compares the commands' whole output with the slow model's.
-import ./model { AnyDay, Day, Feed, Hotel, Kind, Length, DayCode, Season, allows, patterns_file }
-import ./model { Plan, as_rules, codes_in, unsold }
-
-fn date_in(season: Season, day: Int) -> Date {
-  Date.parse(season.date(day)) else panic("the model's dates exist")
-}
-
-fn in_nights(count: Int) -> Text {
-  if count == 1 { "1 night" } else { "{count} nights" }
-}
-
-// The days of --from and --to.
-data Range { from: AnyDay? = none, to: AnyDay? = none }
-
-fn Range.has(self, day: Int) -> Bool { (@from else day) <= day <= (@to else day) }
-
-fn Range.dates(self, season: Season) -> DateRange {
-  DateRange {
-    from: @from.map(day => date_in(season, day)),
-    to: @to.map(day => date_in(season, day)),
-  }
-}
-
-// Returns none if the range leaves no dates to look at.
-fn Range.span(self, hotel: Hotel) -> (Int, Int)? {
-  first = if @from is some(day) { Int(day) } else { try hotel.days().min() }
-  last = if @to is some(day) { Int(day) } else { try hotel.days().max() }
-  if first <= last { (first, last) } else { none }
-}
-
-fn warnings(codes: [DayCode], lengths: Int) -> List<Text> {
-  too_long = codes.filter(code => code.kind is :min | :thru and code.nights > lengths)
-  longest = too_long.map(code => code.nights).max() else return []
-  ["The calendar has a minimum of {longest} nights, which only shows with --lengths {longest}."]
+import ./files
+import ./helpers { Range, date_in, in_nights, minimum_warnings, outcome }
+import ./model {
+  AnyDay, Day, DayCode, Feed, Hotel, Kind, Length, Plan, Season, allows, as_rules, codes_in,
+  is_refusable, patterns_file, unsold,
 }
 
 // A MAX counts only if no other on its date refuses a stay of that length.
@@ -77,7 +48,7 @@ test "patterns matches the model" (hotel: Hotel, range: Range, given_lengths: Le
 
   expect to_patterns(hotel.file(), dates, given_lengths) == Report {
     output: patterns_file(hotel.season, first, last, lengths, (day, n) => allows(codes, day, n)),
-    remarks: warnings(codes, lengths) + maximum_warnings(codes, lengths) + earlier,
+    remarks: minimum_warnings(codes, lengths) + maximum_warnings(codes, lengths) + earlier,
   }
 }
 
@@ -175,7 +146,7 @@ test "nights matches the model, and none is stranded outside its dates" (
 
   expect list_nights(hotel.file(), dates, given_lengths) == Report {
     output: found.map(night => "{hotel.season.date(night)}\n").join(""),
-    remarks: [summary(found.size, lengths)] + warnings(codes, lengths),
+    remarks: [summary(found.size, lengths)] + minimum_warnings(codes, lengths),
     has_problem: not found.is_empty(),
   }
 }
@@ -242,32 +213,6 @@ test "nights on patterns matches the model" (feed: Feed) {
   }
 }
 
-fn refuses_a_yes(code: DayCode, feed: Feed) -> Bool {
-  for arrival in 0..=feed.hotel.last {
-    for nights in 1..=feed.lengths {
-      if code.forbids(arrival, nights) and feed.is_yes(arrival, nights) { return true }
-    }
-  }
-
-  false
-}
-
-// Tries every code that could refuse the stay. A limit that only just refuses it is the mildest of
-// its kind, so no other needs trying. No code may be after `last_day`, if that's given.
-fn is_refusable(feed: Feed, arrival: Int, nights: Int, last_day: Int? = none) -> Bool {
-  for day in arrival..=arrival + nights {
-    if last_day is some(last) and day > last { break }
-    for kind in Kind.all {
-      code = DayCode { day, kind, nights: if kind is :max { nights - 1 } else { nights + 1 } }
-      if code.nights > 0 and code.forbids(arrival, nights) and not refuses_a_yes(code, feed) {
-        return true
-      }
-    }
-  }
-
-  false
-}
-
 test "explain names the recovered codes behind every N that any code could refuse" (
   feed: Feed,
   day: Day,
@@ -304,28 +249,6 @@ test "explain answers only for the stays that patterns cover" (
   } else {
     expect explain(feed.file(), date, nights) fails BadRequest { .. }
   }
-}
-
-// Leaves out the rows that have no dates, which the next test shows to be refused.
-fn Plan.valid(self) -> Plan {
-  Plan { season: @season, rows: @rows.filter(row => not row.dates(@season).is_empty()) }
-}
-
-test "rules are refused at the first row that has no dates" (plan: Plan) {
-  if plan.rows.find_where(row => row.dates(plan.season).is_empty()) is some(at) {
-    _ = files.read_calendar(plan.file()) catch bad {
-      expect bad.line == at + 2
-      return
-    }
-
-    expect false
-  }
-
-  expect files.read_calendar(plan.file()) succeeds
-}
-
-fn outcome<E: Shown>(command: fn() -> Report fails E) -> Report {
-  command() catch e { Report { output: "failed: {e}" } }
 }
 
 test "rules get the same patterns and nights as their dates one by one" (

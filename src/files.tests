@@ -1,4 +1,5 @@
 import ./calendar { Restrictions }
+import ./model { Plan }
 import ./rows { rows_for }
 
 // Returns the line and the message with which `read_file` refuses the text, or else "none".
@@ -368,4 +369,17 @@ test "a header for both rules and patterns is refused only where either would do
   header = "from,to,days,codes,arrival,pattern"
   expect read_any(header) fails BadFile { line: 1, .. }
   expect read_calendar(header) == Calendar {}
+}
+
+test "rules are refused at the first row that has no dates" (plan: Plan) {
+  if plan.rows.find_where(row => row.dates(plan.season).is_empty()) is some(at) {
+    _ = read_calendar(plan.file()) catch bad {
+      expect bad.line == at + 2
+      return
+    }
+
+    expect false
+  }
+
+  expect read_calendar(plan.file()) succeeds
 }

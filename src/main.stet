@@ -4,7 +4,9 @@ import io
 import system
 import time { Date }
 import ./calendar { Nights }
-import ./commands { BadRequest, DateRange, Report }
+import ./commands
+import ./date_range { DateRange }
+import ./report { BadRequest, Report }
 import ./rows { BadFile }
 
 // Converts hotel stay restrictions to length-of-stay patterns, and back.

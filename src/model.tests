@@ -148,6 +148,32 @@ pub fn Feed.file(self) -> Text {
   patterns_file(@hotel.season, 0, @hotel.last, @lengths, (day, nights) => @is_yes(day, nights))
 }
 
+fn refuses_a_yes(code: DayCode, feed: Feed) -> Bool {
+  for arrival in 0..=feed.hotel.last {
+    for nights in 1..=feed.lengths {
+      if code.forbids(arrival, nights) and feed.is_yes(arrival, nights) { return true }
+    }
+  }
+
+  false
+}
+
+// Tries every code that could refuse the stay. A limit that only just refuses it is the mildest of
+// its kind, so no other needs trying. No code may be after `last_day`, if that's given.
+pub fn is_refusable(feed: Feed, arrival: Int, nights: Int, last_day: Int? = none) -> Bool {
+  for day in arrival..=arrival + nights {
+    if last_day is some(last) and day > last { break }
+    for kind in Kind.all {
+      code = DayCode { day, kind, nights: if kind is :max { nights - 1 } else { nights + 1 } }
+      if code.nights > 0 and code.forbids(arrival, nights) and not refuses_a_yes(code, feed) {
+        return true
+      }
+    }
+  }
+
+  false
+}
+
 // Reads a calendar that the program printed.
 pub fn codes_in(season: Season, file: Str) -> List<DayCode> {
   dates = List.filled_by(40, day => season.date(day))
@@ -193,6 +219,11 @@ pub fn PlanRow.words(self) -> List<Text> {
 
 // A generated file of rules.
 pub data Plan { season: Season, rows: List<PlanRow> }
+
+// Leaves out the rows that have no dates, which the program refuses.
+pub fn Plan.valid(self) -> Plan {
+  Plan { season: @season, rows: @rows.filter(row => not row.dates(@season).is_empty()) }
+}
 
 pub fn Plan.file(self) -> Text {
   "from,to,days,codes\n"
