@@ -6,6 +6,7 @@ import time { Date }
 import ./calendar { Nights }
 import ./commands
 import ./date_range { DateRange }
+import ./patterns_command
 import ./report { BadRequest, Report }
 import ./rows { BadFile }
 
@@ -73,7 +74,7 @@ fn read_text(file: cli.FileOrDash) -> Text {
 fn run(command: Command) -> Report {
   match command {
     :patterns(file, CalendarOptions { from, to, lengths }) =>
-      commands.to_patterns(read_text(file), DateRange { from, to }, lengths)
+      patterns_command.to_patterns(read_text(file), DateRange { from, to }, lengths)
     :codes(file, CodesOptions { from, to, rules }) =>
       commands.to_codes(read_text(file), DateRange { from, to }, as_rules: rules)
     :explain(file, arrival, nights) => commands.explain(read_text(file), arrival, nights)
