@@ -4,6 +4,7 @@ import io
 import system
 import time { Date }
 import ./calendar { Nights }
+import ./codes_command
 import ./commands
 import ./date_range { DateRange }
 import ./patterns_command
@@ -76,7 +77,7 @@ fn run(command: Command) -> Report {
     :patterns(file, CalendarOptions { from, to, lengths }) =>
       patterns_command.to_patterns(read_text(file), DateRange { from, to }, lengths)
     :codes(file, CodesOptions { from, to, rules }) =>
-      commands.to_codes(read_text(file), DateRange { from, to }, as_rules: rules)
+      codes_command.to_codes(read_text(file), DateRange { from, to }, as_rules: rules)
     :explain(file, arrival, nights) => commands.explain(read_text(file), arrival, nights)
     :nights(file, CalendarOptions { from, to, lengths }) =>
       commands.list_nights(read_text(file), DateRange { from, to }, lengths)

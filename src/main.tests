@@ -858,5 +858,5 @@ test "the help shows that codes takes a range" with scenarios {
 test "a list of differences that can't be written is lost output"
     with Stdout = system.FakeStdout.new() {
   Stderr.write.answer_next(:failed(:full))
-  expect deliver(commands.to_codes(irregular)) == 3
+  expect deliver(codes_command.to_codes(irregular)) == 3
 }
