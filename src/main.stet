@@ -7,6 +7,7 @@ import ./calendar { Nights }
 import ./codes_command
 import ./commands
 import ./date_range { DateRange }
+import ./explain_command
 import ./patterns_command
 import ./report { BadRequest, Report }
 import ./rows { BadFile }
@@ -78,7 +79,7 @@ fn run(command: Command) -> Report {
       patterns_command.to_patterns(read_text(file), DateRange { from, to }, lengths)
     :codes(file, CodesOptions { from, to, rules }) =>
       codes_command.to_codes(read_text(file), DateRange { from, to }, as_rules: rules)
-    :explain(file, arrival, nights) => commands.explain(read_text(file), arrival, nights)
+    :explain(file, arrival, nights) => explain_command.explain(read_text(file), arrival, nights)
     :nights(file, CalendarOptions { from, to, lengths }) =>
       commands.list_nights(read_text(file), DateRange { from, to }, lengths)
   }
