@@ -5,9 +5,9 @@ import system
 import time { Date }
 import ./calendar { Nights }
 import ./codes_command
-import ./commands
 import ./date_range { DateRange }
 import ./explain_command
+import ./nights_command
 import ./patterns_command
 import ./report { BadRequest, Report }
 import ./rows { BadFile }
@@ -81,7 +81,7 @@ fn run(command: Command) -> Report {
       codes_command.to_codes(read_text(file), DateRange { from, to }, as_rules: rules)
     :explain(file, arrival, nights) => explain_command.explain(read_text(file), arrival, nights)
     :nights(file, CalendarOptions { from, to, lengths }) =>
-      commands.list_nights(read_text(file), DateRange { from, to }, lengths)
+      nights_command.list_nights(read_text(file), DateRange { from, to }, lengths)
   }
 }
 

@@ -1,4 +1,4 @@
-// Compares the commands' whole output with the slow model's.
+// Compares the whole answer of `nights` with the slow model's.
 import ./helpers { Range, in_nights, minimum_warnings, outcome }
 import ./model { Feed, Hotel, Length, Plan, allows, unsold }
 
@@ -37,6 +37,19 @@ test "nights matches the model, and none is stranded outside its dates" (
   }
 }
 
+test "rules get the same nights as their dates one by one" (
+  drawn: Plan,
+  range: Range,
+  given_lengths: Length?,
+) {
+  plan = drawn.valid()
+  (rules, dated) = (plan.file(), plan.dated_file())
+  for dates in [range.dates(plan.season), DateRange {}] {
+    expect outcome(() => list_nights(rules, dates, given_lengths))
+      == outcome(() => list_nights(dated, dates, given_lengths))
+  }
+}
+
 test "nights on patterns matches the model" (feed: Feed) {
   season = feed.hotel.season
   found = unsold(0, feed.hotel.last, feed.lengths, (day, nights) => feed.is_yes(day, nights))
@@ -49,18 +62,5 @@ test "nights on patterns matches the model" (feed: Feed) {
     output: lines.map(line => "{line}\n").join(""),
     remarks: [summary(found.size, feed.lengths)],
     has_problem: not found.is_empty(),
-  }
-}
-
-test "rules get the same nights as their dates one by one" (
-  drawn: Plan,
-  range: Range,
-  given_lengths: Length?,
-) {
-  plan = drawn.valid()
-  (rules, dated) = (plan.file(), plan.dated_file())
-  for dates in [range.dates(plan.season), DateRange {}] {
-    expect outcome(() => list_nights(rules, dates, given_lengths))
-      == outcome(() => list_nights(dated, dates, given_lengths))
   }
 }

@@ -1,4 +1,4 @@
-// What each command prints, given the text of its file. Nothing here uses a port.
+// The `nights` command, which lists the nights that no permitted stay includes.
 import time { Date }
 import ./calendar { Calendar, Nights, Restrictions, is_open_outside, listed, permits }
 import ./date_range { DateRange, is_in_range, spans }
@@ -10,65 +10,16 @@ import ./rules { calendar_of }
 import ./stay_lengths { remarks_on_minimum, usual_lengths }
 import ./stranded { is_in_a_stay, is_sold }
 
-// Whether the text begins with this count of nights.
-spec fn sums_up(text: [u8], count: Int) -> Bool {
-  text.starts_with(if count == 0 { "Every night" } else { counted(count, "night") })
-}
-
-fn nights_summary(count: Int, lengths: Nights) -> Text {
-  claim sums_up(result, count)
-
-  stay = "permitted stay of up to {nights_text(lengths)}"
-  if count == 0 { return "Every night is in some {stay}." }
-  "{count.with_noun("night is", "nights are")} in no {stay}."
-}
-
-// A remark on the nights before a certain day. The default says nothing.
-data Caveat { before: Int = 0, text: Text = "" }
-
-spec fn night_lines(nights: [Int], caveat: Caveat) -> [u8] {
-  nights.flat_map(
-    night => day_text(night) + (if night < caveat.before { caveat.text.bytes } else { "" }) + "\n"
-  )
-}
-
-fn write_nights(nights: [Int], caveat: Caveat) -> Text {
-  claim result == night_lines(nights, caveat)
-
-  var text = ""
-  for at, night in nights {
-    invariant text == night_lines(nights[..at], caveat)
-
-    text.add("{date_of(night)}{if night < caveat.before { caveat.text[..] } else { "" }}\n")
+pub fn list_nights(text: Str, range: DateRange, given_lengths: Nights?) -> Report {
+  match files.read_any(text) {
+    :dated(calendar) => nights_in_calendar(calendar, range, given_lengths)
+    :rules(rules) => nights_in_calendar(calendar_of(rules), range, given_lengths)
+    :patterns(patterns) if range == DateRange {} and given_lengths is none =>
+      nights_in_patterns(patterns)
+    :patterns(_) => fail BadRequest {
+      message: "--from, --to and --lengths are only for a calendar of codes",
+    }
   }
-
-  text
-}
-
-// Whether the report has one line for each of the nights, in order, and counts them.
-spec fn reports(report: Report, nights: [Int], caveat: Caveat) -> Bool {
-  nights.strictly_sorted((a, b) => a < b)
-    and report.output == night_lines(nights, caveat)
-    and report.remarks.size > 0
-    and sums_up(report.remarks[0], nights.size)
-    and report.has_problem == (nights.size > 0)
-}
-
-spec fn is_asked_about(range: DateRange, night: Int) -> Bool {
-  is_a_date(night) and is_in_range(range, night)
-}
-
-// The first date's codes can strand the night before it, by letting nobody leave or stay on.
-fn eve_of(calendar: Calendar) -> Date? {
-  first = try calendar.first_day()
-  date_of(try time.DayNumber.of(first - 1))
-}
-
-spec fn asks_only_up_to_eve(range: DateRange, calendar: Calendar) -> Bool {
-  range.from is none
-    and range.to is some(date)
-    and calendar.first_day() is some(first)
-    and date.day_number() == first - 1
 }
 
 fn nights_in_calendar(calendar: Calendar, range: DateRange, given_lengths: Nights?) -> Report {
@@ -118,6 +69,12 @@ fn nights_in_calendar(calendar: Calendar, range: DateRange, given_lengths: Night
   }
 }
 
+// The first date's codes can strand the night before it, by letting nobody leave or stay on.
+fn eve_of(calendar: Calendar) -> Date? {
+  first = try calendar.first_day()
+  date_of(try time.DayNumber.of(first - 1))
+}
+
 fn nights_in_patterns(patterns: Patterns) -> Report {
   claim any found: List<Int>, caveat: Caveat {
     reports(result, found, caveat)
@@ -142,14 +99,59 @@ fn nights_in_patterns(patterns: Patterns) -> Report {
   }
 }
 
-pub fn list_nights(text: Str, range: DateRange, given_lengths: Nights?) -> Report {
-  match files.read_any(text) {
-    :dated(calendar) => nights_in_calendar(calendar, range, given_lengths)
-    :rules(rules) => nights_in_calendar(calendar_of(rules), range, given_lengths)
-    :patterns(patterns) if range == DateRange {} and given_lengths is none =>
-      nights_in_patterns(patterns)
-    :patterns(_) => fail BadRequest {
-      message: "--from, --to and --lengths are only for a calendar of codes",
-    }
+// A remark on the nights before a certain day. The default says nothing.
+data Caveat { before: Int = 0, text: Text = "" }
+
+fn write_nights(nights: [Int], caveat: Caveat) -> Text {
+  claim result == night_lines(nights, caveat)
+
+  var text = ""
+  for at, night in nights {
+    invariant text == night_lines(nights[..at], caveat)
+
+    text.add("{date_of(night)}{if night < caveat.before { caveat.text[..] } else { "" }}\n")
   }
+
+  text
+}
+
+fn nights_summary(count: Int, lengths: Nights) -> Text {
+  claim sums_up(result, count)
+
+  stay = "permitted stay of up to {nights_text(lengths)}"
+  if count == 0 { return "Every night is in some {stay}." }
+  "{count.with_noun("night is", "nights are")} in no {stay}."
+}
+
+// ---- Spec functions, which are only for the claims ----
+
+spec fn is_asked_about(range: DateRange, night: Int) -> Bool {
+  is_a_date(night) and is_in_range(range, night)
+}
+
+spec fn asks_only_up_to_eve(range: DateRange, calendar: Calendar) -> Bool {
+  range.from is none
+    and range.to is some(date)
+    and calendar.first_day() is some(first)
+    and date.day_number() == first - 1
+}
+
+// Whether the text begins with this count of nights.
+spec fn sums_up(text: [u8], count: Int) -> Bool {
+  text.starts_with(if count == 0 { "Every night" } else { counted(count, "night") })
+}
+
+spec fn night_lines(nights: [Int], caveat: Caveat) -> [u8] {
+  nights.flat_map(
+    night => day_text(night) + (if night < caveat.before { caveat.text.bytes } else { "" }) + "\n"
+  )
+}
+
+// Whether the report has one line for each of the nights, in order, and counts them.
+spec fn reports(report: Report, nights: [Int], caveat: Caveat) -> Bool {
+  nights.strictly_sorted((a, b) => a < b)
+    and report.output == night_lines(nights, caveat)
+    and report.remarks.size > 0
+    and sums_up(report.remarks[0], nights.size)
+    and report.has_problem == (nights.size > 0)
 }
