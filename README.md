@@ -1,18 +1,32 @@
 # Length of Stay Patterns
 
-`los` converts a hotel's stay restrictions into a yes-or-no pattern for each arrival date, and
-recovers readable restrictions from such patterns. It also explains why a stay is refused, and lists
-the nights that no permitted stay includes.
+Hotel chains describe the same booking limits in different ways. Some keep a calendar of codes, such
+as MIN3 for a minimum stay of three nights. Others send a pattern for each arrival date, such as
+NNYYYNY, which says yes or no to each length of stay.
 
-Build it with `stet release -o out/los`. The examples assume that out/ is on your PATH.
+`los` is a command that converts a calendar to patterns, and recovers readable codes from patterns.
+It also explains why a stay is refused, and lists the nights that no permitted stay includes.
 
-## The files
+The patterns, codes, reasons and nights that it prints are proved to agree with the rows of its
+input. Splitting a file into those rows is only tested, and so is most of the wording.
+[A later section](#whats-proved-and-whats-only-tested) gives the details.
 
-All are CSV in UTF-8, with dates in any order. Other columns are ignored, and `-` is standard
-input.
+## From a calendar to patterns and back
 
-A **calendar** has the header `date,codes`, with spaces between a date's codes. A date that isn't
-listed has no restrictions.
+Build the program in the project's top folder, and put it on your PATH. Run the examples there too.
+
+    stet release -o out/los
+    export PATH="$PWD/out:$PATH"
+
+This calendar restricts five dates in March.
+
+    $ cat examples/march.csv
+    date,codes
+    2027-03-01,MIN3
+    2027-03-05,THRU3
+    2027-03-07,CTD
+    2027-03-08,CTA
+    2027-03-09,CLOSED
 
 | Code | Meaning |
 |-|-|
@@ -23,46 +37,11 @@ listed has no restrictions.
 | `THRU3` | Any stay that includes this night is at least 3 nights. |
 | `CLOSED` | No stay includes this night. |
 
-A calendar can instead be **rules**, with the header `from,to,days,codes`:
+`patterns` converts it to a pattern for each arrival date. The first letter is for 1 night, the
+second for 2, and so on. So a guest who arrives on March 1 may stay for 3, 4, 5 or 7 nights. MIN3
+refuses the shorter stays, and a stay of 6 nights would check out on the date that has CTD.
 
-    $ cat examples/summer.csv
-    from,to,days,codes
-    2027-04-01,2027-10-31,Fri Sat,MIN2
-    2027-07-01,2027-08-31,,MIN3
-
-A row gives its codes to each date from `from` to `to`, both included, that falls on one of its
-`days`, and there has to be such a date. The days are Mon to Sun, with spaces between. `Fri-Mon` is
-Friday through Monday, and blank is every day. Rows may overlap, and all apply, so the stricter of
-two codes of one kind counts. The calendar runs from the earliest `from` to the latest `to`. A row
-may run to 9999-12-31, but then give `patterns` and `nights` a `--to`, or they go that far too.
-
-A header that has all five of `date`, `from`, `to`, `days` and `codes` is bad input wherever a
-calendar is read, since the file could be either form. One with `date` and `codes` that lacks any of
-the other three is read by its dates.
-
-In either form, a code that's typed after a comma lands in the next cell. So a row is bad input if
-the cell just after its `codes` is in an ignored column, and holds one or more codes and nothing
-else, in upper or lower case. Only that is caught: a note such as `Closed for works` or
-`MIN3 agreed` is ignored, and so is a code in any other column.
-
-**Patterns** have the header `arrival,pattern`. The first letter is for 1 night, the second for 2,
-and so on, so NNYYYNY permits 3, 4, 5 or 7 nights. No date may be skipped, and all the patterns in
-a file have the same length.
-
-## The commands
-
-    $ cat examples/march.csv
-    date,codes
-    2027-03-01,MIN3
-    2027-03-05,THRU3
-    2027-03-07,CTD
-    2027-03-08,CTA
-    2027-03-09,CLOSED
-
-`patterns` converts a calendar, from its first date to its last, for stays of up to 7 nights.
-`--from DATE`, `--to DATE` and `--lengths N` change that, here and for `nights`.
-
-    $ los patterns examples/march.csv
+    $ los patterns examples/march.csv --from 2027-03-01
     arrival,pattern
     2027-03-01,NNYYYNY
     2027-03-02,YYYYNYY
@@ -73,23 +52,9 @@ a file have the same length.
     2027-03-07,YYNNNNN
     2027-03-08,NNNNNNN
     2027-03-09,NNNNNNN
-    The calendar also refuses stays that arrive before 2027-03-01, which only show with --from 2027-02-28.
 
-That last line is on standard error. A CLOSED, THRU or CTD can refuse stays that arrive before the
-calendar's first date, and those arrivals get no row. So unless `--from` is given, `patterns` names
-the earliest that would have an N.
-
-A maximum that's at least `--lengths` leaves no mark on the letters, so `patterns` names the largest
-on standard error, even if its date is outside `--from` and `--to`. Of two on one date, only the
-stricter counts. MAX3652424 doesn't count, since it refuses nothing.
-
-    $ printf 'date,codes\n2027-03-01,MAX14\n' | los patterns -
-    arrival,pattern
-    2027-03-01,YYYYYYY
-    The calendar has a maximum of 14 nights, which only shows with --lengths 15.
-
-`codes` works backward. Different calendars can give the same patterns, so this may not be the one
-that you started from.
+`codes` works backward, and `-` tells it to read standard input. Here it finds the codes that we
+started from. It won't always, since different calendars can give the same patterns.
 
     $ los patterns examples/march.csv --from 2027-03-01 | los codes -
     date,codes
@@ -103,7 +68,63 @@ that you started from.
     2027-03-08,CTA
     2027-03-09,CLOSED
 
-With `--rules`, it prints the same codes as rules. The first row only says which dates are covered.
+## The files
+
+Every file is CSV in UTF-8, and its rows may be in any order. The header says which of three kinds
+it is, and any other columns are ignored.
+
+A **calendar** has the header `date,codes`, with spaces between a date's codes. A date may have only
+one row, and a date that isn't listed has no restrictions. If a date has two codes of one kind, the
+stricter counts.
+
+**Patterns** have the header `arrival,pattern`. No date may be skipped or repeated, and all the
+patterns in a file have the same length.
+
+A calendar can instead be written as **rules**, with the header `from,to,days,codes`.
+
+    $ cat examples/summer.csv
+    from,to,days,codes
+    2027-04-01,2027-10-31,Fri Sat,MIN2
+    2027-07-01,2027-08-31,,MIN3
+
+A row gives its codes to each date from `from` to `to`, both included, that falls on one of its
+`days`, and there has to be such a date. The days are Mon to Sun, with spaces between. `Fri-Mon` is
+Friday through Monday, and blank is every day. Rows may overlap, and all apply, so the stricter of
+two codes of one kind counts. The calendar runs from the earliest `from` to the latest `to`. A row
+may run to 9999-12-31, but then give `patterns` and `nights` a `--to`, or they go that far too.
+
+## The commands
+
+### `patterns`
+
+`patterns` converts a calendar, from its first date to its last, for stays of up to 7 nights.
+`--from DATE`, `--to DATE` and `--lengths N` change that, here and for `nights`. It may add three
+kinds of remark on standard error.
+
+A CLOSED, THRU or CTD can refuse stays that arrive before the calendar's first date. Those arrivals
+get no row, since one could overwrite what an earlier file said. So unless `--from` is given,
+`patterns` names the earliest that would have an N.
+
+    $ los patterns examples/march.csv --to 2027-03-01
+    arrival,pattern
+    2027-03-01,NNYYYNY
+    The calendar also refuses stays that arrive before 2027-03-01, which only show with --from 2027-02-28.
+
+A minimum that's longer than `--lengths` looks like a closure, so `patterns` names the longest.
+
+A maximum that's at least `--lengths` leaves no mark on the letters, so `patterns` names the largest
+on standard error, even if its date is outside `--from` and `--to`. Of two on one date, only the
+stricter counts. MAX3652424 doesn't count, since it refuses nothing.
+
+    $ printf 'date,codes\n2027-03-01,MAX14\n' | los patterns -
+    arrival,pattern
+    2027-03-01,YYYYYYY
+    The calendar has a maximum of 14 nights, which only shows with --lengths 15.
+
+### `codes`
+
+`codes` recovers a calendar from patterns. With `--rules`, it prints the same codes as rules. The
+first row then only says which dates are covered.
 
     $ los patterns examples/summer.csv | los codes - --rules
     from,to,days,codes
@@ -115,11 +136,6 @@ With `--rules`, it prints the same codes as rules. The first row only says which
 Each code is taken by itself. A rule starts on the earliest date left that has it, and takes as many
 of the dates left as one row can, ending as late as it can on a tie. Codes with the same dates share
 a row.
-
-The letters can't tell a closure from a long minimum, so a long run of all-N patterns comes back as
-closed nights. Such codes may refuse longer stays that the sender permits: at 7 letters, two weeks
-of MIN10 come back as 6 days of CTA and 8 of CLOSED. A run at the very start of a file comes back as
-CTA.
 
 If no codes reproduce the patterns, it prints the closest that keep every Y, and lists each arrival
 and length that differs on standard error. No code can be written after 9999-12-31, so that includes
@@ -154,16 +170,15 @@ and the exit code is 1.
       2027-03-01 for 6 nights
       2027-03-02 for 5 nights
 
-`explain` takes an arrival and a number of nights. It and `nights` read any of these files.
+### `explain`
+
+`explain` takes any kind of file, an arrival and a number of nights. It says whether that stay is
+permitted, and names each code that refuses it.
 
     $ los explain examples/march.csv 2027-03-05 2
     Refused: 2 nights from 2027-03-05, checking out on 2027-03-07
       2027-03-05 THRU3: a stay that includes this night must be at least 3 nights
       2027-03-07 CTD: no stay may check out on this date
-
-    $ los nights examples/march.csv
-    2027-03-09
-    1 night is in no permitted stay of up to 7 nights.
 
 For rules, each reason ends with the lines of all the rows that give that date that very code.
 
@@ -171,16 +186,64 @@ For rules, each reason ends with the lines of all the rows that give that date t
     Refused: 1 night from 2027-07-10, checking out on 2027-07-11
       2027-07-10 MIN3: a stay that arrives on this date must be at least 3 nights (line 3)
 
+### `nights`
+
+`nights` takes any kind of file, and lists the nights that no permitted stay includes. It counts
+stays of up to `--lengths` nights for a calendar, and those that have a letter for patterns.
+
+    $ los nights examples/march.csv
+    2027-03-09
+    1 night is in no permitted stay of up to 7 nights.
+
+### Exit codes
+
 The exit code is 1 if the printed codes differ from a pattern in the range, the stay is refused or a
 night is listed. It's 2 for bad input, 3 if standard output or standard error couldn't be written,
-and otherwise 0. Closing the output's pipe early, as `| head` does, ends the program with the usual
-141.
+and otherwise 0. Closing the output's pipe early, as `| head` does, ends the program with the
+usual 141. Help that can't be written exits with 101, and not with 3.
+
+## Limits
+
+### What a file can hold
+
+One file is for one hotel, one room and one rate. A `hotel` column is ignored like any other, so two
+hotels' rules in one file are merged, and one hotel's CLOSED closes the other.
+
+A header that has all five of `date`, `from`, `to`, `days` and `codes` is bad input wherever a
+calendar is read, since the file could be either form. One with `date` and `codes` that lacks any of
+the other three is read by its dates.
+
+In either form, a code that's typed after a comma lands in the next cell. So a row is bad input if
+the cell just after its `codes` is in an ignored column, and holds one or more codes and nothing
+else, in upper or lower case. Only that is caught: a note such as `Closed for works` or
+`MIN3 agreed` is ignored, and so is a code in any other column.
+
+### What patterns can't say
+
+The letters can't tell a closure from a long minimum. Selling through a closure is the worse
+mistake, so a long run of all-N patterns comes back as closed nights. Such codes may refuse longer
+stays that the sender permits: at 7 letters, two weeks of MIN10 come back as 6 days of CTA and 8 of
+CLOSED. A run at the very start of a file comes back as CTA, since closing those nights could turn
+away stays that an earlier file permits.
+
+A block of dates with both CTA and CTD that's longer than `--lengths` also looks like a closure,
+though a longer stay could pass through it. `nights` lists its nights, and `codes` can recover them
+as CLOSED. No command remarks on this.
+
+`codes` may print a code on a date after the last arrival. `patterns` on that output then prints
+arrivals that were never sent, and loading them could lift a hotel's real restrictions. To avoid
+that, give `patterns` the last arrival as `--to`.
+
+### Time and memory
 
 `--lengths` can be up to 3652424. `nights` needs little memory for any length, but `patterns` holds
 all of its output in memory. The time of `codes`, and of `explain` for an N, grows with the number
 of arrivals times the square of a pattern's length. Two years of arrivals take under 0.1 s at 99
 letters, about 2 s at 365 and about 20 s at 999. Five hundred rules are read in about 0.01 s,
 however long they run.
+
+`nights` can take minutes on a rule that runs for centuries, at a huge `--lengths` such as 999999,
+even with a `--to`.
 
 ## What's proved, and what's only tested
 
@@ -258,20 +321,34 @@ Then it prints the part that's in the range. That part may permit more Ns than t
   code is 3. It's 3 only if a write failed. This doesn't cover the help, or a message about bad
   input.
 
-**Only tested,** by examples, on generated files or against a slow model:
+**Only tested**
 
-- Reading the command line and the file, telling its kind, splitting its CSV into rows, and reading
-  their dates.
-- Refusing a row for codes in the ignored cell after its `codes`.
-- That the printed CSV splits back into the same rows.
-- Reading a rule's days. Every choice of days is tested to read back as it was printed.
-- The few lines that pass a file to each command, and its answer on to be printed.
-- The rest of the messages' wording, the dates in the first line of `explain`, the remark on a
-  minimum that's too long, and the exit code for bad input.
-- Which codes are preferred when several would do.
-- Which rules `--rules` chooses, when their days are blank, which share a row, and their order.
-- Large files, and the largest `--lengths` for `patterns` and `nights`, which test/large.sh runs
-  through the built program.
+The rest is checked by examples, on generated files or against a slow model.
+
+- Tests cover reading the command line and the file, telling its kind, splitting its CSV into rows,
+  and reading their dates. That includes refusing a row for codes in the ignored cell after its
+  `codes`.
+- Reading a rule's days is tested, and every choice of days reads back as it was printed.
+- The printed CSV is tested to split back into the same rows.
+- The few lines that pass a file and the options to each command, and its answer on to be printed,
+  are only tested.
+- So are the rest of the messages' wording, the dates in the first line of `explain`, the remark on
+  a minimum that's too long, and the exit code for bad input.
+- Tests check which codes are preferred when several would do. They also check which rules `--rules`
+  chooses, when their days are blank, which share a row, and their order.
+- test/large.sh runs large files through the built program, along with the largest `--lengths` for
+  `patterns` and `nights`.
 
 The model has up to 21 dates, or 41 for rules, and 10 letters, across the ends of months and years.
 Indexes and arithmetic that aren't proved safe are checked at run time.
+
+To check all of this, run `stet prove --thorough` and then `stet test --thorough --scripts`.
+
+## Finding your way in the code
+
+src/main.stet reads the command line and prints the answer. Each command has its own module, such as
+src/codes_command.stet. src/files.stet reads and writes the files, and src/header.stet decides what
+a header means. `permits` in src/calendar.stet defines a permitted stay for the proofs.
+
+src/main.tests runs the whole program on examples, and each command's own tests compare it with the
+slow model in src/model.tests. NOTES.md has the rules that must always hold.
